@@ -1,0 +1,21 @@
+# Notes
+
+## Open questions about the spec
+- **Does delivery order also hold between pallets?** The library isn't told how the truck is laid
+  out, so it assumes that the driver can get to every pallet. A stop's cartons may be on several.
+- **How does weight divide when a carton rests on several others?** That depends on which is a hair
+  taller or stiffer, and the order doesn't say. So each is taken to bear all of it. This can cost
+  a pallet that an even split would save.
+- **Does a carton that's tipped keep its crush limit?** There's only one limit, so it's used for
+  every side. Mark a carton upright if it's weaker on its side.
+
+## Rules that must always hold
+1. **Nothing goes missing.** Each carton is on exactly one pallet, or is left off with a true
+   reason. It's only left off if it couldn't go on an empty pallet.
+2. **The load stays within the pallet's limits:** its edges, its height and its weight. Each carton
+   keeps its real size, and one that must stay upright does.
+3. **A carton never goes where another already is,** or under one that's already there.
+4. **No carton is poorly supported,** at the step when it goes on or at any later one.
+5. **Nothing gets crushed.** No carton bears more than its limit, counting all the weight passed
+   down from above.
+6. **The driver never lifts a later stop's freight** to reach this stop's.

@@ -1,0 +1,1 @@
+// Plans how to stack an order's cartons on pallets.
