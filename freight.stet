@@ -1,0 +1,85 @@
+// Pallets, cartons and the space that a carton takes. Lengths are in millimeters, and weights are
+// in grams.
+
+import ./rules
+
+// A kilometer. With this bound, the volume of a pallet's load fits in an Int.
+pub const longest_side = 1_000_000
+
+pub type Span = Int where 1 <= it <= longest_side
+pub type Offset = Int where 0 <= it <= longest_side
+pub type Grams = Int where it >= 0
+
+// The limits are on the freight, and leave out the pallet's own height and weight.
+pub data Pallet { length: Span, width: Span, max_height: Span, max_weight: Grams }
+
+// These are plain Ints, so that one badly measured carton is left off and the rest still ship.
+pub data Carton {
+  length: Int,
+  width: Int,
+  height: Int,
+  weight: Int,
+  crush_limit: Int,  // The most weight that it can bear.
+  stop: Int,         // Lower stops are delivered first.
+  must_stay_upright: Bool = false,
+}
+
+// A carton's size once it's turned: along the pallet's length, along its width, and upward.
+pub data Shape { length: Span, width: Span, height: Span }
+
+// Why a carton can't go even on an empty pallet. If several apply, the first is given.
+pub type Reason = bad_measurements | too_heavy | too_large | only_fits_tipped
+
+// A size or a weight of zero is most likely one that nobody entered.
+fn Carton.is_measured(self) -> Bool {
+  @length > 0 and @width > 0 and @height > 0 and @weight > 0 and @crush_limit >= 0
+}
+
+// Whether the carton may be turned to have this shape.
+pub fn Carton.can_take(self, shape: Shape) -> Bool {
+  if shape.height == @height and shape.has_base(@length, @width) { return true }
+  if @must_stay_upright { return false }
+
+  (shape.height == @width and shape.has_base(@length, @height))
+    or (shape.height == @length and shape.has_base(@width, @height))
+}
+
+fn Shape.has_base(self, a: Int, b: Int) -> Bool {
+  (@length == a and @width == b) or (@length == b and @width == a)
+}
+
+// Returns each different shape that the carton may take and the pallet has room for. The upright
+// ones come first.
+pub fn Pallet.shapes_for(self, carton: Carton) -> List<Shape> {
+  var shapes = List<Shape>()
+  @add_turns(edit shapes, carton.length, carton.width, carton.height)
+  if not carton.must_stay_upright {
+    @add_turns(edit shapes, carton.length, carton.height, carton.width)
+    @add_turns(edit shapes, carton.width, carton.height, carton.length)
+  }
+
+  shapes
+}
+
+// Adds the two ways to set down a base of a by b, if they fit.
+fn Pallet.add_turns(self, edit shapes: List<Shape>, a: Int, b: Int, height: Int) {
+  if not (0 < height <= @max_height) { return }
+  if 0 < a <= @length and 0 < b <= @width {
+    shapes.push_unique(Shape { length: a, width: b, height })
+  }
+
+  if 0 < b <= @length and 0 < a <= @width {
+    shapes.push_unique(Shape { length: b, width: a, height })
+  }
+}
+
+pub fn Pallet.reason_to_leave_off(self, carton: Carton) -> Reason? {
+  claim result == rules.reason_to_leave_off(self, carton)
+
+  if not carton.is_measured() { return :bad_measurements }
+  if carton.weight > @max_weight { return :too_heavy }
+  if not @shapes_for(carton).is_empty() { return none }
+
+  tipped = @shapes_for(Carton { ..carton, must_stay_upright: false })
+  if tipped.is_empty() { :too_large } else { :only_fits_tipped }
+}
