@@ -27,6 +27,13 @@ pub data Carton {
 // A carton's size once it's turned: along the pallet's length, along its width, and upward.
 pub data Shape { length: Span, width: Span, height: Span }
 
+// Where a carton goes. x, y and z locate its bottom corner that's nearest the origin, which is a
+// corner of the pallet's deck. x runs along the pallet's length, y along its width, and z upward.
+pub data Space { x: Offset, y: Offset, z: Offset, shape: Shape }
+
+// One instruction for the packer. `index` is the carton's position in the order.
+pub data Step { index: Size, carton: Carton, space: Space }
+
 // Why a carton can't go even on an empty pallet. If several apply, the first is given.
 pub type Reason = bad_measurements | too_heavy | too_large | only_fits_tipped
 
@@ -82,4 +89,17 @@ pub fn Pallet.reason_to_leave_off(self, carton: Carton) -> Reason? {
 
   tipped = @shapes_for(Carton { ..carton, must_stay_upright: false })
   if tipped.is_empty() { :too_large } else { :only_fits_tipped }
+}
+
+pub fn Space.end_x(self) -> Int { @x + @shape.length }
+pub fn Space.end_y(self) -> Int { @y + @shape.width }
+pub fn Space.top(self) -> Int { @z + @shape.height }
+
+// Whether the two overlap when they're seen from above. Touching at an edge doesn't count.
+pub fn Space.shares_ground(self, other: Space) -> Bool {
+  @x < other.end_x() and other.x < @end_x() and @y < other.end_y() and other.y < @end_y()
+}
+
+pub fn Pallet.contains(self, space: Space) -> Bool {
+  space.end_x() <= @length and space.end_y() <= @width and space.top() <= @max_height
 }

@@ -1,7 +1,7 @@
 // The rules that a plan keeps, stated for the claims. None of this runs, and it calls none of the
 // code that it judges.
 
-import ./freight { Carton, Pallet, Reason }
+import ./freight { Carton, Pallet, Reason, Space, Step }
 
 spec fn fits_standing(pallet: Pallet, a: Int, b: Int, height: Int) -> Bool {
   height <= pallet.max_height
@@ -27,4 +27,87 @@ pub spec fn reason_to_leave_off(pallet: Pallet, carton: Carton) -> Reason? {
   } else {
     none
   }
+}
+
+// Everything that has to be true of one pallet's building sequence.
+pub spec fn is_sound(pallet: Pallet, steps: [Step]) -> Bool {
+  keeps_limits(pallet, steps) and has_clear_paths(steps) and is_in_delivery_order(steps)
+}
+
+// The pallet's limits
+
+pub spec fn keeps_limits(pallet: Pallet, steps: [Step]) -> Bool {
+  steps.sum(step => step.carton.weight) <= pallet.max_weight and every step in steps {
+    step.carton.weight > 0 and is_inside(pallet, step.space) and keeps_its_shape(step)
+  }
+}
+
+spec fn top(space: Space) -> Int { space.z + space.shape.height }
+
+spec fn is_inside(pallet: Pallet, space: Space) -> Bool {
+  space.x + space.shape.length <= pallet.length
+    and space.y + space.shape.width <= pallet.width
+    and top(space) <= pallet.max_height
+}
+
+spec fn keeps_its_shape(step: Step) -> Bool {
+  Carton { length, width, height, must_stay_upright, .. } = step.carton
+  sides = (Int(step.space.shape.length), Int(step.space.shape.width), Int(step.space.shape.height))
+  is_upright = sides == (length, width, height) or sides == (width, length, height)
+  is_tipped = sides == (length, height, width)
+    or sides == (height, length, width)
+    or sides == (width, height, length)
+    or sides == (height, width, length)
+
+  is_upright or (is_tipped and not must_stay_upright)
+}
+
+// Room
+
+// How much of their length two ranges share.
+spec fn common(a: Int, a_size: Int, b: Int, b_size: Int) -> Int {
+  max(0, min(a + a_size, b + b_size) - max(a, b))
+}
+
+pub spec fn overlap_from_above(a: Space, b: Space) -> Bool {
+  common(a.x, a.shape.length, b.x, b.shape.length) > 0
+    and common(a.y, a.shape.width, b.y, b.shape.width) > 0
+}
+
+// Each carton can be lowered straight into place, past all that went on before it.
+pub spec fn has_clear_paths(steps: [Step]) -> Bool {
+  every later in 0..steps.size {
+    every earlier in 0..later {
+      if overlap_from_above(steps[earlier].space, steps[later].space) {
+        top(steps[earlier].space) <= steps[later].space.z
+      }
+    }
+  }
+}
+
+// Delivery
+
+// The last stop's cartons go on first, so the driver unloads by following the steps backward.
+pub spec fn is_in_delivery_order(steps: [Step]) -> Bool {
+  every later in 0..steps.size {
+    every earlier in 0..later { steps[earlier].carton.stop >= steps[later].carton.stop }
+  }
+}
+
+// What the rules above are there to prevent
+
+pub proof fn no_two_cartons_collide(pallet: Pallet, steps: [Step], i: Size, j: Size) {
+  require is_sound(pallet, steps), i < steps.size, j < steps.size, i != j
+
+  spec a = steps[i].space
+  spec b = steps[j].space
+
+  claim not (overlap_from_above(a, b) and common(a.z, a.shape.height, b.z, b.shape.height) > 0)
+}
+
+pub proof fn no_later_stop_is_in_the_way(pallet: Pallet, steps: [Step], wanted: Step, other: Step) {
+  require is_sound(pallet, steps), steps.has(wanted), steps.has(other)
+  require overlap_from_above(wanted.space, other.space), top(other.space) > wanted.space.z
+
+  claim other.carton.stop <= wanted.carton.stop
 }

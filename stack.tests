@@ -1,0 +1,54 @@
+import ./freight { Carton, Shape }
+import ./samples { carton, euro, upright }
+
+// Puts a carton on as it stands, with its corner at x, y and z.
+fn Stack.put(edit self, carton: Carton, x: Int, y: Int, z: Int) -> Refusal? {
+  shape = Shape { length: carton.length, width: carton.width, height: carton.height }
+  @add(Step { index: @steps.size, carton, space: Space { x, y, z, shape } })
+}
+
+const cube = carton(400, 400, 400)
+
+test "cartons may touch, but not overlap" {
+  var stack = Stack(euro)
+  expect stack.put(cube, 0, 0, 0) is none
+  expect stack.put(cube, 399, 399, 0) == :blocked
+  expect stack.put(cube, 0, 0, 399) == :blocked
+  expect stack.put(cube, 400, 0, 0) is none
+  expect stack.put(cube, 0, 400, 0) is none
+  expect stack.put(cube, 0, 0, 400) is none
+  expect stack.steps.size == 4
+}
+
+test "a carton isn't slid under an overhang" {
+  var stack = Stack(euro)
+  expect stack.put(cube, 0, 0, 0) is none
+  expect stack.put(cube, 50, 0, 400) is none
+  expect stack.put(cube, 400, 0, 0) == :blocked
+  expect stack.put(cube, 450, 0, 0) is none
+}
+
+test "the load stays inside the pallet's edges, height and weight" {
+  var stack = Stack(Pallet { ..euro, max_height: 799, max_weight: 20_000 })
+  expect stack.put(cube, 801, 0, 0) == :over_a_limit
+  expect stack.put(cube, 0, 401, 0) == :over_a_limit
+  expect stack.put(cube, 800, 400, 0) is none
+  expect stack.put(cube, 800, 400, 400) == :over_a_limit
+  expect stack.put(Carton { ..cube, weight: 10_001 }, 0, 0, 0) == :over_a_limit
+  expect stack.put(cube, 0, 0, 0) is none
+}
+
+test "a carton keeps its size, and stays upright if it must" {
+  var stack = Stack(euro)
+  space = Space { x: 0, y: 0, z: 0, shape: Shape { length: 400, width: 200, height: 300 } }
+  expect stack.add(Step { index: 0, carton: cube, space }) == :not_this_carton
+  expect stack.add(Step { index: 0, carton: upright(400, 300, 200), space }) == :not_this_carton
+  expect stack.add(Step { index: 0, carton: carton(400, 300, 200), space }) is none
+}
+
+test "a later stop's carton can't follow an earlier stop's" {
+  var stack = Stack(euro)
+  expect stack.put(Carton { ..cube, stop: 2 }, 0, 0, 0) is none
+  expect stack.put(Carton { ..cube, stop: 3 }, 0, 0, 400) == :out_of_order
+  expect stack.put(Carton { ..cube, stop: 1 }, 0, 0, 400) is none
+}
