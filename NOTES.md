@@ -19,3 +19,7 @@
 5. **Nothing gets crushed.** No carton bears more than its limit, counting all the weight passed
    down from above.
 6. **The driver never lifts a later stop's freight** to reach this stop's.
+
+## Other rules
+- Cartons are lowered straight down, so the space under an overhang stays empty.
+- Only cartons whose tops are at exactly the same height share in supporting another.

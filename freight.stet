@@ -100,6 +100,11 @@ pub fn Space.shares_ground(self, other: Space) -> Bool {
   @x < other.end_x() and other.x < @end_x() and @y < other.end_y() and other.y < @end_y()
 }
 
+// Whether this point is inside it, seen from above.
+pub fn Space.covers(self, x: Int, y: Int) -> Bool { @x <= x < @end_x() and @y <= y < @end_y() }
+
+pub fn Space.rests_on(self, lower: Space) -> Bool { @z == lower.top() and @shares_ground(lower) }
+
 pub fn Pallet.contains(self, space: Space) -> Bool {
   space.end_x() <= @length and space.end_y() <= @width and space.top() <= @max_height
 }

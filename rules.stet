@@ -1,7 +1,7 @@
 // The rules that a plan keeps, stated for the claims. None of this runs, and it calls none of the
 // code that it judges.
 
-import ./freight { Carton, Pallet, Reason, Space, Step }
+import ./freight { Carton, Pallet, Reason, Shape, Space, Step }
 
 spec fn fits_standing(pallet: Pallet, a: Int, b: Int, height: Int) -> Bool {
   height <= pallet.max_height
@@ -31,7 +31,10 @@ pub spec fn reason_to_leave_off(pallet: Pallet, carton: Carton) -> Reason? {
 
 // Everything that has to be true of one pallet's building sequence.
 pub spec fn is_sound(pallet: Pallet, steps: [Step]) -> Bool {
-  keeps_limits(pallet, steps) and has_clear_paths(steps) and is_in_delivery_order(steps)
+  keeps_limits(pallet, steps)
+    and has_clear_paths(steps)
+    and is_well_supported(steps)
+    and is_in_delivery_order(steps)
 }
 
 // The pallet's limits
@@ -83,6 +86,50 @@ pub spec fn has_clear_paths(steps: [Step]) -> Bool {
       }
     }
   }
+}
+
+// Support
+
+// Each carton is supported by the deck or by cartons that went on before it.
+pub spec fn is_well_supported(steps: [Step]) -> Bool {
+  every at, step in steps { is_supported(steps[..at], step.space) }
+}
+
+// Three quarters of its base is in contact. That alone would let a staircase of overhangs topple,
+// so it also needs solid freight down to the deck, under the middle of each quarter of its base.
+// Its weight then has a way straight down, whatever is added later.
+pub spec fn is_supported(below: [Step], space: Space) -> Bool {
+  Shape { length, width, .. } = space.shape
+  near_x = space.x + length / 4
+  near_y = space.y + width / 4
+  far_x = space.x + length - 1 - length / 4
+  far_y = space.y + width - 1 - width / 4
+
+  space.z == 0
+    or (4 * below.sum(step => contact_area(space, step.space)) >= 3 * length * width
+      and is_solid(below, near_x, near_y, space.z)
+      and is_solid(below, near_x, far_y, space.z)
+      and is_solid(below, far_x, near_y, space.z)
+      and is_solid(below, far_x, far_y, space.z))
+}
+
+pub spec fn contact_area(upper: Space, lower: Space) -> Int {
+  if upper.z != top(lower) { return 0 }
+  common(upper.x, upper.shape.length, lower.x, lower.shape.length)
+    * common(upper.y, upper.shape.width, lower.y, lower.shape.width)
+}
+
+// At x and y, every millimeter from the deck up to this height is inside some carton.
+pub spec fn is_solid(steps: [Step], x: Int, y: Int, height: Int) -> Bool {
+  every z in 0..height {
+    any step in steps { occupies(step.space, x, y, z) }
+  }
+}
+
+spec fn occupies(space: Space, x: Int, y: Int, z: Int) -> Bool {
+  space.x <= x < space.x + space.shape.length
+    and space.y <= y < space.y + space.shape.width
+    and space.z <= z < top(space)
 }
 
 // Delivery

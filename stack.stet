@@ -3,8 +3,9 @@
 
 import ./freight { Grams, Pallet, Space, Step }
 import ./rules
+import ./support { is_supported }
 
-pub type Refusal = not_this_carton | over_a_limit | out_of_order | blocked
+pub type Refusal = not_this_carton | over_a_limit | out_of_order | blocked | poorly_supported
 
 pub type Stack { pub readonly pallet: Pallet, pub readonly steps: List<Step>, weight: Grams }
   claim rules.is_sound(@pallet, @steps)
@@ -22,6 +23,7 @@ pub fn Stack.add(edit self, step: Step) -> Refusal? {
   if carton.weight > @spare_weight() or not @pallet.contains(space) { return :over_a_limit }
   if @steps.last() is some(last) and last.carton.stop < carton.stop { return :out_of_order }
   if is_blocked(@steps, space) { return :blocked }
+  if not is_supported(@steps, space) { return :poorly_supported }
 
   @steps.push(step)
   @weight += carton.weight

@@ -52,3 +52,42 @@ test "a later stop's carton can't follow an earlier stop's" {
   expect stack.put(Carton { ..cube, stop: 3 }, 0, 0, 400) == :out_of_order
   expect stack.put(Carton { ..cube, stop: 1 }, 0, 0, 400) is none
 }
+
+test "a carton can't float, even by a millimeter" {
+  var stack = Stack(euro)
+  expect stack.put(cube, 0, 0, 1) == :poorly_supported
+  expect stack.put(cube, 0, 0, 0) is none
+  expect stack.put(cube, 0, 0, 401) == :poorly_supported
+}
+
+test "three quarters of a base has to be in contact" {
+  var stack = Stack(euro)
+  expect stack.put(cube, 0, 0, 0) is none
+  expect stack.put(cube, 101, 0, 400) == :poorly_supported
+  expect stack.put(cube, 60, 60, 400) == :poorly_supported
+  expect stack.put(cube, 100, 0, 400) is none
+}
+
+test "a carton can bridge a gap, but only between cartons of one height" {
+  far_height = each(400, 399)
+  var stack = Stack(euro)
+  expect stack.put(cube, 0, 0, 0) is none
+  expect stack.put(carton(400, 400, far_height), 600, 0, 0) is none
+  expect (stack.put(carton(1000, 400, 100), 0, 0, 400) is none) == (far_height == 400)
+}
+
+test "overhangs can't add up to a staircase" {
+  slab = carton(400, 400, 100)
+  var stack = Stack(euro)
+  expect stack.put(slab, 0, 0, 0) is none
+  expect stack.put(slab, 80, 0, 100) is none
+  expect stack.put(slab, 160, 0, 200) == :poorly_supported
+}
+
+test "a carton can't stand on the overhang of another, which would tip" {
+  var stack = Stack(euro)
+  expect stack.put(cube, 0, 0, 0) is none
+  expect stack.put(cube, 100, 0, 400) is none
+  expect stack.put(carton(100, 100, 100), 400, 0, 800) == :poorly_supported
+  expect stack.put(carton(100, 100, 100), 300, 0, 800) is none
+}

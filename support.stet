@@ -1,0 +1,46 @@
+// Decides whether the cartons on a pallet would hold up another one.
+
+import ./freight { Space, Step }
+import ./rules
+
+pub fn is_supported(below: [Step], space: Space) -> Bool {
+  claim if result { rules.is_supported(below, space) }
+
+  if space.z == 0 { return true }
+
+  contact = below.sum(step => contact_area(space, step.space))
+  if 4 * contact < 3 * space.shape.length * space.shape.width { return false }
+
+  inset_x = space.shape.length / 4
+  inset_y = space.shape.width / 4
+  (near_x, far_x) = (space.x + inset_x, space.end_x() - 1 - inset_x)
+  (near_y, far_y) = (space.y + inset_y, space.end_y() - 1 - inset_y)
+  solid_height(below, near_x, near_y) >= space.z
+    and solid_height(below, near_x, far_y) >= space.z
+    and solid_height(below, far_x, near_y) >= space.z
+    and solid_height(below, far_x, far_y) >= space.z
+}
+
+fn contact_area(upper: Space, lower: Space) -> Int {
+  claim result == rules.contact_area(upper, lower)
+
+  if not upper.rests_on(lower) { return 0 }
+  length = min(upper.end_x(), lower.end_x()) - max(upper.x, lower.x)
+  width = min(upper.end_y(), lower.end_y()) - max(upper.y, lower.y)
+  length * width
+}
+
+// How high the freight at this point rises from the deck before its first gap. One pass is enough,
+// since the cartons over any point went on from the bottom up.
+fn solid_height(steps: [Step], x: Int, y: Int) -> Int {
+  claim rules.is_solid(steps, x, y, result)
+
+  var height = 0
+  for step in steps {
+    invariant rules.is_solid(steps, x, y, height)
+
+    if step.space.z == height and step.space.covers(x, y) { height = step.space.top() }
+  }
+
+  height
+}
