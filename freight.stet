@@ -38,7 +38,7 @@ pub data Step { index: Size, carton: Carton, space: Space }
 pub type Reason = bad_measurements | too_heavy | too_large | only_fits_tipped
 
 // A size or a weight of zero is most likely one that nobody entered.
-fn Carton.is_measured(self) -> Bool {
+pub fn Carton.is_measured(self) -> Bool {
   @length > 0 and @width > 0 and @height > 0 and @weight > 0 and @crush_limit >= 0
 }
 

@@ -34,6 +34,7 @@ pub spec fn is_sound(pallet: Pallet, steps: [Step]) -> Bool {
   keeps_limits(pallet, steps)
     and has_clear_paths(steps)
     and is_well_supported(steps)
+    and crushes_nothing(steps)
     and is_in_delivery_order(steps)
 }
 
@@ -132,6 +133,40 @@ spec fn occupies(space: Space, x: Int, y: Int, z: Int) -> Bool {
     and space.z <= z < top(space)
 }
 
+// Crushing
+
+// This holds after every step, and not only the last.
+pub spec fn crushes_nothing(steps: [Step]) -> Bool {
+  every done in 0..=steps.size {
+    every at in 0..done { load_on(steps[..done], at) <= steps[at].carton.crush_limit }
+  }
+}
+
+// The whole weight of each carton that presses on this one. However the weight really divides
+// where a carton rests on several others, this one can't be bearing more.
+pub spec fn load_on(steps: [Step], at: Int) -> Int {
+  claim if every step in steps { step.carton.weight > 0 } { result >= 0 }
+
+  if not (0 <= at < steps.size - 1) { return 0 }
+  below = steps[..steps.size - 1]
+  last = steps[steps.size - 1]
+  load_on(below, at) + if presses_on(below, last.space, at) { last.carton.weight } else { 0 }
+}
+
+// A carton in this space rests on the one at `at`, directly or through others.
+pub spec fn presses_on(below: [Step], space: Space, at: Int) -> Bool {
+  decreases below.size - at
+
+  if not (0 <= at < below.size) { return false }
+  rests_on(space, below[at].space) or any between in at + 1..below.size {
+    rests_on(below[between].space, below[at].space) and presses_on(below, space, between)
+  }
+}
+
+pub spec fn rests_on(upper: Space, lower: Space) -> Bool {
+  upper.z == top(lower) and overlap_from_above(upper, lower)
+}
+
 // Delivery
 
 // The last stop's cartons go on first, so the driver unloads by following the steps backward.
@@ -157,4 +192,13 @@ pub proof fn no_later_stop_is_in_the_way(pallet: Pallet, steps: [Step], wanted: 
   require overlap_from_above(wanted.space, other.space), top(other.space) > wanted.space.z
 
   claim other.carton.stop <= wanted.carton.stop
+}
+
+// No weight is lost on the way down: a carton is charged for one on top of it, and all of its load.
+pub proof fn weight_is_passed_down(steps: [Step], lower: Size, upper: Size) {
+  require lower < upper < steps.size, rests_on(steps[upper].space, steps[lower].space)
+  require every step in steps { step.carton.weight > 0 }
+  claim load_on(steps, lower) >= steps[upper].carton.weight + load_on(steps, upper)
+
+  if upper < steps.size - 1 { weight_is_passed_down(steps[..steps.size - 1], lower, upper) }
 }

@@ -3,15 +3,28 @@
 
 import ./freight { Grams, Pallet, Space, Step }
 import ./rules
-import ./support { is_supported }
+import ./support { find_bearers, is_supported }
 
-pub type Refusal = not_this_carton | over_a_limit | out_of_order | blocked | poorly_supported
+pub type Refusal =
+  | not_this_carton
+  | over_a_limit
+  | out_of_order
+  | blocked
+  | poorly_supported
+  | would_crush
 
-pub type Stack { pub readonly pallet: Pallet, pub readonly steps: List<Step>, weight: Grams }
+pub type Stack {
+  pub readonly pallet: Pallet,
+  pub readonly steps: List<Step>,
+  weight: Grams,
+  loads: List<Grams>,  // What each carton bears.
+}
   claim rules.is_sound(@pallet, @steps)
   claim @weight == @steps.sum(step => step.carton.weight)
+  claim @loads.size == @steps.size
+    and every at, load in @loads { load == rules.load_on(@steps, at) }
 
-pub fn Stack.new(pallet: Pallet) -> Stack { Stack { pallet, steps: [], weight: 0 } }
+pub fn Stack.new(pallet: Pallet) -> Stack { Stack { pallet, steps: [], weight: 0, loads: [] } }
 
 // Takes the step, or else says why it can't be taken.
 pub fn Stack.add(edit self, step: Step) -> Refusal? {
@@ -19,12 +32,22 @@ pub fn Stack.add(edit self, step: Step) -> Refusal? {
   claim @steps == if result is none { old @steps + [step] } else { old @steps }
 
   Step { carton, space, .. } = step
-  if carton.weight <= 0 or not carton.can_take(space.shape) { return :not_this_carton }
+  if not carton.is_measured() or not carton.can_take(space.shape) { return :not_this_carton }
   if carton.weight > @spare_weight() or not @pallet.contains(space) { return :over_a_limit }
   if @steps.last() is some(last) and last.carton.stop < carton.stop { return :out_of_order }
   if is_blocked(@steps, space) { return :blocked }
   if not is_supported(@steps, space) { return :poorly_supported }
 
+  bearers = find_bearers(@steps, space)
+  for at, bears in bearers {
+    if bears and carton.weight > @steps[at].carton.crush_limit - @loads[at] { return :would_crush }
+  }
+
+  for at, bears in bearers {
+    if bears { @loads[at] += carton.weight }
+  }
+
+  @loads.push(0)
   @steps.push(step)
   @weight += carton.weight
   none

@@ -91,3 +91,31 @@ test "a carton can't stand on the overhang of another, which would tip" {
   expect stack.put(carton(100, 100, 100), 400, 0, 800) == :poorly_supported
   expect stack.put(carton(100, 100, 100), 300, 0, 800) is none
 }
+
+test "a carton bears up to its limit, counting all the layers above it" {
+  slab = carton(400, 400, 100)
+  var stack = Stack(euro)
+  expect stack.put(Carton { ..slab, crush_limit: 25_000 }, 0, 0, 0) is none
+  expect stack.put(slab, 0, 0, 100) is none
+  expect stack.put(slab, 0, 0, 200) is none
+  expect stack.put(Carton { ..slab, weight: 5001 }, 0, 0, 300) == :would_crush
+  expect stack.put(Carton { ..slab, weight: 5000 }, 0, 0, 300) is none
+  expect stack.loads == [25_000, 15_000, 5000, 0]
+}
+
+test "a carton that can bear nothing isn't even overlapped at its edge" {
+  var stack = Stack(euro)
+  expect stack.put(cube, 0, 0, 0) is none
+  expect stack.put(Carton { ..cube, crush_limit: 0 }, 400, 0, 0) is none
+  expect stack.put(cube, 1, 0, 400) == :would_crush
+  expect stack.put(cube, 0, 0, 400) is none
+}
+
+test "each end of a bridge bears all of it, and what's under both ends bears it once" {
+  var stack = Stack(euro)
+  expect stack.put(carton(800, 400, 100), 0, 0, 0) is none
+  expect stack.put(cube, 0, 0, 100) is none
+  expect stack.put(cube, 400, 0, 100) is none
+  expect stack.put(carton(800, 400, 100), 0, 0, 500) is none
+  expect stack.loads == [30_000, 10_000, 10_000, 0]
+}

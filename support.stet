@@ -1,4 +1,5 @@
-// Decides whether the cartons on a pallet would hold up another one.
+// Decides whether the cartons on a pallet would hold up another one, and which of them would bear
+// it.
 
 import ./freight { Space, Step }
 import ./rules
@@ -43,4 +44,29 @@ fn solid_height(steps: [Step], x: Int, y: Int) -> Int {
   }
 
   height
+}
+
+// Says for each carton whether it would bear one in this space, directly or through others.
+pub fn find_bearers(below: [Step], space: Space) -> List<Bool> {
+  claim result.size == below.size
+  claim every at, bears in result { bears == rules.presses_on(below, space, at) }
+
+  // A carton only rests on earlier ones, so one pass backward follows the weight all the way down.
+  var bearers = List.filled(below.size, false), found = List<Size>()
+  for at, step in reverse below {
+    invariant bearers.size == below.size
+    invariant every i, bears in bearers { bears == (i >= at and rules.presses_on(below, space, i)) }
+    invariant every i, bears in bearers {
+      if bears { found.has(i) }
+    }
+
+    invariant every i in found { i < below.size and bearers[i] }
+
+    if space.rests_on(step.space) or found.any(i => below[i].space.rests_on(step.space)) {
+      bearers[at] = true
+      found.push(at)
+    }
+  }
+
+  bearers
 }
