@@ -42,6 +42,9 @@ pub fn Carton.is_measured(self) -> Bool {
   @length > 0 and @width > 0 and @height > 0 and @weight > 0 and @crush_limit >= 0
 }
 
+// This can overflow for a carton that's too large for any pallet.
+pub fn Carton.volume(self) -> Int { @length * @width * @height }
+
 // Whether the carton may be turned to have this shape.
 pub fn Carton.can_take(self, shape: Shape) -> Bool {
   if shape.height == @height and shape.has_base(@length, @width) { return true }

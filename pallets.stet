@@ -1,1 +1,84 @@
-// Plans how to stack an order's cartons on pallets.
+// Plans how to stack an order's cartons on pallets. Lengths are in millimeters, and weights are in
+// grams.
+
+import ./freight { Carton, Pallet, Reason, Step }
+import ./rules
+import ./search
+import ./stack { Stack }
+
+// `index` is the carton's position in the order.
+pub data LeftOff { index: Size, reason: Reason }
+
+pub data Plan {
+  pallets: List<List<Step>>,  // Each pallet's building sequence.
+  left_off: List<LeftOff>,
+}
+
+// Uses as many pallets of this kind as it takes. The same order always gets the same plan.
+export fn plan(pallet: Pallet, cartons: [Carton]) -> Plan {
+  // Each pallet can be built as it's written, from this order's cartons.
+  claim every steps in result.pallets {
+    steps.size > 0 and rules.is_sound(pallet, steps) and rules.match_the_order(steps, cartons)
+  }
+
+  // Each carton is listed exactly once.
+  claim every index in 0..cartons.size {
+    rules.times_placed(result.pallets, index) + result.left_off.count(left => left.index == index)
+      == 1
+  }
+
+  // A carton is only left off if it couldn't go on an empty pallet, and the reason is true.
+  claim every left in result.left_off {
+    left.index < cartons.size
+      and rules.reason_to_leave_off(pallet, cartons[left.index]) == left.reason
+  }
+
+  var waiting = List<Size>(), left_off = List<LeftOff>()
+  for index, carton in cartons {
+    invariant every i: Int { waiting.count(other => other == i) <= Int(i < index) }
+    invariant every i in 0..cartons.size {
+      waiting.count(other => other == i) + left_off.count(left => left.index == i) == Int(i < index)
+    }
+
+    match pallet.reason_to_leave_off(carton) {
+      some(reason) => left_off.push(LeftOff { index, reason })
+      none => waiting.push(index)
+    }
+  }
+
+  waiting.sort_with((a, b) => search.loading_order(cartons[a], cartons[b]))
+
+  var pallets = List<List<Step>>()
+  while not waiting.is_empty() {
+    invariant every i: Int { waiting.count(other => other == i) <= 1 }
+    invariant every i in 0..cartons.size {
+      rules.times_placed(pallets, i)
+          + waiting.count(other => other == i)
+          + left_off.count(left => left.index == i)
+        == 1
+    }
+
+    stack = search.fill_pallet(pallet, cartons, waiting)
+    if stack.steps.is_empty() {
+      panic("an empty pallet takes any carton that wasn't left off")
+    }
+
+    remove_placed(edit waiting, stack)
+    pallets.push(stack.steps)
+  }
+
+  Plan { pallets, left_off }
+}
+
+fn remove_placed(edit waiting: List<Size>, stack: Stack) {
+  proved require every step in stack.steps { waiting.has(step.index) }
+  proved require every i: Int { waiting.count(index => index == i) <= 1 }
+  claim every index in waiting { (old waiting).has(index) }
+  claim every i: Int {
+    waiting.count(index => index == i) + stack.steps.count(step => step.index == i)
+      == (old waiting).count(index => index == i)
+  }
+
+  placed = Set.of(stack.steps.map(step => step.index))
+  waiting.retain(index => not placed.has(index))
+}

@@ -29,6 +29,21 @@ pub spec fn reason_to_leave_off(pallet: Pallet, carton: Carton) -> Reason? {
   }
 }
 
+pub spec fn times_placed(pallets: [List<Step>], index: Int) -> Int {
+  pallets.sum(steps => steps.count(step => step.index == index))
+}
+
+// Each step describes its carton as the order does.
+pub spec fn match_the_order(steps: [Step], cartons: [Carton]) -> Bool {
+  every step in steps {
+    step.index < cartons.size and step.carton == cartons[step.index]
+  }
+}
+
+pub spec fn draws_from(steps: [Step], cartons: [Carton], waiting: [Size]) -> Bool {
+  match_the_order(steps, cartons) and every step in steps { waiting.has(step.index) }
+}
+
 // Everything that has to be true of one pallet's building sequence.
 pub spec fn is_sound(pallet: Pallet, steps: [Step]) -> Bool {
   keeps_limits(pallet, steps)

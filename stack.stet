@@ -11,6 +11,7 @@ pub type Refusal =
   | out_of_order
   | blocked
   | poorly_supported
+  | already_on
   | would_crush
 
 pub type Stack {
@@ -20,6 +21,7 @@ pub type Stack {
   loads: List<Grams>,  // What each carton bears.
 }
   claim rules.is_sound(@pallet, @steps)
+  claim every step in @steps { @steps.count(other => other.index == step.index) == 1 }
   claim @weight == @steps.sum(step => step.carton.weight)
   claim @loads.size == @steps.size
     and every at, load in @loads { load == rules.load_on(@steps, at) }
@@ -37,6 +39,7 @@ pub fn Stack.add(edit self, step: Step) -> Refusal? {
   if @steps.last() is some(last) and last.carton.stop < carton.stop { return :out_of_order }
   if is_blocked(@steps, space) { return :blocked }
   if not is_supported(@steps, space) { return :poorly_supported }
+  if @steps.any(other => other.index == step.index) { return :already_on }
 
   bearers = find_bearers(@steps, space)
   for at, bears in bearers {

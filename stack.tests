@@ -119,3 +119,10 @@ test "each end of a bridge bears all of it, and what's under both ends bears it 
   expect stack.put(carton(800, 400, 100), 0, 0, 500) is none
   expect stack.loads == [30_000, 10_000, 10_000, 0]
 }
+
+test "a carton can't go on twice" {
+  var stack = Stack(euro)
+  expect stack.put(cube, 0, 0, 0) is none
+  first = stack.steps[0]
+  expect stack.add(Step { ..first, space: Space { ..first.space, x: 400 } }) == :already_on
+}

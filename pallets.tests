@@ -1,0 +1,55 @@
+import ./samples { carton, euro, upright }
+
+// The order's indexes, in the sequence that each pallet is built.
+fn Plan.sequences(self) -> List<List<Size>> { @pallets.map(steps => steps.map(step => step.index)) }
+
+fn Plan.counts(self) -> List<Int> { @pallets.map(steps => steps.size) }
+
+// This covers the whole deck, and can't be stood on its edge.
+const slab = upright(1200, 800, 300)
+
+test "an empty order needs no pallets" {
+  expect plan(euro, []) == Plan { pallets: [], left_off: [] }
+}
+
+test "cartons that tile a pallet fill it, and one more starts another" {
+  expect plan(euro, List.filled(30, upright(400, 400, 300))).counts() == [30]
+  expect plan(euro, List.filled(31, upright(400, 400, 300))).counts() == [30, 1]
+}
+
+test "the weight limit starts another pallet" {
+  heavy = Carton { ..carton(200, 200, 200), weight: 100_000 }
+  expect plan(euro, List.filled(6, heavy)).counts() == [5, 1]
+}
+
+test "the crush limit counts every layer above" {
+  expect plan(euro, List.filled(5, Carton { ..slab, crush_limit: 20_000 })).counts() == [3, 2]
+}
+
+test "the last stop goes at the bottom" {
+  order = [Carton { ..slab, stop: 2 }, Carton { ..slab, stop: 1 }, Carton { ..slab, stop: 3 }]
+  expect plan(euro, order).sequences() == [[2, 0, 1]]
+}
+
+test "a fragile carton rides on top for an earlier stop, but needs its own pallet for a later one" {
+  fragile = Carton { ..slab, crush_limit: 0 }
+  expect plan(euro, [fragile, Carton { ..slab, stop: 2 }]).sequences() == [[1, 0]]
+  expect plan(euro, [Carton { ..fragile, stop: 2 }, slab]).counts() == [1, 1]
+}
+
+test "a carton is tipped to fit, unless it must stay upright" {
+  result = plan(euro, [upright(1400, 100, 100), carton(1400, 100, 100)])
+  expect result.left_off == [LeftOff { index: 0, reason: :only_fits_tipped }]
+  expect result.sequences() == [[1]]
+  expect result.pallets[0][0].space.shape.height == 1400
+}
+
+test "the largest numbers don't overflow" {
+  (most, side) = (Int.max_value(), 1_000_000)
+  pallet = Pallet { length: side, width: side, max_height: side, max_weight: most }
+  huge = Carton { ..carton(side, side, side / 2), weight: most / 2, crush_limit: most, stop: most }
+  order = [huge, Carton { ..huge, stop: Int.min_value() }, Carton { ..huge, weight: most }]
+  result = plan(pallet, order + [carton(most, most, most)])
+  expect result.counts().sorted() == [1, 2]
+  expect result.left_off == [LeftOff { index: 3, reason: :too_large }]
+}
