@@ -4,7 +4,7 @@
 import ./rules
 
 // A kilometer. With this bound, the volume of a pallet's load fits in an Int.
-pub const longest_side = 1_000_000
+export const longest_side = 1_000_000
 
 pub type Span = Int where 1 <= it <= longest_side
 pub type Offset = Int where 0 <= it <= longest_side

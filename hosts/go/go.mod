@@ -1,0 +1,3 @@
+module pallets
+
+go 1.22

@@ -1,0 +1,2 @@
+#include "built/pallets_rt.c"
+#include "built/pallets_try.c"
