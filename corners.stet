@@ -3,24 +3,45 @@
 
 import ./freight { Offset, Pallet, Shape, Space, Step }
 
-// A point that's open to the sky, and how far it is from there to a taller carton or the edge.
-pub data Corner { x: Offset, y: Offset, z: Offset, room_x: Int, room_y: Int }
+// A point that's open to the sky.
+pub data Corner {
+  x: Offset,
+  y: Offset,
+  z: Offset,
+
+  // How far it is to a taller carton or the pallet's edge.
+  room_x: Offset,
+  room_y: Offset,
+
+  // How far it is to the last support at this height.
+  ledge_x: Offset,
+  ledge_y: Offset,
+
+  // This comes down as the stack refuses cartons here that would crush something.
+  max_weight: Int,
+}
 
 // The lowest corners come first.
 pub type Corners { pallet: Pallet, pub readonly open: List<Corner> }
 
 pub fn Corners.new(pallet: Pallet) -> Corners {
-  Corners {
-    pallet,
-    open: [Corner { x: 0, y: 0, z: 0, room_x: pallet.length, room_y: pallet.width }],
-  }
+  var corners = Corners { pallet, open: [] }
+  corners.add([], 0, 0)
+  corners
 }
 
 // A quick test, which rules out most corners before the stack has to look at its cartons.
-pub fn Corners.has_room(self, corner: Corner, shape: Shape) -> Bool {
+pub fn Corners.may_take(self, corner: Corner, shape: Shape, weight: Int) -> Bool {
   shape.length <= corner.room_x
     and shape.width <= corner.room_y
+    and 3 * shape.length <= 4 * corner.ledge_x
+    and 3 * shape.width <= 4 * corner.ledge_y
     and corner.z + shape.height <= @pallet.max_height
+    and weight <= corner.max_weight
+}
+
+pub fn Corners.note_too_heavy(edit self, at: Size, weight: Int) {
+  @open[at].max_weight = weight - 1
 }
 
 // Brings the corners up to date, once the last of these steps has been taken.
@@ -28,7 +49,7 @@ pub fn Corners.update(edit self, steps: [Step]) {
   placed = steps[steps.size - 1].space
   covered = @open.filter(corner => placed.covers(corner.x, corner.y))
   @open.retain(corner => not placed.covers(corner.x, corner.y))
-  for edit corner in @open { corner.stop_at(placed) }
+  for edit corner in @open { corner.allow_for(placed) }
 
   @add(steps, placed.x, placed.y)
   for corner in covered {
@@ -46,24 +67,46 @@ fn Corners.add(edit self, steps: [Step], x: Int, y: Int) {
   if x >= @pallet.length or y >= @pallet.width { return }
   if @open.any(corner => corner.x == x and corner.y == y) { return }
 
-  z = if steps.last_where(step => step.space.covers(x, y)) is some(step) {
-    step.space.top()
-  } else {
-    0
+  (room_x, room_y) = (@pallet.length - x, @pallet.width - y)
+  var corner = Corner {
+    x,
+    y,
+    z: 0,
+    room_x,
+    room_y,
+    ledge_x: room_x,
+    ledge_y: room_y,
+    max_weight: @pallet.max_weight,
   }
 
-  var corner = Corner { x, y, z, room_x: @pallet.length - x, room_y: @pallet.width - y }
-  for step in steps { corner.stop_at(step.space) }
+  if steps.last_where(step => step.space.covers(x, y)) is some(under) {
+    corner = Corner {
+      ..corner,
+      z: under.space.top(),
+      ledge_x: 0,
+      ledge_y: 0,
+      max_weight: under.carton.crush_limit,
+    }
+  }
+
+  for step in steps { corner.allow_for(step.space) }
 
   at = @open.partition_point(other => (other.z, other.x, other.y) < (corner.z, corner.x, corner.y))
   @open.insert(at, corner)
 }
 
-// Shortens the corner's room, if this carton stands in the way.
-fn Corner.stop_at(edit self, other: Space) {
-  if other.top() <= @z { return }
-  if other.x > @x and other.covers(other.x, @y) { @room_x = min(@room_x, other.x - @x) }
-  if other.y > @y and other.covers(@x, other.y) { @room_y = min(@room_y, other.y - @y) }
+// A taller carton shortens the corner's room, and one that's level with it lengthens its ledge.
+fn Corner.allow_for(edit self, other: Space) {
+  if other.top() < @z or other.end_x() <= @x or other.end_y() <= @y { return }
+
+  is_level = other.top() == @z
+  if other.y <= @y and other.x < @x + @room_x {
+    if is_level { @ledge_x = max(@ledge_x, other.end_x() - @x) } else { @room_x = other.x - @x }
+  }
+
+  if other.x <= @x and other.y < @y + @room_y {
+    if is_level { @ledge_y = max(@ledge_y, other.end_y() - @y) } else { @room_y = other.y - @y }
+  }
 }
 
 // How far a point can slide toward x = 0 before it meets a taller carton.

@@ -29,11 +29,29 @@ test "there's no corner at the pallet's edge" {
 
 test "a carton that sticks out makes a corner with the edge, and takes room from another" {
   corners = corners_after([block(0, 0, 0, 400, 300), block(0, 300, 0, 600, 300)])
-  expect corners.open.has(Corner { x: 600, y: 0, z: 0, room_x: 600, room_y: 800 })
-  expect corners.open.has(Corner { x: 400, y: 0, z: 0, room_x: 800, room_y: 300 })
+  rooms = corners.open.map(corner => [corner.x, corner.y, corner.z, corner.room_x, corner.room_y])
+  expect rooms.has([600, 0, 0, 600, 800])
+  expect rooms.has([400, 0, 0, 800, 300])
 }
 
 test "a corner that's covered by an overhang moves out past it" {
   corners = corners_after([block(0, 0, 0, 400, 800), block(0, 0, 100, 450, 800)])
   expect corners.points() == [(450, 0, 0), (0, 0, 200)]
+}
+
+test "a corner takes a longer carton once there's a second support, level with the first" {
+  first = block(0, 0, 0, 400, 800)
+  long = Shape { length: 900, width: 800, height: 100 }
+  alone = corners_after([first])
+  expect not alone.open.any(corner => alone.may_take(corner, long, 1))
+  paired = corners_after([first, block(400, 0, 0, 400, 800)])
+  expect paired.open.count(corner => paired.may_take(corner, long, 1)) == 1
+}
+
+test "a corner isn't tried again with a weight that it couldn't bear" {
+  var corners = corners_after([block(0, 0, 0, 1200, 800)])
+  shape = Shape { length: 100, width: 100, height: 100 }
+  corners.note_too_heavy(0, 5000)
+  expect not corners.may_take(corners.open[0], shape, 5000)
+  expect corners.may_take(corners.open[0], shape, 4999)
 }

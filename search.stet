@@ -12,7 +12,7 @@ pub fn fill_pallet(pallet: Pallet, cartons: [Carton], waiting: [Size]) -> Stack 
   var stack = Stack(pallet), corners = Corners(pallet)
   for index in waiting {
     carton = cartons[index]
-    if place(edit stack, corners, index, carton, pallet.shapes_for(carton)) {
+    if place(edit stack, edit corners, index, carton, pallet.shapes_for(carton)) {
       corners.update(stack.steps)
     }
   }
@@ -23,16 +23,20 @@ pub fn fill_pallet(pallet: Pallet, cartons: [Carton], waiting: [Size]) -> Stack 
 // Puts a carton at the first corner that will take it, and says whether there was one.
 fn place(
   edit stack: Stack,
-  corners: Corners,
+  edit corners: Corners,
   index: Size,
   carton: Carton,
   shapes: [Shape],
 ) -> Bool {
-  for corner in corners.open {
+  if carton.weight > stack.spare_weight() { return false }
+
+  for at in 0..corners.open.size {
     for shape in shapes {
-      if not corners.has_room(corner, shape) { continue }
+      corner = corners.open[at]
+      if not corners.may_take(corner, shape, carton.weight) { continue }
       space = Space { x: corner.x, y: corner.y, z: corner.z, shape }
-      if stack.add(Step { index, carton, space }) is none { return true }
+      refusal = stack.add(Step { index, carton, space }) else return true
+      if refusal is :would_crush { corners.note_too_heavy(at, carton.weight) }
     }
   }
 

@@ -78,8 +78,8 @@ func TestLargeOrders(t *testing.T) {
 	for _, m := range []mix{
 		{"several trucks", 10_000, 100, 30, 200, 500, 10},
 		{"all different", 10_000, 10_000, 30, 150, 600, 1},
-		{"small parcels", 1000, 20, 5, 40, 120, 5},
-		{"small and all different", 1000, 1000, 5, 40, 120, 1},
+		{"small parcels", 5000, 20, 5, 40, 120, 5},
+		{"small and all different", 5000, 5000, 5, 40, 120, 1},
 	} {
 		t.Run(m.name, func(t *testing.T) { planAndAudit(t, m, 1) })
 	}
