@@ -23,3 +23,5 @@
 ## Other rules
 - Cartons are lowered straight down, so the space under an overhang stays empty.
 - Only cartons whose tops are at exactly the same height share in supporting another.
+- The search stops as soon as all the remaining cartons fit, and otherwise after a fixed amount of
+  work for each pallet. It doesn't promise the fewest pallets.

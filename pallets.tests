@@ -53,3 +53,24 @@ test "the largest numbers don't overflow" {
   expect result.counts().sorted() == [1, 2]
   expect result.left_off == [LeftOff { index: 3, reason: :too_large }]
 }
+
+test "a small strong carton goes under a large fragile one" {
+  fragile = Carton { ..upright(1200, 800, 900), crush_limit: 0 }
+  expect plan(euro, [fragile, slab]).sequences() == [[1, 0]]
+}
+
+test "cartons are turned so that they tile the deck" {
+  // Lengthwise, only 6 fit in a layer. Across, 8 do.
+  expect plan(euro, List.filled(40, upright(400, 300, 300))).counts() == [40]
+  expect plan(euro, List.filled(30, carton(500, 400, 240))).counts() == [30]
+}
+
+test "fragile cartons are shared out, to top off each pallet" {
+  fragile = Carton { ..upright(1200, 800, 250), crush_limit: 0 }
+  expect plan(euro, List.filled(12, slab) + List.filled(3, fragile)).counts() == [5, 5, 5]
+}
+
+test "a pallet takes more kinds of carton than take part in the search" {
+  order = List.filled_by(150, i => Carton { ..carton(200, 200, 200), weight: 1000 + i })
+  expect plan(euro, order).counts() == [150]
+}

@@ -1,49 +1,72 @@
-// Chooses which cartons go on the next pallet, and where.
+// Chooses which cartons go on the next pallet, and where, by trying many recipes.
 
-import ./corners { Corners }
-import ./freight { Carton, Pallet, Shape, Space, Step }
+import random
+import ./freight { Carton, Pallet }
+import ./packing { Packing }
+import ./recipe { Lot }
 import ./rules
 import ./stack { Stack }
 
-// Fills one pallet from the cartons whose indexes are waiting, in that order.
+// The search for each pallet stops at either of these. It counts work and not time, so that an
+// order gets the same plan on any machine.
+const most_attempts = 1000
+const most_work = 10_000_000
+
+// Only this many lots take part in the search. Any others fill the gaps in the best attempt.
+const most_lots = 100
+
+// Fills one pallet from the cartons whose indexes are waiting, which are in loading order.
 pub fn fill_pallet(pallet: Pallet, cartons: [Carton], waiting: [Size]) -> Stack {
   claim result.pallet == pallet and rules.draws_from(result.steps, cartons, waiting)
 
-  var stack = Stack(pallet), corners = Corners(pallet)
-  for index in waiting {
-    carton = cartons[index]
-    if place(edit stack, edit corners, index, carton, pallet.shapes_for(carton)) {
-      corners.update(stack.steps)
+  lots = recipe.lots_of(cartons, waiting)
+  searched = lots.first_items(most_lots)
+  starts = recipe.obvious(pallet, searched)
+
+  var rng = random.new(1), work = 0
+  var best = Packing(pallet), best_lots = List<Lot>(), best_worth = 0.0
+  for attempt in 0..most_attempts {
+    var tried = if attempt < starts.size { starts[attempt] } else { best_lots }
+    if attempt >= starts.size {
+      for _ in 0..=rng.below(3) { recipe.vary(edit tried, edit rng) }
     }
+
+    var packing = Packing(pallet)
+    packing.add_lots(tried, cartons, waiting)
+    work += packing.work
+
+    // Taking ties lets the search drift past changes that make no difference by themselves.
+    worth = worth_of(packing.stack)
+    if worth >= best_worth { (best, best_lots, best_worth) = (packing, tried, worth) }
+    if best.stack.steps.size == waiting.size or work >= most_work { break }
   }
 
-  stack
+  best.add_lots(lots[searched.size..], cartons, waiting)
+  best.stack
 }
 
-// Puts a carton at the first corner that will take it, and says whether there was one.
-fn place(
-  edit stack: Stack,
-  edit corners: Corners,
-  index: Size,
-  carton: Carton,
-  shapes: [Shape],
-) -> Bool {
-  if carton.weight > stack.spare_weight() { return false }
+// How much of the remaining work this pallet gets done.
+fn worth_of(stack: Stack) -> F64 { stack.steps.sum(step => share_of(stack.pallet, step.carton)) }
 
-  for at in 0..corners.open.size {
-    for shape in shapes {
-      corner = corners.open[at]
-      if not corners.may_take(corner, shape, carton.weight) { continue }
-      space = Space { x: corner.x, y: corner.y, z: corner.z, shape }
-      refusal = stack.add(Step { index, carton, space }) else return true
-      if refusal is :would_crush { corners.note_too_heavy(at, carton.weight) }
-    }
+// Its share of a pallet's volume and weight limits, as either may be what runs out. A fragile
+// carton also counts the air that it would leave above a pile of its own kind. Otherwise all the
+// fragile ones would be left to the end, and take a pallet for each layer.
+fn share_of(pallet: Pallet, carton: Carton) -> F64 {
+  tallest = if carton.must_stay_upright {
+    carton.height
+  } else {
+    max(carton.height, max(carton.length, carton.width))
   }
 
-  false
+  pile_height = F64(tallest) * (1.0 + F64(carton.crush_limit / carton.weight))
+  room = F64(pallet.length * pallet.width) * min(pile_height, F64(pallet.max_height))
+  F64(carton.volume()) / room + F64(carton.weight) / F64(pallet.max_weight)
 }
 
-// The last stop comes first, and then the largest cartons.
-pub fn loading_order(a: Carton, b: Carton) -> Bool {
-  if a.stop != b.stop { a.stop > b.stop } else { a.volume() > b.volume() }
+// The last stop comes first, and then the largest cartons. Identical cartons end up together.
+pub fn loading_order(a: Carton, b: Carton) -> Bool { sort_key(a) > sort_key(b) }
+
+fn sort_key(carton: Carton) -> (Int, Int, Int, Int, Int, Int, Bool) {
+  Carton { length, width, weight, crush_limit, stop, must_stay_upright, .. } = carton
+  (stop, carton.volume(), crush_limit, weight, length, width, must_stay_upright)
 }

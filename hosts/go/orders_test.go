@@ -40,8 +40,8 @@ func (m mix) order(seed int64) []Carton {
 	return cartons
 }
 
-// planAndAudit returns how many pallets the orders took, and how full those were on average.
-func planAndAudit(t *testing.T, m mix, orders int64) (pallets int, fill float64) {
+// planAndAudit returns how many pallets the orders took.
+func planAndAudit(t *testing.T, m mix, orders int64) (pallets int) {
 	var volume int64
 	var spent time.Duration
 	for seed := range orders {
@@ -57,31 +57,34 @@ func planAndAudit(t *testing.T, m mix, orders int64) (pallets int, fill float64)
 			volume += carton.Length * carton.Width * carton.Height
 		}
 	}
-	fill = float64(volume) / float64(int64(pallets)*euro.Length*euro.Width*euro.MaxHeight)
+	fill := float64(volume) / float64(int64(pallets)*euro.Length*euro.Width*euro.MaxHeight)
 	t.Logf("%d pallets, %.0f%% full, %v an order", pallets, 100*fill, spent/time.Duration(orders))
-	return pallets, fill
+	return pallets
 }
 
-func TestEverydayOrders(t *testing.T) {
-	for _, m := range []mix{
-		{"one product", 200, 1, 1, 200, 500, 10},
-		{"a few products", 200, 6, 1, 200, 500, 10},
-		{"a delivery round", 200, 12, 5, 200, 500, 10},
-		{"modular cartons", 200, 20, 5, 200, 600, 200},
-		{"all different", 200, 200, 5, 150, 600, 1},
+// Each count is what the search takes today, so that a change which packs worse is noticed.
+func TestOrdersAreSoundAndTight(t *testing.T) {
+	for _, test := range []struct {
+		mix
+		orders      int64
+		mostPallets int
+	}{
+		{mix{"one product", 200, 1, 1, 200, 500, 10}, 20, 266},
+		{mix{"a few products", 200, 6, 1, 200, 500, 10}, 20, 170},
+		{mix{"a delivery round", 200, 12, 5, 200, 500, 10}, 20, 159},
+		{mix{"modular cartons", 200, 20, 5, 200, 600, 200}, 20, 214},
+		{mix{"all different", 200, 200, 5, 150, 600, 1}, 20, 203},
+		{mix{"several trucks", 10_000, 100, 30, 200, 500, 10}, 1, 363},
+		{mix{"several trucks, all different", 10_000, 10_000, 30, 150, 600, 1}, 1, 457},
+		{mix{"small parcels", 5000, 20, 5, 40, 120, 5}, 1, 8},
+		{mix{"small parcels, all different", 5000, 5000, 5, 40, 120, 1}, 1, 5},
 	} {
-		t.Run(m.name, func(t *testing.T) { planAndAudit(t, m, 20) })
-	}
-}
-
-func TestLargeOrders(t *testing.T) {
-	for _, m := range []mix{
-		{"several trucks", 10_000, 100, 30, 200, 500, 10},
-		{"all different", 10_000, 10_000, 30, 150, 600, 1},
-		{"small parcels", 5000, 20, 5, 40, 120, 5},
-		{"small and all different", 5000, 5000, 5, 40, 120, 1},
-	} {
-		t.Run(m.name, func(t *testing.T) { planAndAudit(t, m, 1) })
+		t.Run(test.name, func(t *testing.T) {
+			t.Parallel()
+			if pallets := planAndAudit(t, test.mix, test.orders); pallets > test.mostPallets {
+				t.Errorf("took %d pallets, and used to take %d", pallets, test.mostPallets)
+			}
+		})
 	}
 }
 

@@ -1,0 +1,89 @@
+// Follows a recipe, to make one attempt at a pallet.
+
+import ./corners { Corner, Corners }
+import ./freight { Carton, Pallet, Shape, Space, Step }
+import ./recipe { Aim, Lot }
+import ./rules
+import ./stack { Stack }
+
+pub type Packing {
+  pub readonly stack: Stack,
+  corners: Corners,
+  pub readonly work: Int,  // Roughly how many corners and cartons have been looked at.
+}
+
+// A way to set a carton down. Lower costs are tried first.
+type Choice { corner: Size, shape: Shape, cost: (Bool, Int) }
+
+pub fn Packing.new(pallet: Pallet) -> Packing {
+  Packing { stack: Stack(pallet), corners: Corners(pallet), work: 0 }
+}
+
+// Adds as many of each lot's cartons as there's a place for.
+pub fn Packing.add_lots(edit self, lots: [Lot], cartons: [Carton], waiting: [Size]) {
+  claim @stack.pallet == old @stack.pallet
+  claim if rules.draws_from(old @stack.steps, cartons, waiting) {
+    rules.draws_from(@stack.steps, cartons, waiting)
+  }
+
+  for lot in lots {
+    shapes = @stack.pallet.shapes_for(lot.carton)
+    for index in waiting[lot.first..lot.end] {
+      // If one doesn't fit, nor will the next, since they're identical.
+      if not @place(index, cartons[index], lot, shapes) { break }
+    }
+  }
+}
+
+// Puts a carton in the best place that the stack accepts, and says whether there was one.
+fn Packing.place(edit self, index: Size, carton: Carton, lot: Lot, shapes: [Shape]) -> Bool {
+  if carton.weight > @stack.spare_weight() { return false }
+
+  @work += @corners.open.size * shapes.size
+  var choices = list_choices(@corners, lot, shapes)
+  while choices.find_min_by(choice => choice.cost) is some(best) {
+    choice = choices.remove(best)
+    corner = @corners.open[choice.corner]
+    if not @corners.may_take(corner, choice.shape, carton.weight) { continue }
+
+    @work += 4 * @stack.steps.size + choices.size
+    space = Space { x: corner.x, y: corner.y, z: corner.z, shape: choice.shape }
+    match @stack.add(Step { index, carton, space }) {
+      none => {
+        @corners.update(@stack.steps)
+        return true
+      }
+      some(:would_crush) => @corners.note_too_heavy(choice.corner, carton.weight)
+      some(_) => {}
+    }
+  }
+
+  false
+}
+
+// Among equal costs, the lower corner comes first, and then the lot's own turn.
+fn list_choices(corners: Corners, lot: Lot, shapes: [Shape]) -> List<Choice> {
+  var choices = List<Choice>()
+  turned = List.filled_by(shapes.size, i => shapes[(lot.turn + i) % shapes.size])
+  for at, corner in corners.open {
+    for rank, shape in turned {
+      if not corners.may_take(corner, shape, lot.carton.weight) { continue }
+      cost = (lot.keeps_turn and rank > 0, cost_of(lot.aim, corner, shape))
+      choices.push(Choice { corner: at, shape, cost })
+    }
+  }
+
+  choices
+}
+
+fn cost_of(aim: Aim, corner: Corner, shape: Shape) -> Int {
+  match aim {
+    :lowest => corner.z
+    :nearest_end => corner.x
+    :snuggest => {
+      spare_x = min(corner.room_x, corner.ledge_x) - shape.length
+      spare_y = min(corner.room_y, corner.ledge_y) - shape.width
+      spare_x.abs() + spare_y.abs()
+    }
+  }
+}

@@ -1,0 +1,103 @@
+// A recipe says in which order to try the waiting cartons, and how to turn and place them. The
+// search tries a few obvious recipes, and then small changes to the best so far.
+
+import random { Rng }
+import ./freight { Carton, Pallet, Shape }
+
+// Identical cartons, at first..end in the list of those that are waiting.
+pub data Lot {
+  carton: Carton,
+  first: Size,
+  end: Size,
+  turn: Size = 0,  // Which of its shapes to try first, counting around if it has fewer than six.
+  keeps_turn: Bool = false,  // Whether to try that shape at every corner, before any other shape.
+  aim: Aim = :lowest,
+}
+
+// Which corner to prefer.
+pub type Aim = lowest | nearest_end | snuggest
+
+// Which cartons of a stop go first.
+pub type Priority = largest | widest | strongest | tallest
+
+// Groups neighbors in the list that are identical.
+pub fn lots_of(cartons: [Carton], waiting: [Size]) -> List<Lot> {
+  var lots = List<Lot>()
+  for at, index in waiting {
+    if edit lots.last() is some(lot) and lot.carton == cartons[index] {
+      lot.end = at + 1
+    } else {
+      lots.push(Lot { carton: cartons[index], first: at, end: at + 1 })
+    }
+  }
+
+  lots
+}
+
+// The first of these builds low, with cartons the right way up where they fit.
+pub fn obvious(pallet: Pallet, lots: [Lot]) -> List<List<Lot>> {
+  tiled = lots.map(lot => Lot { ..lot, turn: best_turn(pallet, lot.carton), keeps_turn: true })
+  var recipes = List<List<Lot>>()
+  for priority in Priority.all {
+    for aim in Aim.all { recipes.push(arrange(lots, priority, aim)) }
+    recipes.push(arrange(tiled, priority, :lowest))
+  }
+
+  recipes
+}
+
+fn arrange(lots: [Lot], priority: Priority, aim: Aim) -> List<Lot> {
+  // ~ reverses the order as - would, but can't overflow.
+  lots.sorted_by(lot => (~lot.carton.stop, -priority.of(lot.carton))).map(lot => Lot { ..lot, aim })
+}
+
+// The turn that would fit the most of this carton on a pallet, in a plain grid.
+fn best_turn(pallet: Pallet, carton: Carton) -> Size {
+  pallet.shapes_for(carton).find_max_by(shape => count_in_grid(pallet, carton, shape))
+    else panic("a carton that fits no way was left off")
+}
+
+fn count_in_grid(pallet: Pallet, carton: Carton, shape: Shape) -> Int {
+  upper_layers = min(pallet.max_height / shape.height - 1, carton.crush_limit / carton.weight)
+  (pallet.length / shape.length) * (pallet.width / shape.width) * (1 + upper_layers)
+}
+
+fn Priority.of(self, carton: Carton) -> Int {
+  match self {
+    :largest => carton.volume()
+    :widest => carton.length * carton.width
+    :strongest => carton.crush_limit
+    :tallest => carton.height
+  }
+}
+
+// Makes one random change, which keeps the stops in order.
+pub fn vary(edit lots: List<Lot>, edit rng: Rng) {
+  at = rng.below(lots.size)
+  match rng.below(8) {
+    0..=2 => {
+      lots[at].turn = rng.below(6)
+      lots[at].keeps_turn = rng.chance(0.5)
+    }
+    3 => lots[at].aim = Aim.all[rng.below(Aim.all.size)]
+    4 => split(edit lots, at, edit rng)
+    else => move_within_stop(edit lots, at, edit rng)
+  }
+}
+
+// Lets some of a lot's cartons be turned another way, or go on at another time.
+fn split(edit lots: List<Lot>, at: Size, edit rng: Rng) {
+  lot = lots[at]
+  if lot.end - lot.first < 2 { return }
+
+  middle = lot.first + 1 + rng.below(lot.end - lot.first - 1)
+  lots[at].end = middle
+  lots.insert(at + 1, Lot { ..lot, first: middle, turn: rng.below(6) })
+}
+
+fn move_within_stop(edit lots: List<Lot>, at: Size, edit rng: Rng) {
+  lot = lots.remove(at)
+  first = lots.partition_point(other => other.carton.stop > lot.carton.stop)
+  last = lots.partition_point(other => other.carton.stop >= lot.carton.stop)
+  lots.insert(first + rng.below(last - first + 1), lot)
+}
