@@ -74,3 +74,8 @@ test "a pallet takes more kinds of carton than take part in the search" {
   order = List.filled_by(150, i => Carton { ..carton(200, 200, 200), weight: 1000 + i })
   expect plan(euro, order).counts() == [150]
 }
+
+test "no numbers make it panic" (pallet: Pallet, cartons: List<Carton>) {
+  result = plan(pallet, cartons)
+  expect result.counts().sum() + result.left_off.size == cartons.size
+}
