@@ -33,6 +33,8 @@ export fn plan(pallet: Pallet, cartons: [Carton]) -> Plan {
       and rules.reason_to_leave_off(pallet, cartons[left.index]) == left.reason
   }
 
+  claim terminates
+
   var waiting = List<Size>(), left_off = List<LeftOff>()
   for index, carton in cartons {
     invariant every i: Int { waiting.count(other => other == i) <= Int(i < index) }
@@ -50,6 +52,7 @@ export fn plan(pallet: Pallet, cartons: [Carton]) -> Plan {
 
   var pallets = List<List<Step>>()
   while not waiting.is_empty() {
+    decreases waiting.size
     invariant every i: Int { waiting.count(other => other == i) <= 1 }
     invariant every i in 0..cartons.size {
       rules.times_placed(pallets, i)
@@ -73,6 +76,7 @@ export fn plan(pallet: Pallet, cartons: [Carton]) -> Plan {
 fn remove_placed(edit waiting: List<Size>, stack: Stack) {
   proved require every step in stack.steps { waiting.has(step.index) }
   proved require every i: Int { waiting.count(index => index == i) <= 1 }
+  claim if stack.steps.size > 0 { waiting.size < (old waiting).size }
   claim every index in waiting { (old waiting).has(index) }
   claim every i: Int {
     waiting.count(index => index == i) + stack.steps.count(step => step.index == i)
@@ -81,4 +85,15 @@ fn remove_placed(edit waiting: List<Size>, stack: Stack) {
 
   placed = Set.of(stack.steps.map(step => step.index))
   waiting.retain(index => not placed.has(index))
+
+  // Splitting the count this way keeps the proof's search short.
+  prove every i: Int { placed.has(i) == stack.steps.any(step => step.index == i) }
+  prove every i: Int {
+    stack.steps.count(step => step.index == i) == Int(placed.has(i))
+  }
+
+  prove every i: Int {
+    waiting.count(index => index == i)
+      == if placed.has(i) { 0 } else { (old waiting).count(index => index == i) }
+  }
 }
