@@ -25,3 +25,10 @@
 - Only cartons whose tops are at exactly the same height share in supporting another.
 - The search stops as soon as all the remaining cartons fit, and otherwise after a fixed amount of
   work for each pallet. It doesn't promise the fewest pallets.
+- Support is for a pallet that's standing still, with each carton's weight near its middle. Tall,
+  narrow piles are allowed, and the load isn't balanced across the deck, so it needs wrapping.
+- Reaching a carton means lifting it straight up. A later stop's freight may stand beside it.
+- A carton with a size or weight of zero or less, or a negative crush limit, is left off as badly
+  measured, and the rest of the order is still planned.
+- A pallet's length, width and height limit have to be from 1 mm to 1 km, and its weight limit can't
+  be negative. Otherwise the call is refused.

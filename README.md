@@ -1,4 +1,103 @@
 # Pallet stacking planner
 
 A library that tells a warehouse packer where each carton goes, so the stack stays supported,
-nothing gets crushed and deliveries come off in order. NOTES.md has the rules that it keeps.
+nothing gets crushed and deliveries come off in order. Give it a pallet's size and limits and a list
+of cartons. It returns a building sequence for each pallet, and a reason for any carton left off.
+It's written in Stet, and called from Go. Lengths are in millimeters, and weights are in grams.
+
+## Try it
+
+You need Stet, Go 1.22 or later, and a C compiler.
+
+```sh
+stet release --lib c pallets.stet -o hosts/go/built
+cd hosts/go
+go run ./cmd/packsheet < cmd/packsheet/testdata/order.json
+```
+
+That prints [the packer's steps and diagrams](hosts/go/cmd/packsheet/testdata/sheet.txt) for a
+made-up order. `go test ./...` there runs the Go tests.
+
+## Call it
+
+Build the library as above. Then add `require pallets v0.0.0` and
+`replace pallets => PATH/hosts/go` to your go.mod, where PATH is this folder.
+
+```go
+package main
+
+import (
+	"fmt"
+	"log"
+
+	"pallets"
+)
+
+func main() {
+	euro := pallets.Pallet{Length: 1200, Width: 800, MaxHeight: 1500, MaxWeight: 500_000}
+	plan, err := pallets.Stack(euro, []pallets.Carton{
+		{Length: 600, Width: 400, Height: 300, Weight: 8000, CrushLimit: 0, Stop: 1, MustStayUpright: true},
+		{Length: 600, Width: 400, Height: 250, Weight: 20_000, CrushLimit: 90_000, Stop: 2},
+		{Length: 2400, Width: 200, Height: 200, Weight: 15_000, Stop: 1},
+	})
+	if err != nil {
+		log.Fatal(err)
+	}
+	for number, steps := range plan.Pallets {
+		for _, step := range steps {
+			fmt.Printf("pallet %d: carton %d at %d, %d, %d\n", number+1, step.Index, step.X, step.Y, step.Z)
+		}
+	}
+	for _, left := range plan.LeftOff {
+		fmt.Printf("carton %d is left off: %s\n", left.Index, left.Reason)
+	}
+}
+```
+
+Lower stops are delivered first, and a crush limit of 0 means that nothing goes on top. A pallet's
+limits leave out its own height and weight. [pallets.go](hosts/go/pallets.go) describes each field.
+
+## What's proved
+
+These hold for every plan that the library returns. [rules.stet](rules.stet) states them exactly.
+
+- Each carton is listed exactly once, and no pallet is empty. A carton is left off only if it's
+  badly measured, or too heavy or large for an empty pallet, and the reason given is true.
+- Each pallet's load is within its edges, height and weight limit. Cartons keep their sizes, and
+  those that must stay upright do.
+- No two cartons overlap, and each can be lowered straight into place.
+- A carton that's off the deck has at least three quarters of its base on cartons placed before it.
+  There's also unbroken freight down to the deck under the middle of each quarter of its base, so
+  overhangs can't add up to a staircase.
+- After every step, each carton is within its crush limit, counting the whole weight of every
+  carton that rests on it, directly or through others.
+- On each pallet the last stop's cartons go on first, and no later stop's carton is anywhere above
+  an earlier stop's.
+
+It's also proved that planning can't loop forever.
+
+## What's only tested
+
+- That the search never panics. Its indexes and sums are checked as it runs, and so is its putting
+  something on each new pallet. If a check failed, Go would get an error and no plan.
+- The Go wrapper, calls from several goroutines at once, and the diagrams.
+- That an order gets the same plan each time.
+- How tightly it packs. These are made-up orders, with one product in ten fragile, on pallets of
+  1200 × 800 × 1500. Each call uses one core.
+
+| Order | Volume filled | Time |
+|-|-|-|
+| 200 cartons, 12 products, 5 stops | 74% | 0.2 s |
+| 200 cartons, all different, 5 stops | 73% | 0.2 s |
+| 10,000 cartons, 100 products, 30 stops | 83% | 9 s |
+| 5,000 parcels of 4 to 12 cm, 5 stops | 22 to 35% | 0.3 to 1.3 s |
+
+It does worst when thousands of small, different cartons share a pallet: 20,000 of 1 to 5 cm take
+six minutes. A call can't be canceled.
+
+## How it works
+
+[stack.stet](stack.stet) refuses any step that breaks a rule, so the rest is free to guess.
+[corners.stet](corners.stet) tracks where a carton might go, and [packing.stet](packing.stet) tries
+cartons there, following a [recipe](recipe.stet). [search.stet](search.stet) tries up to 1,000
+recipes for each pallet, and keeps the best. NOTES.md has the open questions.
