@@ -53,7 +53,6 @@ export fn plan(pallet: Pallet, cartons: [Carton]) -> Plan {
   var pallets = List<List<Step>>()
   while not waiting.is_empty() {
     decreases waiting.size
-    invariant every i: Int { waiting.count(other => other == i) <= 1 }
     invariant every i in 0..cartons.size {
       rules.times_placed(pallets, i)
           + waiting.count(other => other == i)

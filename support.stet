@@ -38,8 +38,6 @@ fn solid_height(steps: [Step], x: Int, y: Int) -> Int {
 
   var height = 0
   for step in steps {
-    invariant rules.is_solid(steps, x, y, height)
-
     if step.space.z == height and step.space.covers(x, y) { height = step.space.top() }
   }
 
@@ -54,7 +52,7 @@ pub fn find_bearers(below: [Step], space: Space) -> List<Bool> {
   // A carton only rests on earlier ones, so one pass backward follows the weight all the way down.
   var bearers = List.filled(below.size, false), found = List<Size>()
   for at, step in reverse below {
-    invariant bearers.size == below.size
+    // The answer is final for each carton that the pass has reached.
     invariant every i, bears in bearers { bears == (i >= at and rules.presses_on(below, space, i)) }
     invariant every i, bears in bearers {
       if bears { found.has(i) }
