@@ -1,36 +1,33 @@
 package pallets
 
 import (
+	"cmp"
+	"errors"
 	"fmt"
+	"maps"
 	"slices"
 	"strings"
 	"testing"
 )
 
-// audit follows a plan as the packer would, and reports the first thing that's wrong. It's written
-// from SPEC.md, shares nothing with the library, and divides weight by the area in contact.
+// audit follows a plan as the packer would, and reports the first thing that's wrong. No proof
+// reaches Go, so it checks all that README.md promises of a plan. It shares nothing with the library.
 func audit(pallet Pallet, cartons []Carton, plan Plan) error {
 	listed := make([]int, len(cartons))
 	for _, left := range plan.LeftOff {
 		listed[left.Index]++
+		if want := reasonFor(pallet, cartons[left.Index]); want == "" {
+			return fmt.Errorf("carton %d: could have gone", left.Index)
+		} else if left.Reason != want {
+			return fmt.Errorf("carton %d: wrong reason %q", left.Index, left.Reason)
+		}
 	}
 	for number, steps := range plan.Pallets {
-		var weight int64
-		for at, step := range steps {
+		if err := auditPallet(pallet, cartons, steps); err != nil {
+			return fmt.Errorf("pallet %d: %w", number, err)
+		}
+		for _, step := range steps {
 			listed[step.Index]++
-			weight += cartons[step.Index].Weight
-			if problem := auditStep(pallet, cartons, steps[:at], step); problem != "" {
-				return fmt.Errorf("pallet %d, step %d: %s", number, at, problem)
-			}
-		}
-		if weight > pallet.MaxWeight {
-			return fmt.Errorf("pallet %d: too heavy", number)
-		}
-		for at, load := range loads(cartons, steps) {
-			// The margin is a thousandth of a gram, for the rounding of floats.
-			if load > float64(cartons[steps[at].Index].CrushLimit)+0.001 {
-				return fmt.Errorf("pallet %d, step %d: crushed", number, at)
-			}
 		}
 	}
 	for index, times := range listed {
@@ -41,8 +38,62 @@ func audit(pallet Pallet, cartons []Carton, plan Plan) error {
 	return nil
 }
 
+// reasonFor returns "" for a carton that could go on an empty pallet.
+func reasonFor(pallet Pallet, carton Carton) Reason {
+	sides := sorted(carton.Length, carton.Width, carton.Height)
+	room := sorted(pallet.Length, pallet.Width, pallet.MaxHeight)
+	fitsUpright := carton.Height <= pallet.MaxHeight &&
+		min(carton.Length, carton.Width) <= min(pallet.Length, pallet.Width) &&
+		max(carton.Length, carton.Width) <= max(pallet.Length, pallet.Width)
+	switch {
+	case !isMeasured(carton):
+		return BadMeasurements
+	case carton.Weight > pallet.MaxWeight:
+		return TooHeavy
+	case sides[0] > room[0] || sides[1] > room[1] || sides[2] > room[2]:
+		return TooLarge
+	case carton.MustStayUpright && !fitsUpright:
+		return OnlyFitsTipped
+	}
+	return ""
+}
+
+func isMeasured(carton Carton) bool {
+	return min(carton.Length, carton.Width, carton.Height, carton.Weight) > 0 && carton.CrushLimit >= 0
+}
+
+func auditPallet(pallet Pallet, cartons []Carton, steps []Step) error {
+	if len(steps) == 0 {
+		return errors.New("empty")
+	}
+	spare := pallet.MaxWeight // Counting down can't overflow.
+	for at, step := range steps {
+		if problem := auditStep(pallet, cartons, steps[:at], step); problem != "" {
+			return fmt.Errorf("step %d: %s", at, problem)
+		}
+		if spare -= cartons[step.Index].Weight; spare < 0 {
+			return errors.New("too heavy")
+		}
+	}
+	for at, load := range sharedLoads(cartons, steps) {
+		// The margin is a thousandth of a gram, for the rounding of floats.
+		if load > float64(cartons[steps[at].Index].CrushLimit)+0.001 {
+			return fmt.Errorf("step %d: crushed", at)
+		}
+	}
+	for at, load := range wholeLoads(cartons, steps) {
+		if load > cartons[steps[at].Index].CrushLimit {
+			return fmt.Errorf("step %d: can't bear the whole weight", at)
+		}
+	}
+	return nil
+}
+
 func auditStep(pallet Pallet, cartons []Carton, before []Step, step Step) string {
 	carton := cartons[step.Index]
+	if !isMeasured(carton) {
+		return "badly measured"
+	}
 	if sorted(step.Length, step.Width, step.Height) != sorted(carton.Length, carton.Width, carton.Height) {
 		return "wrong size"
 	}
@@ -61,13 +112,68 @@ func auditStep(pallet Pallet, cartons []Carton, before []Step, step Step) string
 			return "buries an earlier stop"
 		}
 	}
+	if len(before) > 0 && cartons[before[len(before)-1].Index].Stop < carton.Stop {
+		return "follows an earlier stop"
+	}
 	if step.Z > 0 && 4*supportedArea(before, step) < 3*step.Length*step.Width {
 		return "poorly supported"
+	}
+	for _, x := range quarterMiddles(step.X, step.Length) {
+		for _, y := range quarterMiddles(step.Y, step.Width) {
+			if !isSolid(before, x, y, step.Z) {
+				return "over a hollow"
+			}
+		}
 	}
 	return ""
 }
 
-func loads(cartons []Carton, steps []Step) []float64 {
+// quarterMiddles returns the millimeters that are a quarter of the way in from each end of a side.
+func quarterMiddles(start, size int64) [2]int64 {
+	return [2]int64{start + size/4, start + size - 1 - size/4}
+}
+
+// isSolid says whether there's unbroken freight at x and y, from the deck up to this height.
+func isSolid(steps []Step, x, y, height int64) bool {
+	var column []Step
+	for _, step := range steps {
+		if sharedArea(step, Step{X: x, Y: y, Length: 1, Width: 1}) > 0 {
+			column = append(column, step)
+		}
+	}
+	slices.SortFunc(column, func(a, b Step) int { return cmp.Compare(a.Z, b.Z) })
+	var top int64
+	for _, step := range column {
+		if step.Z > top {
+			break
+		}
+		top = step.Z + step.Height
+	}
+	return top >= height
+}
+
+// wholeLoads charges each carton's weight in full to every one that it rests on, directly or
+// through others. Loads only grow, so they're at their most on the finished pallet.
+func wholeLoads(cartons []Carton, steps []Step) []int64 {
+	borne := make([]int64, len(steps))
+	bearers := make([]map[int]bool, len(steps))
+	for upper, step := range steps {
+		bearers[upper] = map[int]bool{}
+		for lower := range upper {
+			if contactArea(step, steps[lower]) > 0 {
+				bearers[upper][lower] = true
+				maps.Copy(bearers[upper], bearers[lower])
+			}
+		}
+		for lower := range bearers[upper] {
+			borne[lower] += cartons[step.Index].Weight
+		}
+	}
+	return borne
+}
+
+// sharedLoads divides weight by the area in contact, which is nearer to what really happens.
+func sharedLoads(cartons []Carton, steps []Step) []float64 {
 	borne := make([]float64, len(steps))
 	for upper := len(steps) - 1; upper >= 0; upper-- {
 		weight := borne[upper] + float64(cartons[steps[upper].Index].Weight)
@@ -116,6 +222,8 @@ func TestAuditFindsEachFault(t *testing.T) {
 		"poorly supported": func(_ *Pallet, _ *Carton, top *Step) { top.X = 101 },
 		"crushed":          func(_ *Pallet, bottom *Carton, _ *Step) { bottom.CrushLimit-- },
 		"buries":           func(_ *Pallet, bottom *Carton, _ *Step) { bottom.Stop-- },
+		"badly measured":   func(_ *Pallet, bottom *Carton, _ *Step) { bottom.Weight = 0 },
+		"follows":          func(_ *Pallet, first *Carton, next *Step) { first.Stop, next.X, next.Z = -1, 400, 0 },
 		"listed":           func(_ *Pallet, _ *Carton, top *Step) { top.Index = 0 },
 	} {
 		carton := Carton{Length: 400, Width: 300, Height: 200, Weight: 10, CrushLimit: 10, MustStayUpright: true}
@@ -124,6 +232,29 @@ func TestAuditFindsEachFault(t *testing.T) {
 		spoil(&pallet, &cartons[0], &steps[1])
 		err := audit(pallet, cartons, Plan{Pallets: [][]Step{steps}})
 		if err == nil || !strings.Contains(err.Error(), fault) {
+			t.Errorf("%s: got %v", fault, err)
+		}
+	}
+}
+
+func TestAuditFindsFaultsInWholePlans(t *testing.T) {
+	slab := Carton{Length: 400, Width: 400, Height: 100, Weight: 10, CrushLimit: 100}
+	weak, long := slab, slab
+	weak.CrushLimit, long.Length = 9, 1501
+	at := func(index int, x, z int64) Step { return Step{index, x, 0, z, 400, 400, 100} }
+
+	for fault, test := range map[string]struct {
+		cartons []Carton
+		plan    Plan
+	}{
+		"over a hollow": {[]Carton{slab, slab, slab}, Plan{Pallets: [][]Step{{at(0, 0, 0), at(1, 80, 100), at(2, 160, 200)}}}},
+		"whole weight":  {[]Carton{slab, weak, slab}, Plan{Pallets: [][]Step{{at(0, 0, 0), at(1, 400, 0), at(2, 1, 100)}}}},
+		"empty":         {[]Carton{slab}, Plan{Pallets: [][]Step{{at(0, 0, 0)}, {}}}},
+		"listed 0":      {[]Carton{slab}, Plan{}},
+		"could have":    {[]Carton{slab}, Plan{LeftOff: []LeftOff{{0, TooLarge}}}},
+		"wrong reason":  {[]Carton{long}, Plan{LeftOff: []LeftOff{{0, OnlyFitsTipped}}}},
+	} {
+		if err := audit(euro, test.cartons, test.plan); err == nil || !strings.Contains(err.Error(), fault) {
 			t.Errorf("%s: got %v", fault, err)
 		}
 	}
