@@ -1,6 +1,7 @@
 package pallets
 
 import (
+	"math"
 	"math/rand"
 	"reflect"
 	"sync"
@@ -85,6 +86,60 @@ func TestOrdersAreSoundAndTight(t *testing.T) {
 				t.Errorf("took %d pallets, and used to take %d", pallets, test.mostPallets)
 			}
 		})
+	}
+}
+
+// oddOrder makes up a pallet and an order from a few small numbers, so that ties and exact fits are
+// common. It then scales them, since a number that's cut short on its way through C has to show.
+func oddOrder(seed int64) (Pallet, []Carton) {
+	random := rand.New(rand.NewSource(seed))
+	oneOf := func(choices ...int64) int64 { return choices[random.Intn(len(choices))] }
+	millimeters, grams := oneOf(1, 7, 100_000), oneOf(1, 1<<32+1)
+	side := func(most int64) int64 { return millimeters * (1 + random.Int63n(most)) }
+
+	pallet := Pallet{side(10), side(10), side(10), grams * random.Int63n(60)}
+	var cartons []Carton
+	for range random.Intn(12) {
+		carton := Carton{
+			Length: side(5), Width: side(5), Height: side(5),
+			Weight: grams * (1 + random.Int63n(5)), CrushLimit: grams * random.Int63n(12),
+			Stop:            oneOf(math.MinInt64, -1, 0, 1, 2, 1<<32, math.MaxInt64),
+			MustStayUpright: random.Intn(2) == 0,
+		}
+		if random.Intn(5) == 0 {
+			fields := []*int64{&carton.Length, &carton.Width, &carton.Height, &carton.Weight, &carton.CrushLimit}
+			*fields[random.Intn(len(fields))] = oneOf(math.MinInt64, -1, 0, 1<<32+1, math.MaxInt64)
+		}
+		for range 1 + random.Intn(4) {
+			cartons = append(cartons, carton)
+		}
+	}
+	random.Shuffle(len(cartons), func(i, j int) { cartons[i], cartons[j] = cartons[j], cartons[i] })
+	return pallet, cartons
+}
+
+func TestOddOrdersAreSound(t *testing.T) {
+	t.Parallel()
+	reasonsSeen, stacked := map[Reason]bool{}, 0
+	for seed := range int64(500) {
+		pallet, cartons := oddOrder(seed)
+		plan := mustStack(t, pallet, cartons)
+		if err := audit(pallet, cartons, plan); err != nil {
+			t.Fatalf("order %d: %v", seed, err)
+		}
+		for _, left := range plan.LeftOff {
+			reasonsSeen[left.Reason] = true
+		}
+		for _, steps := range plan.Pallets {
+			for _, step := range steps {
+				if step.Z > 0 {
+					stacked++
+				}
+			}
+		}
+	}
+	if len(reasonsSeen) != len(reasons) || stacked < 500 {
+		t.Errorf("the orders are too tame: %d cartons were stacked, and the reasons were %v", stacked, reasonsSeen)
 	}
 }
 

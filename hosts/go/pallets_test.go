@@ -2,6 +2,7 @@ package pallets
 
 import (
 	"errors"
+	"math"
 	"reflect"
 	"testing"
 )
@@ -44,9 +45,25 @@ func TestEmptyOrder(t *testing.T) {
 	}
 }
 
+// The wrapper tests a pallet's limits for itself, and has to agree with the library at each end.
+func TestSmallestAndLargestPalletsGetAPlan(t *testing.T) {
+	for _, pallet := range []Pallet{{1, 1, 1, 0}, {1, 1, 1, 1}, {1_000_000, 1_000_000, 1_000_000, math.MaxInt64}} {
+		full := Carton{Length: pallet.Length, Width: pallet.Width, Height: pallet.MaxHeight, Weight: pallet.MaxWeight}
+		cartons := []Carton{full, full, {Length: 1, Width: 1, Height: 1, Weight: 1}}
+		if err := audit(pallet, cartons, mustStack(t, pallet, cartons)); err != nil {
+			t.Errorf("%+v: %v", pallet, err)
+		}
+	}
+}
+
 func TestBadPalletIsRefused(t *testing.T) {
 	for _, pallet := range []Pallet{
 		{},
+		{Length: 0, Width: 800, MaxHeight: 1500, MaxWeight: 1},
+		{Length: 1200, Width: 0, MaxHeight: 1500, MaxWeight: 1},
+		{Length: 1200, Width: 800, MaxHeight: 0, MaxWeight: 1},
+		{Length: 1_000_001, Width: 800, MaxHeight: 1500, MaxWeight: 1},
+		{Length: 1200, Width: 1_000_001, MaxHeight: 1500, MaxWeight: 1},
 		{Length: 1200, Width: -800, MaxHeight: 1500, MaxWeight: 1},
 		{Length: 1200, Width: 800, MaxHeight: 1_000_001, MaxWeight: 1},
 		{Length: 1200, Width: 800, MaxHeight: 1500, MaxWeight: -1},
