@@ -1,0 +1,238 @@
+package main
+
+import (
+	"bytes"
+	"encoding/json"
+	"fmt"
+	"math"
+	"math/rand"
+	"regexp"
+	"slices"
+	"strconv"
+	"strings"
+	"testing"
+
+	"pallets"
+)
+
+type orderLine struct {
+	Name     string
+	Quantity int
+	pallets.Carton
+}
+
+// madeUpOrder has cartons from a sliver of the pallet to more than its length, and a few bad ones.
+func madeUpOrder(seed int64) (pallets.Pallet, []orderLine) {
+	random := rand.New(rand.NewSource(seed))
+	between := func(low, high int64) int64 { return low + random.Int63n(high-low+1) }
+	unit := []int64{1, 20, 15_000}[random.Intn(3)]
+
+	pallet := pallets.Pallet{
+		Length: unit * between(15, 60), Width: unit * between(15, 60), MaxHeight: unit * between(15, 60),
+		MaxWeight: between(20_000, 400_000),
+	}
+	lines := make([]orderLine, random.Intn(8))
+	for i := range lines {
+		lines[i] = orderLine{fmt.Sprintf("crème %d%s", i, strings.Repeat(" 5%", i)), 1 + random.Intn(7), pallets.Carton{
+			Length: unit * between(0, 45), Width: unit * between(1, 25), Height: unit * between(1, 20),
+			Weight: between(1, 30_000), CrushLimit: between(0, 100_000),
+			Stop: between(-1, 11), MustStayUpright: random.Intn(2) == 0,
+		}}
+	}
+	return pallet, lines
+}
+
+func printSheet(t *testing.T, pallet pallets.Pallet, lines []orderLine) string {
+	t.Helper()
+	order, err := json.Marshal(map[string]any{"Pallet": pallet, "Lines": lines})
+	if err != nil {
+		t.Fatal(err)
+	}
+	var sheet strings.Builder
+	if err := run(bytes.NewReader(order), &sheet); err != nil {
+		t.Fatal(err)
+	}
+	return sheet.String()
+}
+
+func TestSheetSaysWhatThePlanDoes(t *testing.T) {
+	for seed := range int64(200) {
+		t.Run(fmt.Sprint("order ", seed), func(t *testing.T) {
+			pallet, lines := madeUpOrder(seed)
+			text := printSheet(t, pallet, lines)
+			r := reader{t: t, pallet: pallet, paragraphs: strings.Split(strings.TrimSuffix(text, "\n"), "\n\n")}
+			for _, line := range lines {
+				for range line.Quantity {
+					r.cartons, r.names = append(r.cartons, line.Carton), append(r.names, line.Name)
+				}
+			}
+			plan, err := pallets.Stack(pallet, r.cartons)
+			if err != nil {
+				t.Fatal(err)
+			}
+			r.readSheet(plan)
+		})
+	}
+}
+
+// A reader goes through a sheet as the packer would, and compares each part of it with the plan.
+type reader struct {
+	t          *testing.T
+	pallet     pallets.Pallet
+	cartons    []pallets.Carton
+	names      []string
+	paragraphs []string
+}
+
+// next returns the lines of the next paragraph.
+func (r *reader) next() []string {
+	if len(r.paragraphs) == 0 {
+		r.t.Fatal("the sheet ends too soon")
+	}
+	paragraph := r.paragraphs[0]
+	r.paragraphs = r.paragraphs[1:]
+	return strings.Split(paragraph, "\n")
+}
+
+// expect compares two lines word by word, since the sheet pads its columns.
+func (r *reader) expect(got, format string, args ...any) {
+	r.t.Helper()
+	if want := fmt.Sprintf(format, args...); !slices.Equal(strings.Fields(got), strings.Fields(want)) {
+		r.t.Fatalf("got %q, want %q", got, want)
+	}
+}
+
+func (r *reader) readSheet(plan pallets.Plan) {
+	r.next() // The key to the diagrams.
+	for number, steps := range plan.Pallets {
+		var grams, height int64
+		for _, step := range steps {
+			grams, height = grams+r.cartons[step.Index].Weight, max(height, step.Z+step.Height)
+		}
+		r.expect(strings.Join(r.next(), " "), "PALLET %d OF %d: %.1f kg, %d high",
+			number+1, len(plan.Pallets), float64(grams)/1000, height)
+
+		for done := 0; done < len(steps); {
+			lines := r.next()
+			for i, line := range lines {
+				r.readStep(line, done+i+1, steps[done+i])
+			}
+			r.readDiagram(r.next(), steps[:done], steps[done:done+len(lines)])
+			done += len(lines)
+		}
+	}
+
+	if len(plan.LeftOff) > 0 {
+		want := "LEFT OFF"
+		for _, left := range plan.LeftOff {
+			want += fmt.Sprintf(" %s: %s", r.names[left.Index], left.Reason)
+		}
+		r.expect(strings.Join(r.next(), " "), "%s", want)
+	}
+	if len(r.paragraphs) > 0 {
+		r.t.Fatalf("the sheet goes on: %q", r.paragraphs)
+	}
+}
+
+func (r *reader) readStep(line string, number int, step pallets.Step) {
+	carton, pose := r.cartons[step.Index], "tipped"
+	if base := [2]int64{step.Length, step.Width}; base == [2]int64{carton.Length, carton.Width} ||
+		base == [2]int64{carton.Width, carton.Length} {
+		pose = "upright"
+	}
+	r.expect(line, "%d. %s stop %d at x %d, y %d, z %d %d x %d, %d high, %s", number, r.names[step.Index],
+		carton.Stop, step.X, step.Y, step.Z, step.Length, step.Width, step.Height, pose)
+}
+
+// A frame is the characters that a carton takes in a diagram, including its outline.
+type frame struct{ left, right, top, bottom int }
+
+func (f frame) has(column, row int) bool {
+	return f.left <= column && column <= f.right && f.top <= row && row <= f.bottom
+}
+
+// The pallet's longer side is 60 columns or 30 rows, and each edge is drawn at the nearest one.
+func (r *reader) frameOf(step pallets.Step) frame {
+	nearest := func(millimeters, scale int64) int {
+		return int(math.Round(float64(millimeters*scale) / float64(max(r.pallet.Length, r.pallet.Width))))
+	}
+	return frame{nearest(step.X, 60), nearest(step.X+step.Length, 60), nearest(step.Y, 30), nearest(step.Y+step.Width, 30)}
+}
+
+var digits = regexp.MustCompile(`\d+`)
+
+func (r *reader) readDiagram(lines []string, earlier, shown []pallets.Step) {
+	fail := func(format string, args ...any) {
+		r.t.Fatalf("%s, in this diagram:\n%s", fmt.Sprintf(format, args...), strings.Join(lines, "\n"))
+	}
+
+	deck := r.frameOf(pallets.Step{Length: r.pallet.Length, Width: r.pallet.Width})
+	if len(lines) != deck.bottom+1 {
+		fail("the deck has %d rows", len(lines))
+	}
+	labels := map[string]frame{}
+	for row, line := range lines {
+		if line = strings.TrimPrefix(line, "     "); len(line) != deck.right+1 {
+			fail("row %d has %d columns", row, len(line))
+		}
+		for _, at := range digits.FindAllStringIndex(line, -1) {
+			label := line[at[0]:at[1]]
+			if _, isRepeated := labels[label]; isRepeated {
+				fail("%s is there twice", label)
+			}
+			labels[label] = frame{at[0], at[1] - 1, row, row}
+		}
+		for column, got := range line {
+			if want := r.marksAt(column, row, earlier, shown); !strings.ContainsRune(want, got) {
+				fail("column %d of row %d should be one of %q", column, row, want)
+			}
+		}
+	}
+
+	for i, step := range shown {
+		number, f := strconv.Itoa(len(earlier)+i+1), r.frameOf(step)
+		label, isLabeled := labels[number]
+		delete(labels, number)
+		if hasRoom := f.right-f.left > len(number) && f.bottom-f.top > 1; hasRoom && !isLabeled {
+			fail("step %s has no number", number)
+		}
+		if isLabeled && !(f.has(label.left, label.top) && f.has(label.right, label.top)) {
+			fail("step %s is numbered in the wrong place", number)
+		}
+		for _, lower := range shown[:i] {
+			if max(step.X, lower.X) < min(step.X+step.Length, lower.X+lower.Length) &&
+				max(step.Y, lower.Y) < min(step.Y+step.Width, lower.Y+lower.Width) {
+				fail("step %s hides another", number)
+			}
+		}
+	}
+	if len(labels) > 0 {
+		fail("%v aren't among these steps", labels)
+	}
+}
+
+// marksAt returns the characters that may be at one place in a diagram.
+func (r *reader) marksAt(column, row int, earlier, shown []pallets.Step) (marks string) {
+	for _, step := range shown {
+		f := r.frameOf(step)
+		isSide, isEnd := column == f.left || column == f.right, row == f.top || row == f.bottom
+		switch {
+		case !f.has(column, row):
+		case isSide && isEnd:
+			return "+"
+		case isSide:
+			marks += "|"
+		case isEnd:
+			marks += "-"
+		default:
+			marks += " 0123456789"
+		}
+	}
+	if marks != "" {
+		return marks
+	}
+	if slices.ContainsFunc(earlier, func(step pallets.Step) bool { return r.frameOf(step).has(column, row) }) {
+		return ":"
+	}
+	return "."
+}
