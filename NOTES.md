@@ -32,3 +32,5 @@
   measured, and the rest of the order is still planned.
 - A pallet's length, width and height limit have to be from 1 mm to 1 km, and its weight limit can't
   be negative. Otherwise the call is refused.
+- If an order gives one name to cartons that differ in more than their stop, the packer's sheet adds
+  each one's line in the order, as in "jam jars (line 2)". Spacing in a name is evened out first.

@@ -6,17 +6,20 @@ import (
 	"fmt"
 	"io"
 	"os"
+	"strings"
 
 	"pallets"
 )
 
 type order struct {
 	Pallet pallets.Pallet
-	Lines  []struct {
-		Name     string
-		Quantity int
-		pallets.Carton
-	}
+	Lines  []orderLine
+}
+
+type orderLine struct {
+	Name     string
+	Quantity int
+	pallets.Carton
 }
 
 func main() {
@@ -35,12 +38,13 @@ func run(in io.Reader, out io.Writer) error {
 	}
 
 	sheet := sheet{pallet: order.Pallet}
-	for _, line := range order.Lines {
+	names := namesFor(order.Lines)
+	for i, line := range order.Lines {
 		if line.Quantity < 1 {
 			return fmt.Errorf("%q needs a quantity of at least 1", line.Name)
 		}
 		for range line.Quantity {
-			sheet.names = append(sheet.names, line.Name)
+			sheet.names = append(sheet.names, names[i])
 			sheet.cartons = append(sheet.cartons, line.Carton)
 		}
 	}
@@ -52,4 +56,25 @@ func run(in io.Reader, out io.Writer) error {
 	sheet.write(plan)
 	_, err = io.WriteString(out, sheet.text.String())
 	return err
+}
+
+// namesFor returns what the sheet calls each line's cartons. A step doesn't show a weight or a crush
+// limit, so if different cartons shared a name, the packer could put the fragile one underneath.
+func namesFor(lines []orderLine) []string {
+	names := make([]string, len(lines))
+	kinds := map[string]map[pallets.Carton]bool{}
+	for i, line := range lines {
+		name := strings.Join(strings.Fields(line.Name), " ") // Spacing can't tell two names apart.
+		if kinds[name] == nil {
+			kinds[name] = map[pallets.Carton]bool{}
+		}
+		line.Stop = 0 // Each step does show its stop.
+		names[i], kinds[name][line.Carton] = name, true
+	}
+	for i, name := range names {
+		if len(kinds[name]) > 1 {
+			names[i] = fmt.Sprintf("%s (line %d)", name, i+1)
+		}
+	}
+	return names
 }

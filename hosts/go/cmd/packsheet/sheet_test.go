@@ -15,12 +15,6 @@ import (
 	"pallets"
 )
 
-type orderLine struct {
-	Name     string
-	Quantity int
-	pallets.Carton
-}
-
 // madeUpOrder has cartons from a sliver of the pallet to more than its length, and a few bad ones.
 func madeUpOrder(seed int64) (pallets.Pallet, []orderLine) {
 	random := rand.New(rand.NewSource(seed))
@@ -72,6 +66,22 @@ func TestSheetSaysWhatThePlanDoes(t *testing.T) {
 			}
 			r.readSheet(plan)
 		})
+	}
+}
+
+func TestDifferentCartonsNeverShareAName(t *testing.T) {
+	pallet := pallets.Pallet{Length: 400, Width: 400, MaxHeight: 900, MaxWeight: 90_000}
+	fragile := pallets.Carton{Length: 400, Width: 400, Height: 300, Weight: 9000}
+	strong, later := fragile, fragile
+	strong.CrushLimit, later.Stop = 50_000, 1
+
+	sheet := printSheet(t, pallet, []orderLine{{"jam jars", 1, fragile}, {"jam\njars ", 1, strong}})
+	if !strings.Contains(sheet, "1. jam jars (line 2) ") || !strings.Contains(sheet, "2. jam jars (line 1) ") {
+		t.Errorf("the packer can't tell which goes underneath:\n%s", sheet)
+	}
+	sheet = printSheet(t, pallet, []orderLine{{"jam jars", 1, fragile}, {"jam jars", 1, later}})
+	if strings.Contains(sheet, "(line") {
+		t.Errorf("their stops already tell these apart:\n%s", sheet)
 	}
 }
 
