@@ -3,6 +3,7 @@ package main
 
 import (
 	"encoding/json"
+	"errors"
 	"fmt"
 	"io"
 	"os"
@@ -35,6 +36,9 @@ func run(in io.Reader, out io.Writer) error {
 	decoder.DisallowUnknownFields() // A misspelled MustStayUpright mustn't be read as false.
 	if err := decoder.Decode(&order); err != nil {
 		return fmt.Errorf("reading the order: %w", err)
+	}
+	if _, err := decoder.Token(); err != io.EOF {
+		return errors.New("reading the order: there's more after its end")
 	}
 
 	sheet := sheet{pallet: order.Pallet}

@@ -28,6 +28,7 @@ func TestBadOrdersAreRefused(t *testing.T) {
 		`{`:                              "reading the order",
 		`{"Lines": [{"Upright": true}]}`: "unknown field",
 		`{"Lines": [{"Name": "eggs"}]}`:  "quantity",
+		`{"Lines": []} {"Lines": []}`:    "more after its end",
 		`{"Pallet": {"Length": 1200}}`:   "invalid pallet",
 	} {
 		if err := run(strings.NewReader(order), io.Discard); err == nil || !strings.Contains(err.Error(), want) {
