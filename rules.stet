@@ -142,7 +142,7 @@ pub spec fn is_solid(steps: [Step], x: Int, y: Int, height: Int) -> Bool {
   }
 }
 
-spec fn occupies(space: Space, x: Int, y: Int, z: Int) -> Bool {
+pub spec fn occupies(space: Space, x: Int, y: Int, z: Int) -> Bool {
   space.x <= x < space.x + space.shape.length
     and space.y <= y < space.y + space.shape.width
     and space.z <= z < top(space)

@@ -5,7 +5,8 @@ import ./freight { Space, Step }
 import ./rules
 
 pub fn is_supported(below: [Step], space: Space) -> Bool {
-  claim if result { rules.is_supported(below, space) }
+  proved require rules.has_clear_paths(below)
+  claim result == rules.is_supported(below, space)
 
   if space.z == 0 { return true }
 
@@ -34,10 +35,18 @@ fn contact_area(upper: Space, lower: Space) -> Int {
 // How high the freight at this point rises from the deck before its first gap. One pass is enough,
 // since the cartons over any point went on from the bottom up.
 fn solid_height(steps: [Step], x: Int, y: Int) -> Int {
-  claim rules.is_solid(steps, x, y, result)
+  proved require rules.has_clear_paths(steps)
+  claim result >= 0 and rules.is_solid(steps, x, y, result)
+  claim every step in steps { not rules.occupies(step.space, x, y, result) }
 
   var height = 0
-  for step in steps {
+  for at, step in steps {
+    invariant height == 0 or any i in 0..at {
+      steps[i].space.covers(x, y) and steps[i].space.top() == height
+    }
+
+    invariant every i in 0..at { not rules.occupies(steps[i].space, x, y, height) }
+
     if step.space.z == height and step.space.covers(x, y) { height = step.space.top() }
   }
 
