@@ -63,13 +63,13 @@ pub spec fn keeps_limits(pallet: Pallet, steps: [Step]) -> Bool {
 
 spec fn top(space: Space) -> Int { space.z + space.shape.height }
 
-spec fn is_inside(pallet: Pallet, space: Space) -> Bool {
+pub spec fn is_inside(pallet: Pallet, space: Space) -> Bool {
   space.x + space.shape.length <= pallet.length
     and space.y + space.shape.width <= pallet.width
     and top(space) <= pallet.max_height
 }
 
-spec fn keeps_its_shape(step: Step) -> Bool {
+pub spec fn keeps_its_shape(step: Step) -> Bool {
   Carton { length, width, height, must_stay_upright, .. } = step.carton
   sides = (Int(step.space.shape.length), Int(step.space.shape.width), Int(step.space.shape.height))
   is_upright = sides == (length, width, height) or sides == (width, length, height)

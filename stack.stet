@@ -1,5 +1,5 @@
 // One pallet as it's being built. This is the only way to add a carton to a plan, and it refuses
-// any step that would break a rule, so the search can propose whatever it likes.
+// just the steps that would break a rule, so the search can propose whatever it likes.
 
 import ./freight { Grams, Pallet, Space, Step }
 import ./rules
@@ -13,6 +13,25 @@ pub type Refusal =
   | poorly_supported
   | already_on
   | would_crush
+
+// Whether this really is wrong with taking a step after those before it.
+spec fn Refusal.is_true(self, pallet: Pallet, before: [Step], step: Step) -> Bool {
+  after = before + [step]
+  match self {
+    :not_this_carton => {
+      step.carton.weight <= 0 or step.carton.crush_limit < 0 or not rules.keeps_its_shape(step)
+    }
+    :over_a_limit => {
+      after.sum(each => each.carton.weight) > pallet.max_weight
+        or not rules.is_inside(pallet, step.space)
+    }
+    :out_of_order => not rules.is_in_delivery_order(after)
+    :blocked => not rules.has_clear_paths(after)
+    :poorly_supported => not rules.is_supported(before, step.space)
+    :already_on => before.any(other => other.index == step.index)
+    :would_crush => not rules.crushes_nothing(after)
+  }
+}
 
 pub type Stack {
   pub readonly pallet: Pallet,
@@ -32,6 +51,12 @@ pub fn Stack.new(pallet: Pallet) -> Stack { Stack { pallet, steps: [], weight: 0
 pub fn Stack.add(edit self, step: Step) -> Refusal? {
   claim @pallet == old @pallet
   claim @steps == if result is none { old @steps + [step] } else { old @steps }
+
+  // A good step is never refused, since that would cost pallets.
+  claim (result is none)
+    == (rules.is_sound(@pallet, old @steps + [step])
+      and not (old @steps).any(other => other.index == step.index))
+  claim if result is some(refusal) { refusal.is_true(@pallet, @steps, step) }
 
   Step { carton, space, .. } = step
   if not carton.is_measured() or not carton.can_take(space.shape) { return :not_this_carton }
