@@ -42,8 +42,13 @@ pub fn Carton.is_measured(self) -> Bool {
   @length > 0 and @width > 0 and @height > 0 and @weight > 0 and @crush_limit >= 0
 }
 
-// This can overflow for a carton that's too large for any pallet.
-pub fn Carton.volume(self) -> Int { @length * @width * @height }
+pub fn Carton.volume(self) -> Int {
+  // A carton that's too large for any pallet could overflow.
+  require 0 < @length <= longest_side, 0 < @width <= longest_side, 0 < @height <= longest_side
+  claim result > 0
+
+  @length * @width * @height
+}
 
 // Whether the carton may be turned to have this shape.
 pub fn Carton.can_take(self, shape: Shape) -> Bool {

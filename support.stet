@@ -1,7 +1,7 @@
 // Decides whether the cartons on a pallet would hold up another one, and which of them would bear
 // it.
 
-import ./freight { Space, Step }
+import ./freight { Space, Step, longest_side }
 import ./rules
 
 pub fn is_supported(below: [Step], space: Space) -> Bool {
@@ -10,7 +10,7 @@ pub fn is_supported(below: [Step], space: Space) -> Bool {
 
   if space.z == 0 { return true }
 
-  contact = below.sum(step => contact_area(space, step.space))
+  contact = below.sum(step => i128(contact_area(space, step.space)))
   if 4 * contact < 3 * space.shape.length * space.shape.width { return false }
 
   inset_x = space.shape.length / 4
@@ -25,6 +25,7 @@ pub fn is_supported(below: [Step], space: Space) -> Bool {
 
 fn contact_area(upper: Space, lower: Space) -> Int {
   claim result == rules.contact_area(upper, lower)
+  claim 0 <= result <= longest_side * longest_side
 
   if not upper.rests_on(lower) { return 0 }
   length = min(upper.end_x(), lower.end_x()) - max(upper.x, lower.x)
