@@ -1,7 +1,10 @@
 // The places where a carton is worth trying: the corners left by those already on the pallet.
 // These are only suggestions. The stack decides whether a carton can really go there.
 
-import ./freight { Offset, Pallet, Shape, Space, Step }
+must not panic
+
+import ./freight { Grams, Offset, Pallet, Shape, Space, Step, longest_side }
+import ./rules
 
 // A point that's open to the sky.
 pub data Corner {
@@ -22,9 +25,11 @@ pub data Corner {
 }
 
 // The lowest corners come first.
-pub type Corners { pallet: Pallet, pub readonly open: List<Corner> }
+pub type Corners { pub readonly pallet: Pallet, pub readonly open: List<Corner> }
 
 pub fn Corners.new(pallet: Pallet) -> Corners {
+  claim result.pallet == pallet
+
   var corners = Corners { pallet, open: [] }
   corners.add([], 0, 0)
   corners
@@ -40,12 +45,19 @@ pub fn Corners.may_take(self, corner: Corner, shape: Shape, weight: Int) -> Bool
     and weight <= corner.max_weight
 }
 
-pub fn Corners.note_too_heavy(edit self, at: Size, weight: Int) {
+pub fn Corners.note_too_heavy(edit self, at: Size, weight: Grams) {
+  require at < @open.size
+  claim @pallet == old @pallet and @open.size == (old @open).size
+
   @open[at].max_weight = weight - 1
 }
 
 // Brings the corners up to date, once the last of these steps has been taken.
 pub fn Corners.update(edit self, steps: [Step]) {
+  require steps.size > 0
+  proved require rules.keeps_limits(@pallet, steps) and rules.has_clear_paths(steps)
+  claim @pallet == old @pallet
+
   placed = steps[steps.size - 1].space
   covered = @open.filter(corner => placed.covers(corner.x, corner.y))
   @open.retain(corner => not placed.covers(corner.x, corner.y))
@@ -64,6 +76,10 @@ pub fn Corners.update(edit self, steps: [Step]) {
 
 // Adds a corner on top of whatever is at this point.
 fn Corners.add(edit self, steps: [Step], x: Int, y: Int) {
+  proved require x >= 0 and y >= 0
+  proved require rules.keeps_limits(@pallet, steps) and rules.has_clear_paths(steps)
+  claim @pallet == old @pallet
+
   if x >= @pallet.length or y >= @pallet.width { return }
   if @open.any(corner => corner.x == x and corner.y == y) { return }
 
@@ -97,6 +113,9 @@ fn Corners.add(edit self, steps: [Step], x: Int, y: Int) {
 
 // A taller carton shortens the corner's room, and one that's level with it lengthens its ledge.
 fn Corner.allow_for(edit self, other: Space) {
+  proved require other.end_x() <= longest_side and other.end_y() <= longest_side
+  proved require not (other.covers(@x, @y) and other.top() > @z)
+
   if other.top() < @z or other.end_x() <= @x or other.end_y() <= @y { return }
 
   is_level = other.top() == @z

@@ -11,6 +11,7 @@ pub type Packing {
   corners: Corners,
   pub readonly work: Int,  // Roughly how many corners and cartons have been looked at.
 }
+  claim @corners.pallet == @stack.pallet
 
 // A way to set a carton down. Lower costs are tried first.
 type Choice { corner: Size, shape: Shape, cost: (Bool, Int) }
@@ -37,11 +38,24 @@ pub fn Packing.add_lots(edit self, lots: [Lot], cartons: [Carton], waiting: [Siz
 
 // Puts a carton in the best place that the stack accepts, and says whether there was one.
 fn Packing.place(edit self, index: Size, carton: Carton, lot: Lot, shapes: [Shape]) -> Bool {
+  claim @stack.pallet == old @stack.pallet
+  claim if result {
+    @stack.steps.last() is some(step)
+      and step.index == index
+      and step.carton == carton
+      and @stack.steps == old @stack.steps + [step]
+  } else {
+    @stack.steps == old @stack.steps
+  }
+
   if carton.weight > @stack.spare_weight() { return false }
 
   @work += @corners.open.size * shapes.size
   var choices = list_choices(@corners, lot, shapes)
   while choices.find_min_by(choice => choice.cost) is some(best) {
+    invariant @stack.pallet == old @stack.pallet and @corners.pallet == @stack.pallet
+    invariant @stack.steps == old @stack.steps
+
     choice = choices.remove(best)
     corner = @corners.open[choice.corner]
     if not @corners.may_take(corner, choice.shape, carton.weight) { continue }
