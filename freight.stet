@@ -66,6 +66,9 @@ fn Shape.has_base(self, a: Int, b: Int) -> Bool {
 // Returns each different shape that the carton may take and the pallet has room for. The upright
 // ones come first.
 pub fn Pallet.shapes_for(self, carton: Carton) -> List<Shape> {
+  claim result.size <= 6
+  claim if rules.can_go(self, carton) { result.size > 0 }
+
   var shapes = List<Shape>()
   @add_turns(edit shapes, carton.length, carton.width, carton.height)
   if not carton.must_stay_upright {

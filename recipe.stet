@@ -1,8 +1,11 @@
 // A recipe says in which order to try the waiting cartons, and how to turn and place them. The
 // search tries a few obvious recipes, and then small changes to the best so far.
 
+must not panic
+
 import random { Rng }
 import ./freight { Carton, Pallet, Shape }
+import ./rules
 
 // Identical cartons, at first..end in the list of those that are waiting.
 pub data Lot {
@@ -20,10 +23,34 @@ pub type Aim = lowest | nearest_end | snuggest
 // Which cartons of a stop go first.
 pub type Priority = largest | widest | strongest | tallest
 
+// The lot has at least one of the waiting cartons, and they're all as it says.
+pub spec fn Lot.describes(self, cartons: [Carton], waiting: [Size]) -> Bool {
+  @first < @end <= waiting.size and every at in @first..@end {
+    waiting[at] < cartons.size and cartons[waiting[at]] == @carton
+  }
+}
+
+// There's at least one lot, and each is some or all of one of the sources.
+pub spec fn is_made_from(lots: [Lot], sources: [Lot]) -> Bool {
+  lots.size > 0 and every lot in lots {
+    any source in sources {
+      lot.carton == source.carton and source.first <= lot.first < lot.end <= source.end
+    }
+  }
+}
+
 // Groups neighbors in the list that are identical.
 pub fn lots_of(cartons: [Carton], waiting: [Size]) -> List<Lot> {
+  proved require every index in waiting { index < cartons.size }
+  claim (result.size > 0) == (waiting.size > 0)
+  claim every lot in result { lot.describes(cartons, waiting) }
+
   var lots = List<Lot>()
   for at, index in waiting {
+    invariant (lots.size > 0) == (at > 0)
+    invariant if lots.last() is some(lot) { lot.end == at }
+    invariant every lot in lots { lot.describes(cartons, waiting) }
+
     if edit lots.last() is some(lot) and lot.carton == cartons[index] {
       lot.end = at + 1
     } else {
@@ -36,6 +63,10 @@ pub fn lots_of(cartons: [Carton], waiting: [Size]) -> List<Lot> {
 
 // The first of these builds low, with cartons the right way up where they fit.
 pub fn obvious(pallet: Pallet, lots: [Lot]) -> List<List<Lot>> {
+  proved require lots.size > 0
+  proved require every lot in lots { lot.first < lot.end and rules.can_go(pallet, lot.carton) }
+  claim result.size > 0 and every recipe in result { is_made_from(recipe, lots) }
+
   tiled = lots.map(lot => Lot { ..lot, turn: best_turn(pallet, lot.carton), keeps_turn: true })
   var recipes = List<List<Lot>>()
   for priority in Priority.all {
@@ -47,22 +78,32 @@ pub fn obvious(pallet: Pallet, lots: [Lot]) -> List<List<Lot>> {
 }
 
 fn arrange(lots: [Lot], priority: Priority, aim: Aim) -> List<Lot> {
+  proved require lots.size > 0
+  proved require every lot in lots { lot.first < lot.end and rules.is_in_range(lot.carton) }
+  claim is_made_from(result, lots)
+
   // ~ reverses the order as - would, but can't overflow.
   lots.sorted_by(lot => (~lot.carton.stop, -priority.of(lot.carton))).map(lot => Lot { ..lot, aim })
 }
 
 // The turn that would fit the most of this carton on a pallet, in a plain grid.
 fn best_turn(pallet: Pallet, carton: Carton) -> Size {
-  pallet.shapes_for(carton).find_max_by(shape => count_in_grid(pallet, carton, shape))
-    else panic("a carton that fits no way was left off")
+  proved require rules.can_go(pallet, carton)
+
+  pallet.shapes_for(carton).find_max_by(shape => count_in_grid(pallet, carton, shape)) else never
 }
 
 fn count_in_grid(pallet: Pallet, carton: Carton, shape: Shape) -> Int {
+  proved require carton.is_measured()
+
   upper_layers = min(pallet.max_height / shape.height - 1, carton.crush_limit / carton.weight)
   (pallet.length / shape.length) * (pallet.width / shape.width) * (1 + upper_layers)
 }
 
 fn Priority.of(self, carton: Carton) -> Int {
+  proved require rules.is_in_range(carton)
+  claim result >= 0
+
   match self {
     :largest => carton.volume()
     :widest => carton.length * carton.width
@@ -73,6 +114,9 @@ fn Priority.of(self, carton: Carton) -> Int {
 
 // Makes one random change, which keeps the stops in order.
 pub fn vary(edit lots: List<Lot>, edit rng: Rng) {
+  proved require lots.size > 0 and every lot in lots { lot.first < lot.end }
+  claim is_made_from(lots, old lots)
+
   at = rng.below(lots.size)
   match rng.below(8) {
     0..=2 => {
@@ -87,6 +131,8 @@ pub fn vary(edit lots: List<Lot>, edit rng: Rng) {
 
 // Lets some of a lot's cartons be turned another way, or go on at another time.
 fn split(edit lots: List<Lot>, at: Size, edit rng: Rng) {
+  require at < lots.size
+
   lot = lots[at]
   if lot.end - lot.first < 2 { return }
 
@@ -96,8 +142,10 @@ fn split(edit lots: List<Lot>, at: Size, edit rng: Rng) {
 }
 
 fn move_within_stop(edit lots: List<Lot>, at: Size, edit rng: Rng) {
+  require at < lots.size
+
   lot = lots.remove(at)
   first = lots.partition_point(other => other.carton.stop > lot.carton.stop)
-  last = lots.partition_point(other => other.carton.stop >= lot.carton.stop)
-  lots.insert(first + rng.below(last - first + 1), lot)
+  same_stop = lots[first..].partition_point(other => other.carton.stop == lot.carton.stop)
+  lots.insert(first + rng.below(same_stop + 1), lot)
 }

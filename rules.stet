@@ -1,7 +1,7 @@
 // The rules that a plan keeps, stated for the claims. None of this runs, and it calls none of the
 // code that it judges.
 
-import ./freight { Carton, Pallet, Reason, Shape, Space, Step }
+import ./freight { Carton, Pallet, Reason, Shape, Space, Step, longest_side }
 
 spec fn fits_standing(pallet: Pallet, a: Int, b: Int, height: Int) -> Bool {
   height <= pallet.max_height
@@ -27,6 +27,23 @@ pub spec fn reason_to_leave_off(pallet: Pallet, carton: Carton) -> Reason? {
   } else {
     none
   }
+}
+
+pub spec fn can_go(pallet: Pallet, carton: Carton) -> Bool {
+  reason_to_leave_off(pallet, carton) is none
+}
+
+pub spec fn can_all_go(pallet: Pallet, cartons: [Carton], waiting: [Size]) -> Bool {
+  every index in waiting { index < cartons.size and can_go(pallet, cartons[index]) }
+}
+
+// It's properly measured, and small enough for the largest pallet.
+pub spec fn is_in_range(carton: Carton) -> Bool {
+  0 < carton.length <= longest_side
+    and 0 < carton.width <= longest_side
+    and 0 < carton.height <= longest_side
+    and carton.weight > 0
+    and carton.crush_limit >= 0
 }
 
 pub spec fn times_placed(pallets: [List<Step>], index: Int) -> Int {

@@ -17,6 +17,7 @@ const most_lots = 100
 
 // Fills one pallet from the cartons whose indexes are waiting, which are in loading order.
 pub fn fill_pallet(pallet: Pallet, cartons: [Carton], waiting: [Size]) -> Stack {
+  proved require waiting.size > 0 and rules.can_all_go(pallet, cartons, waiting)
   claim result.pallet == pallet and rules.draws_from(result.steps, cartons, waiting)
 
   lots = recipe.lots_of(cartons, waiting)
@@ -26,9 +27,15 @@ pub fn fill_pallet(pallet: Pallet, cartons: [Carton], waiting: [Size]) -> Stack 
   var rng = random.new(1), work = 0
   var best = Packing(pallet), best_lots = List<Lot>(), best_worth = 0.0
   for attempt in 0..most_attempts {
+    invariant attempt == 0 or recipe.is_made_from(best_lots, searched)
+
     var tried = if attempt < starts.size { starts[attempt] } else { best_lots }
     if attempt >= starts.size {
-      for _ in 0..=rng.below(3) { recipe.vary(edit tried, edit rng) }
+      for _ in 0..=rng.below(3) {
+        invariant recipe.is_made_from(tried, searched)
+
+        recipe.vary(edit tried, edit rng)
+      }
     }
 
     var packing = Packing(pallet)
@@ -37,7 +44,10 @@ pub fn fill_pallet(pallet: Pallet, cartons: [Carton], waiting: [Size]) -> Stack 
 
     // Taking ties lets the search drift past changes that make no difference by themselves.
     worth = worth_of(packing.stack)
-    if worth >= best_worth { (best, best_lots, best_worth) = (packing, tried, worth) }
+    if attempt == 0 or worth >= best_worth {
+      (best, best_lots, best_worth) = (packing, tried, worth)
+    }
+
     if best.stack.steps.size == waiting.size or work >= most_work { break }
   }
 
