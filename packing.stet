@@ -9,7 +9,10 @@ import ./stack { Stack }
 pub type Packing {
   pub readonly stack: Stack,
   corners: Corners,
-  pub readonly work: Int,  // Roughly how many corners and cartons have been looked at.
+
+  // Roughly how many corners and cartons have been looked at. It's only compared with a limit, so
+  // it can stop at the largest Int.
+  pub readonly work: Int,
 }
   claim @corners.pallet == @stack.pallet
 
@@ -22,6 +25,7 @@ pub fn Packing.new(pallet: Pallet) -> Packing {
 
 // Adds as many of each lot's cartons as there's a place for.
 pub fn Packing.add_lots(edit self, lots: [Lot], cartons: [Carton], waiting: [Size]) {
+  proved require every lot in lots { lot.describes(cartons, waiting) }
   claim @stack.pallet == old @stack.pallet
   claim if rules.draws_from(old @stack.steps, cartons, waiting) {
     rules.draws_from(@stack.steps, cartons, waiting)
@@ -38,6 +42,7 @@ pub fn Packing.add_lots(edit self, lots: [Lot], cartons: [Carton], waiting: [Siz
 
 // Puts a carton in the best place that the stack accepts, and says whether there was one.
 fn Packing.place(edit self, index: Size, carton: Carton, lot: Lot, shapes: [Shape]) -> Bool {
+  proved require shapes.size <= 6
   claim @stack.pallet == old @stack.pallet
   claim if result {
     @stack.steps.last() is some(step)
@@ -50,17 +55,18 @@ fn Packing.place(edit self, index: Size, carton: Carton, lot: Lot, shapes: [Shap
 
   if carton.weight > @stack.spare_weight() { return false }
 
-  @work += @corners.open.size * shapes.size
+  @work = @work.saturating_add(@corners.open.size * shapes.size)
   var choices = list_choices(@corners, lot, shapes)
   while choices.find_min_by(choice => choice.cost) is some(best) {
     invariant @stack.pallet == old @stack.pallet and @corners.pallet == @stack.pallet
     invariant @stack.steps == old @stack.steps
+    invariant every choice in choices { choice.corner < @corners.open.size }
 
     choice = choices.remove(best)
     corner = @corners.open[choice.corner]
     if not @corners.may_take(corner, choice.shape, carton.weight) { continue }
 
-    @work += 4 * @stack.steps.size + choices.size
+    @work = @work.saturating_add(4 * @stack.steps.size + choices.size)
     space = Space { x: corner.x, y: corner.y, z: corner.z, shape: choice.shape }
     match @stack.add(Step { index, carton, space }) {
       none => {
@@ -77,6 +83,8 @@ fn Packing.place(edit self, index: Size, carton: Carton, lot: Lot, shapes: [Shap
 
 // Among equal costs, the lower corner comes first, and then the lot's own turn.
 fn list_choices(corners: Corners, lot: Lot, shapes: [Shape]) -> List<Choice> {
+  claim every choice in result { choice.corner < corners.open.size }
+
   var choices = List<Choice>()
   turned = List.filled_by(shapes.size, i => shapes[(lot.turn + i) % shapes.size])
   for at, corner in corners.open {

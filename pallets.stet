@@ -35,24 +35,12 @@ export fn plan(pallet: Pallet, cartons: [Carton]) -> Plan {
 
   claim terminates
 
-  var waiting = List<Size>(), left_off = List<LeftOff>()
-  for index, carton in cartons {
-    invariant every i: Int { waiting.count(other => other == i) <= Int(i < index) }
-    invariant every i in 0..cartons.size {
-      waiting.count(other => other == i) + left_off.count(left => left.index == i) == Int(i < index)
-    }
-
-    match pallet.reason_to_leave_off(carton) {
-      some(reason) => left_off.push(LeftOff { index, reason })
-      none => waiting.push(index)
-    }
-  }
-
-  waiting.sort_with((a, b) => search.loading_order(cartons[a], cartons[b]))
-
+  (to_load, left_off) = sort_out(pallet, cartons)
+  var waiting = to_load
   var pallets = List<List<Step>>()
   while not waiting.is_empty() {
     decreases waiting.size
+    invariant rules.can_all_go(pallet, cartons, waiting)
     invariant every i in 0..cartons.size {
       rules.times_placed(pallets, i)
           + waiting.count(other => other == i)
@@ -70,6 +58,37 @@ export fn plan(pallet: Pallet, cartons: [Carton]) -> Plan {
   }
 
   Plan { pallets, left_off }
+}
+
+// Returns the indexes of the cartons that can go, in loading order, and those that are left off.
+fn sort_out(pallet: Pallet, cartons: [Carton]) -> (List<Size>, List<LeftOff>) {
+  claim rules.can_all_go(pallet, cartons, result.0)
+  claim every i: Int { result.0.count(index => index == i) <= 1 }
+  claim every i in 0..cartons.size {
+    result.0.count(index => index == i) + result.1.count(left => left.index == i) == 1
+  }
+
+  claim every left in result.1 {
+    left.index < cartons.size
+      and rules.reason_to_leave_off(pallet, cartons[left.index]) == left.reason
+  }
+
+  var waiting = List<Size>(), left_off = List<LeftOff>()
+  for index, carton in cartons {
+    invariant rules.can_all_go(pallet, cartons, waiting)
+    invariant every i: Int { waiting.count(other => other == i) <= Int(i < index) }
+    invariant every i in 0..cartons.size {
+      waiting.count(other => other == i) + left_off.count(left => left.index == i) == Int(i < index)
+    }
+
+    match pallet.reason_to_leave_off(carton) {
+      some(reason) => left_off.push(LeftOff { index, reason })
+      none => waiting.push(index)
+    }
+  }
+
+  search.sort_for_loading(edit waiting, cartons)
+  (waiting, left_off)
 }
 
 fn remove_placed(edit waiting: List<Size>, stack: Stack) {

@@ -1,5 +1,7 @@
 // Chooses which cartons go on the next pallet, and where, by trying many recipes.
 
+must not panic
+
 import random
 import ./freight { Carton, Pallet }
 import ./packing { Packing }
@@ -40,7 +42,7 @@ pub fn fill_pallet(pallet: Pallet, cartons: [Carton], waiting: [Size]) -> Stack 
 
     var packing = Packing(pallet)
     packing.add_lots(tried, cartons, waiting)
-    work += packing.work
+    work = work.saturating_add(packing.work)
 
     // Taking ties lets the search drift past changes that make no difference by themselves.
     worth = worth_of(packing.stack)
@@ -62,6 +64,8 @@ fn worth_of(stack: Stack) -> F64 { stack.steps.sum(step => share_of(stack.pallet
 // carton also counts the air that it would leave above a pile of its own kind. Otherwise all the
 // fragile ones would be left to the end, and take a pallet for each layer.
 fn share_of(pallet: Pallet, carton: Carton) -> F64 {
+  proved require rules.is_in_range(carton)
+
   tallest = if carton.must_stay_upright {
     carton.height
   } else {
@@ -74,9 +78,19 @@ fn share_of(pallet: Pallet, carton: Carton) -> F64 {
 }
 
 // The last stop comes first, and then the largest cartons. Identical cartons end up together.
-pub fn loading_order(a: Carton, b: Carton) -> Bool { sort_key(a) > sort_key(b) }
+pub fn sort_for_loading(edit waiting: List<Size>, cartons: [Carton]) {
+  proved require every index in waiting {
+    index < cartons.size and rules.is_in_range(cartons[index])
+  }
+
+  claim is_permutation(waiting, old waiting)
+
+  waiting.sort_with((a, b) => sort_key(cartons[a]) > sort_key(cartons[b]))
+}
 
 fn sort_key(carton: Carton) -> (Int, Int, Int, Int, Int, Int, Bool) {
+  proved require rules.is_in_range(carton)
+
   Carton { length, width, weight, crush_limit, stop, must_stay_upright, .. } = carton
   (stop, carton.volume(), crush_limit, weight, length, width, must_stay_upright)
 }
