@@ -1,8 +1,6 @@
 // The places where a carton is worth trying: the corners left by those already on the pallet.
 // These are only suggestions. The stack decides whether a carton can really go there.
 
-must not panic
-
 import ./freight { Grams, Offset, Pallet, Shape, Space, Step, longest_side }
 import ./rules
 
@@ -28,11 +26,22 @@ pub data Corner {
 pub type Corners { pub readonly pallet: Pallet, pub readonly open: List<Corner> }
 
 pub fn Corners.new(pallet: Pallet) -> Corners {
-  claim result.pallet == pallet
+  claim result.pallet == pallet and result.is_bare()
 
   var corners = Corners { pallet, open: [] }
   corners.add([], 0, 0)
   corners
+}
+
+// There's one corner, and it has the whole pallet to itself.
+pub spec fn Corners.is_bare(self) -> Bool {
+  @open is [corner]
+    and corner.x == 0
+    and corner.y == 0
+    and corner.z == 0
+    and corner.room_x == corner.ledge_x == @pallet.length
+    and corner.room_y == corner.ledge_y == @pallet.width
+    and corner.max_weight == @pallet.max_weight
 }
 
 // A quick test, which rules out most corners before the stack has to look at its cartons.

@@ -68,6 +68,7 @@ fn Shape.has_base(self, a: Int, b: Int) -> Bool {
 pub fn Pallet.shapes_for(self, carton: Carton) -> List<Shape> {
   claim result.size <= 6
   claim if rules.can_go(self, carton) { result.size > 0 }
+  claim every shape in result { rules.is_a_way_to_load(self, carton, shape) }
 
   var shapes = List<Shape>()
   @add_turns(edit shapes, carton.length, carton.width, carton.height)

@@ -20,8 +20,12 @@ pub type Packing {
 type Choice { corner: Size, shape: Shape, cost: (Bool, Int) }
 
 pub fn Packing.new(pallet: Pallet) -> Packing {
+  claim result.stack.pallet == pallet and result.is_new()
+
   Packing { stack: Stack(pallet), corners: Corners(pallet), work: 0 }
 }
+
+pub spec fn Packing.is_new(self) -> Bool { @stack.steps.is_empty() and @corners.is_bare() }
 
 // Adds as many of each lot's cartons as there's a place for.
 pub fn Packing.add_lots(edit self, lots: [Lot], cartons: [Carton], waiting: [Size]) {
@@ -31,9 +35,23 @@ pub fn Packing.add_lots(edit self, lots: [Lot], cartons: [Carton], waiting: [Siz
     rules.draws_from(@stack.steps, cartons, waiting)
   }
 
-  for lot in lots {
+  claim @stack.steps.size >= (old @stack.steps).size
+  claim if (old self).is_new() and lots.size > 0 and rules.can_go(@stack.pallet, lots[0].carton) {
+    @stack.steps.size > 0
+  }
+
+  for at, lot in lots {
+    invariant if at == 0 { identical(self, old self) }
+    invariant if at > 0 and (old self).is_new() and rules.can_go(@stack.pallet, lots[0].carton) {
+      @stack.steps.size > 0
+    }
+
     shapes = @stack.pallet.shapes_for(lot.carton)
-    for index in waiting[lot.first..lot.end] {
+    spec before = self
+    for done, index in waiting[lot.first..lot.end] {
+      invariant @stack.steps.size == before.stack.steps.size + done
+      invariant if done == 0 { identical(self, before) }
+
       // If one doesn't fit, nor will the next, since they're identical.
       if not @place(index, cartons[index], lot, shapes) { break }
     }
@@ -53,6 +71,17 @@ fn Packing.place(edit self, index: Size, carton: Carton, lot: Lot, shapes: [Shap
     @stack.steps == old @stack.steps
   }
 
+  // An empty pallet takes any carton that can go, at the first try.
+  spec is_first = (old self).is_new()
+    and lot.carton == carton
+    and rules.can_go((old self).stack.pallet, carton)
+    and shapes.size > 0
+    and every shape in shapes {
+      rules.is_a_way_to_load((old self).stack.pallet, carton, shape)
+    }
+
+  claim if is_first { result }
+
   if carton.weight > @stack.spare_weight() { return false }
 
   @work = @work.saturating_add(@corners.open.size * shapes.size)
@@ -61,6 +90,8 @@ fn Packing.place(edit self, index: Size, carton: Carton, lot: Lot, shapes: [Shap
     invariant @stack.pallet == old @stack.pallet and @corners.pallet == @stack.pallet
     invariant @stack.steps == old @stack.steps
     invariant every choice in choices { choice.corner < @corners.open.size }
+    invariant if is_first { @corners.is_bare() and choices.size > 0 }
+    invariant every choice in choices { shapes.has(choice.shape) }
 
     choice = choices.remove(best)
     corner = @corners.open[choice.corner]
@@ -83,12 +114,23 @@ fn Packing.place(edit self, index: Size, carton: Carton, lot: Lot, shapes: [Shap
 
 // Among equal costs, the lower corner comes first, and then the lot's own turn.
 fn list_choices(corners: Corners, lot: Lot, shapes: [Shape]) -> List<Choice> {
-  claim every choice in result { choice.corner < corners.open.size }
+  claim every choice in result {
+    choice.corner < corners.open.size and shapes.has(choice.shape)
+  }
+
+  spec takes_all = corners.open.size > 0
+    and shapes.size > 0
+    and every shape in shapes { corners.may_take(corners.open[0], shape, lot.carton.weight) }
+  claim if takes_all { result.size > 0 }
 
   var choices = List<Choice>()
   turned = List.filled_by(shapes.size, i => shapes[(lot.turn + i) % shapes.size])
   for at, corner in corners.open {
+    invariant if takes_all and at > 0 { choices.size > 0 }
+
     for rank, shape in turned {
+      invariant if takes_all and (at > 0 or rank > 0) { choices.size > 0 }
+
       if not corners.may_take(corner, shape, lot.carton.weight) { continue }
       cost = (lot.keeps_turn and rank > 0, cost_of(lot.aim, corner, shape))
       choices.push(Choice { corner: at, shape, cost })

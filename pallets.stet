@@ -1,6 +1,9 @@
 // Plans how to stack an order's cartons on pallets. Lengths are in millimeters, and weights are in
 // grams.
 
+// One panic would lose the whole order. This covers every module that the planner imports.
+must not panic
+
 import ./freight { Carton, Pallet, Reason, Step }
 import ./rules
 import ./search
@@ -15,7 +18,7 @@ pub data Plan {
 }
 
 // Uses as many pallets of this kind as it takes. The same order always gets the same plan.
-export fn plan(pallet: Pallet, cartons: [Carton]) -> Plan {
+export fn plan(pallet: Pallet, cartons: [Carton]) -> Plan uses nothing {
   // Each pallet can be built as it's written, from this order's cartons.
   claim every steps in result.pallets {
     steps.size > 0 and rules.is_sound(pallet, steps) and rules.match_the_order(steps, cartons)
@@ -33,6 +36,8 @@ export fn plan(pallet: Pallet, cartons: [Carton]) -> Plan {
       and rules.reason_to_leave_off(pallet, cartons[left.index]) == left.reason
   }
 
+  // Every order gets a plan.
+  claim never panics
   claim terminates
 
   (to_load, left_off) = sort_out(pallet, cartons)
@@ -49,10 +54,6 @@ export fn plan(pallet: Pallet, cartons: [Carton]) -> Plan {
     }
 
     stack = search.fill_pallet(pallet, cartons, waiting)
-    if stack.steps.is_empty() {
-      panic("an empty pallet takes any carton that wasn't left off")
-    }
-
     remove_placed(edit waiting, stack)
     pallets.push(stack.steps)
   }

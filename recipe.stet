@@ -1,8 +1,6 @@
 // A recipe says in which order to try the waiting cartons, and how to turn and place them. The
 // search tries a few obvious recipes, and then small changes to the best so far.
 
-must not panic
-
 import random { Rng }
 import ./freight { Carton, Pallet, Shape }
 import ./rules

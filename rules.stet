@@ -78,6 +78,12 @@ pub spec fn keeps_limits(pallet: Pallet, steps: [Step]) -> Bool {
   }
 }
 
+// The carton may be turned to this shape, and then fits on an empty pallet.
+pub spec fn is_a_way_to_load(pallet: Pallet, carton: Carton, shape: Shape) -> Bool {
+  step = Step { index: 0, carton, space: Space { x: 0, y: 0, z: 0, shape } }
+  is_inside(pallet, step.space) and keeps_its_shape(step)
+}
+
 spec fn top(space: Space) -> Int { space.z + space.shape.height }
 
 pub spec fn is_inside(pallet: Pallet, space: Space) -> Bool {

@@ -1,7 +1,5 @@
 // Chooses which cartons go on the next pallet, and where, by trying many recipes.
 
-must not panic
-
 import random
 import ./freight { Carton, Pallet }
 import ./packing { Packing }
@@ -21,6 +19,7 @@ const most_lots = 100
 pub fn fill_pallet(pallet: Pallet, cartons: [Carton], waiting: [Size]) -> Stack {
   proved require waiting.size > 0 and rules.can_all_go(pallet, cartons, waiting)
   claim result.pallet == pallet and rules.draws_from(result.steps, cartons, waiting)
+  claim result.steps.size > 0
 
   lots = recipe.lots_of(cartons, waiting)
   searched = lots.first_items(most_lots)
@@ -29,7 +28,8 @@ pub fn fill_pallet(pallet: Pallet, cartons: [Carton], waiting: [Size]) -> Stack 
   var rng = random.new(1), work = 0
   var best = Packing(pallet), best_lots = List<Lot>(), best_worth = 0.0
   for attempt in 0..most_attempts {
-    invariant attempt == 0 or recipe.is_made_from(best_lots, searched)
+    invariant attempt == 0
+      or (recipe.is_made_from(best_lots, searched) and best.stack.steps.size > 0)
 
     var tried = if attempt < starts.size { starts[attempt] } else { best_lots }
     if attempt >= starts.size {

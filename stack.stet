@@ -1,8 +1,6 @@
 // One pallet as it's being built. This is the only way to add a carton to a plan, and it refuses
 // just the steps that would break a rule, so the search can propose whatever it likes.
 
-must not panic
-
 import ./freight { Grams, Pallet, Space, Step }
 import ./rules
 import ./support { find_bearers, is_supported }
