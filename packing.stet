@@ -35,6 +35,7 @@ pub fn Packing.add_lots(edit self, lots: [Lot], cartons: [Carton], waiting: [Siz
     rules.draws_from(@stack.steps, cartons, waiting)
   }
 
+  // Nothing comes off, and an empty pallet doesn't stay empty.
   claim @stack.steps.size >= (old @stack.steps).size
   claim if (old self).is_new() and lots.size > 0 and rules.can_go(@stack.pallet, lots[0].carton) {
     @stack.steps.size > 0
@@ -42,9 +43,6 @@ pub fn Packing.add_lots(edit self, lots: [Lot], cartons: [Carton], waiting: [Siz
 
   for at, lot in lots {
     invariant if at == 0 { identical(self, old self) }
-    invariant if at > 0 and (old self).is_new() and rules.can_go(@stack.pallet, lots[0].carton) {
-      @stack.steps.size > 0
-    }
 
     shapes = @stack.pallet.shapes_for(lot.carton)
     spec before = self
@@ -87,9 +85,7 @@ fn Packing.place(edit self, index: Size, carton: Carton, lot: Lot, shapes: [Shap
   @work = @work.saturating_add(@corners.open.size * shapes.size)
   var choices = list_choices(@corners, lot, shapes)
   while choices.find_min_by(choice => choice.cost) is some(best) {
-    invariant @stack.pallet == old @stack.pallet and @corners.pallet == @stack.pallet
     invariant @stack.steps == old @stack.steps
-    invariant every choice in choices { choice.corner < @corners.open.size }
     invariant if is_first { @corners.is_bare() and choices.size > 0 }
     invariant every choice in choices { shapes.has(choice.shape) }
 
@@ -129,8 +125,6 @@ fn list_choices(corners: Corners, lot: Lot, shapes: [Shape]) -> List<Choice> {
     invariant if takes_all and at > 0 { choices.size > 0 }
 
     for rank, shape in turned {
-      invariant if takes_all and (at > 0 or rank > 0) { choices.size > 0 }
-
       if not corners.may_take(corner, shape, lot.carton.weight) { continue }
       cost = (lot.keeps_turn and rank > 0, cost_of(lot.aim, corner, shape))
       choices.push(Choice { corner: at, shape, cost })

@@ -45,6 +45,8 @@ export fn plan(pallet: Pallet, cartons: [Carton]) -> Plan uses nothing {
   var pallets = List<List<Step>>()
   while not waiting.is_empty() {
     decreases waiting.size
+
+    // This is why each new pallet takes at least one carton.
     invariant rules.can_all_go(pallet, cartons, waiting)
     invariant every i in 0..cartons.size {
       rules.times_placed(pallets, i)
@@ -76,8 +78,6 @@ fn sort_out(pallet: Pallet, cartons: [Carton]) -> (List<Size>, List<LeftOff>) {
 
   var waiting = List<Size>(), left_off = List<LeftOff>()
   for index, carton in cartons {
-    invariant rules.can_all_go(pallet, cartons, waiting)
-    invariant every i: Int { waiting.count(other => other == i) <= Int(i < index) }
     invariant every i in 0..cartons.size {
       waiting.count(other => other == i) + left_off.count(left => left.index == i) == Int(i < index)
     }

@@ -45,9 +45,7 @@ pub fn lots_of(cartons: [Carton], waiting: [Size]) -> List<Lot> {
 
   var lots = List<Lot>()
   for at, index in waiting {
-    invariant (lots.size > 0) == (at > 0)
     invariant if lots.last() is some(lot) { lot.end == at }
-    invariant every lot in lots { lot.describes(cartons, waiting) }
 
     if edit lots.last() is some(lot) and lot.carton == cartons[index] {
       lot.end = at + 1

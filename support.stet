@@ -42,11 +42,11 @@ fn solid_height(steps: [Step], x: Int, y: Int) -> Int {
 
   var height = 0
   for at, step in steps {
+    // A carton that's passed over can't straddle this height, since it would overlap the one that
+    // ends there.
     invariant height == 0 or any i in 0..at {
       steps[i].space.covers(x, y) and steps[i].space.top() == height
     }
-
-    invariant every i in 0..at { not rules.occupies(steps[i].space, x, y, height) }
 
     if step.space.z == height and step.space.covers(x, y) { height = step.space.top() }
   }
