@@ -19,6 +19,8 @@
 5. **Nothing gets crushed.** No carton bears more than its limit, counting all the weight passed
    down from above.
 6. **The driver never lifts a later stop's freight** to reach this stop's.
+7. **Every order gets a plan,** if the pallet is valid, and no pallet in it is empty.
+8. **The packer's sheet says just what the plan does.**
 
 ## Other rules
 - Cartons are lowered straight down, so the space under an overhang stays empty.

@@ -59,7 +59,8 @@ limits leave out its own height and weight. [pallets.go](hosts/go/pallets.go) de
 
 ## What's proved
 
-These hold for every plan that the library returns. [rules.stet](rules.stet) states them exactly.
+Every order gets a plan, whatever its numbers, so long as the pallet is valid. The planner can't
+panic or loop forever. These hold for every plan, and [rules.stet](rules.stet) states them exactly.
 
 - Each carton is listed exactly once, and no pallet is empty. A carton is left off only if it's
   badly measured, or too heavy or large for an empty pallet, and the reason given is true.
@@ -74,14 +75,30 @@ These hold for every plan that the library returns. [rules.stet](rules.stet) sta
 - On each pallet the last stop's cartons go on first, and no later stop's carton is anywhere above
   an earlier stop's.
 
-It's also proved that planning can't loop forever.
+When the search proposes a step, it's refused only if it would break one of those rules, and the
+reason for that is true.
+
+## Where the proofs stop
+
+- **At the edge of Stet.** They cover `plan`, and not the C interface, the Go wrapper or packsheet.
+  A pallet's limits are checked on each call, and an invalid pallet gets `ErrBadPallet`.
+- **At memory and time.** They assume that neither runs out, and don't say how long a call takes.
+- **At the standard library,** a few of whose claims are assumed, such as that a sort only compares
+  the list's own items.
+- **At which steps get proposed.** The search only tries corners, and skips those that look
+  unpromising, so it can miss a place where a carton would fit. A plan with one carton on each
+  pallet would keep every rule above.
 
 ## What's only tested
 
-- That the search never panics. Its indexes and sums are checked as it runs, and so is its putting
-  something on each new pallet. If a check failed, Go would get an error and no plan.
-- The Go wrapper, calls from several goroutines at once, and the diagrams.
-- That an order gets the same plan each time.
+- What Go receives. [An audit](hosts/go/audit_test.go) that shares no code with the library checks
+  each rule in the list above, on about 100 made-up orders of real size and 500 odd ones, which have
+  all sizes of pallet, bad measurements and extreme numbers. It only runs in the tests.
+- The packer's sheet. For 200 made-up orders, each step and diagram is
+  [read back](hosts/go/cmd/packsheet/sheet_test.go) and compared with the plan. A carton that's
+  too small to hold its number has none in the diagram, and only its step says where it goes.
+- That an order gets the same plan each time, even when several goroutines call at once. The
+  compiler does check that planning reads no clock, file or outside source of random numbers.
 - How tightly it packs. These are made-up orders, with one product in ten fragile, on pallets of
   1200 × 800 × 1500. Each call uses one core.
 
@@ -97,7 +114,7 @@ six minutes. A call can't be canceled.
 
 ## How it works
 
-[stack.stet](stack.stet) refuses any step that breaks a rule, so the rest is free to guess.
+[stack.stet](stack.stet) refuses just the steps that break a rule, so the rest is free to guess.
 [corners.stet](corners.stet) tracks where a carton might go, and [packing.stet](packing.stet) tries
 cartons there, following a [recipe](recipe.stet). [search.stet](search.stet) tries up to 1,000
 recipes for each pallet, and keeps the best. NOTES.md has the open questions.
