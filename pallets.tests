@@ -75,6 +75,12 @@ test "a pallet takes more kinds of carton than take part in the search" {
   expect plan(euro, order).counts() == [150]
 }
 
+test "cartons that were each weighed share a pallet, as identical ones do" {
+  // 120 of these would fit.
+  order = List.filled_by(101, i => Carton { ..upright(400, 200, 150), weight: 2000 + i })
+  expect plan(euro, order).counts() == [101]
+}
+
 test "no numbers make it panic" (pallet: Pallet, cartons: List<Carton>) {
   result = plan(pallet, cartons)
   expect result.counts().sum() + result.left_off.size == cartons.size
