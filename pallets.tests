@@ -81,6 +81,33 @@ test "cartons that were each weighed share a pallet, as identical ones do" {
   expect plan(euro, order).counts() == [101]
 }
 
+type GridSide = Int where 4 <= it <= 7
+
+// So many cartons fill a pallet exactly, along its length, along its width and upward.
+data Grid { cells: (GridSide, GridSide, GridSide), is_turned: Bool, must_stay_upright: Bool }
+
+// No two of the cartons weigh the same.
+fn Grid.order(self, pallets: Int, stops: Int) -> List<Carton> {
+  (along, across, layers) = @cells
+  (length, width) = (euro.length / along, euro.width / across)
+  height = euro.max_height / layers
+  cell = if @is_turned { carton(width, length, height) } else { carton(length, width, height) }
+  List.filled_by(pallets * along * across * layers, i => {
+    Carton { ..cell, weight: 10 + i, stop: i % stops, must_stay_upright: @must_stay_upright }
+  })
+}
+
+test "cartons that tile a pallet take one, whatever their weights and stops" (grid: Grid) {
+  expect plan(euro, grid.order(1, stops: each(1, 150))).pallets.size == 1
+}
+
+test "a carton that has to wait for the next pallet doesn't spoil this one" (grid: Grid) {
+  // Each pallet can take just one of the two heavy cartons.
+  var order = grid.order(2, stops: 1)
+  for edit heavy in order[..2] { heavy.weight = euro.max_weight / 2 + 1 }
+  expect plan(euro, order).pallets.size == 2
+}
+
 test "no numbers make it panic" (pallet: Pallet, cartons: List<Carton>) {
   result = plan(pallet, cartons)
   expect result.counts().sum() + result.left_off.size == cartons.size

@@ -77,6 +77,7 @@ func TestOrdersAreSoundAndTight(t *testing.T) {
 		{mix{"all different", 200, 200, 5, 150, 600, 1}, 20, 203},
 		{mix{"several trucks", 10_000, 100, 30, 200, 500, 10}, 1, 363},
 		{mix{"several trucks, all different", 10_000, 10_000, 30, 150, 600, 1}, 1, 457},
+		{mix{"parcels, all different", 1000, 1000, 5, 80, 250, 1}, 8, 49},
 		{mix{"small parcels", 5000, 20, 5, 40, 120, 5}, 1, 8},
 		{mix{"small parcels, all different", 5000, 5000, 5, 40, 120, 1}, 1, 5},
 	} {
