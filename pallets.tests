@@ -102,9 +102,14 @@ test "cartons that tile a pallet take one, whatever their weights and stops" (gr
 }
 
 test "a carton that has to wait for the next pallet doesn't spoil this one" (grid: Grid) {
-  // Each pallet can take just one of the two heavy cartons.
+  // Each pallet can take just one of the two heavy cartons. They're strong enough to be piled as
+  // high as the rest, so the same turn suits them all.
   var order = grid.order(2, stops: 1)
-  for edit heavy in order[..2] { heavy.weight = euro.max_weight / 2 + 1 }
+  for edit heavy in order[..2] {
+    heavy.weight = euro.max_weight / 2 + 1
+    heavy.crush_limit = 100 * heavy.weight
+  }
+
   expect plan(euro, order).pallets.size == 2
 }
 

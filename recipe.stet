@@ -28,6 +28,18 @@ pub spec fn Lot.describes(self, cartons: [Carton], waiting: [Size]) -> Bool {
   }
 }
 
+// Cartons of the same size as the leader's are set down as those are, which keeps up their pattern.
+pub fn Lot.following(self, leader: Lot) -> Lot {
+  claim result.carton == @carton and result.first == @first and result.end == @end
+
+  (ours, theirs) = (@carton, leader.carton)
+  if (ours.length, ours.width, ours.height) != (theirs.length, theirs.width, theirs.height) {
+    return self
+  }
+
+  Lot { ..self, turn: leader.turn, keeps_turn: leader.keeps_turn, aim: leader.aim }
+}
+
 // There's at least one lot, and each is some or all of one of the sources.
 pub spec fn is_made_from(lots: [Lot], sources: [Lot]) -> Bool {
   lots.size > 0 and every lot in lots {

@@ -12,7 +12,7 @@ import ./stack { Stack }
 const most_attempts = 1000
 const most_work = 10_000_000
 
-// Only this many lots take part in the search. Any others fill the gaps in the best attempt.
+// A recipe has only this many lots. Any others go on after them, in loading order.
 const most_lots = 100
 
 // Fills one pallet from the cartons whose indexes are waiting, which are in loading order.
@@ -23,10 +23,11 @@ pub fn fill_pallet(pallet: Pallet, cartons: [Carton], waiting: [Size]) -> Stack 
 
   lots = recipe.lots_of(cartons, waiting)
   searched = lots.first_items(most_lots)
+  others = lots[searched.size..]
   starts = recipe.obvious(pallet, searched)
 
   var rng = random.new(1), work = 0
-  var best = Packing(pallet), best_lots = List<Lot>(), best_worth = 0.0
+  var best = Packing(pallet), best_lots = List<Lot>(), best_worth = 0.0, best_reached = 0
   for attempt in 0..most_attempts {
     invariant attempt == 0
       or (recipe.is_made_from(best_lots, searched) and best.stack.steps.size > 0)
@@ -42,19 +43,50 @@ pub fn fill_pallet(pallet: Pallet, cartons: [Carton], waiting: [Size]) -> Stack 
 
     var packing = Packing(pallet)
     packing.add_lots(tried, cartons, waiting)
+    reached = carry_on(edit packing, tried, others, cartons, waiting)
     work = work.saturating_add(packing.work)
 
     // Taking ties lets the search drift past changes that make no difference by themselves.
     worth = worth_of(packing.stack)
     if attempt == 0 or worth >= best_worth {
-      (best, best_lots, best_worth) = (packing, tried, worth)
+      (best, best_lots, best_worth, best_reached) = (packing, tried, worth, reached)
     }
 
     if best.stack.steps.size == waiting.size or work >= most_work { break }
   }
 
-  best.add_lots(lots[searched.size..], cartons, waiting)
+  // The lots that the best attempt didn't reach fill its gaps.
+  best.add_lots(others[best_reached..], cartons, waiting)
   best.stack
+}
+
+// Goes on from a recipe to the other lots, until one doesn't fit, and returns how many it tried.
+// Otherwise all the attempts that fit the recipe would tie, however little room they left.
+fn carry_on(
+  edit packing: Packing,
+  tried: [Lot],
+  others: [Lot],
+  cartons: [Carton],
+  waiting: [Size],
+) -> Size {
+  proved require tried.size > 0 and every lot in others { lot.describes(cartons, waiting) }
+  claim result <= others.size
+  claim packing.stack.pallet == old packing.stack.pallet
+  claim packing.stack.steps.size >= (old packing.stack.steps).size
+  claim if rules.draws_from(old packing.stack.steps, cartons, waiting) {
+    rules.draws_from(packing.stack.steps, cartons, waiting)
+  }
+
+  // A pallet that turned away most of the recipe's cartons is as good as full.
+  if others.first() is some(next) and 2 * packing.stack.steps.size < next.first { return 0 }
+
+  for at, lot in others {
+    before = packing.stack.steps.size
+    packing.add_lots([lot.following(tried[tried.size - 1])], cartons, waiting)
+    if packing.stack.steps.size - before < lot.end - lot.first { return at + 1 }
+  }
+
+  others.size
 }
 
 // How much of the remaining work this pallet gets done.
