@@ -36,3 +36,16 @@ func TestBadOrdersAreRefused(t *testing.T) {
 		}
 	}
 }
+
+func TestSecondListOfLinesIsRefused(t *testing.T) {
+	const box = `"Stop": 1, "Length": 400, "Width": 400, "Height": 300, "Weight": 9000`
+	const order = `{
+		"Pallet": {"Length": 400, "Width": 400, "MaxHeight": 1500, "MaxWeight": 90000},
+		"Lines": [{"Name": "beans", "Quantity": 1, ` + box + `, "CrushLimit": 90000}],
+		"Lines": [{"Name": "eggs", "Quantity": 3, ` + box + `}]
+	}`
+	var sheet strings.Builder
+	if err := run(strings.NewReader(order), &sheet); err == nil || !strings.Contains(err.Error(), `"Lines" twice`) {
+		t.Errorf("got %v, and this sheet:\n%s", err, &sheet)
+	}
+}
