@@ -2,7 +2,10 @@ package main
 
 import (
 	"bytes"
+	"encoding/json"
+	"fmt"
 	"io"
+	"maps"
 	"os"
 	"strings"
 	"testing"
@@ -47,5 +50,52 @@ func TestSecondListOfLinesIsRefused(t *testing.T) {
 	var sheet strings.Builder
 	if err := run(strings.NewReader(order), &sheet); err == nil || !strings.Contains(err.Error(), `"Lines" twice`) {
 		t.Errorf("got %v, and this sheet:\n%s", err, &sheet)
+	}
+}
+
+// sampleOrder returns the sample as maps that a test can change, and each object in it.
+func sampleOrder(t *testing.T) (order map[string]any, objects []map[string]any) {
+	t.Helper()
+	text, err := os.ReadFile("testdata/order.json")
+	if err != nil {
+		t.Fatal(err)
+	}
+	if err := json.Unmarshal(text, &order); err != nil {
+		t.Fatal(err)
+	}
+	objects = []map[string]any{order, order["Pallet"].(map[string]any)}
+	for _, line := range order["Lines"].([]any) {
+		objects = append(objects, line.(map[string]any))
+	}
+	return order, objects
+}
+
+func toJSON(t *testing.T, value any) string {
+	t.Helper()
+	text, err := json.Marshal(value)
+	if err != nil {
+		t.Fatal(err)
+	}
+	return string(text)
+}
+
+// An order that gives a field twice has no one meaning, wherever that is and however it's spelled.
+func TestNoFieldMayBeGivenTwice(t *testing.T) {
+	order, objects := sampleOrder(t)
+	for at, object := range objects {
+		for field, value := range maps.Clone(object) {
+			object["extra"] = value
+			text := toJSON(t, order)
+			delete(object, "extra")
+
+			escaped := fmt.Sprintf(`\u%04x%s`, field[0], field[1:])
+			folded := strings.ReplaceAll(strings.ToLower(field), "s", "ſ") // Go reads this as an s.
+			for _, spelling := range []string{field, strings.ToUpper(field), escaped, folded} {
+				err := run(strings.NewReader(strings.Replace(text, "extra", spelling, 1)), io.Discard)
+				if err == nil || !strings.Contains(err.Error(), "twice") {
+					t.Errorf("object %d has both %s and %s: got %v", at, field, spelling, err)
+				}
+			}
+		}
 	}
 }
