@@ -36,4 +36,4 @@
   be negative. Otherwise the call is refused.
 - If an order gives one name to cartons that differ in more than their stop, the packer's sheet adds
   each one's line in the order, as in "jam jars (line 2)". Spacing in a name is evened out first.
-- packsheet takes one order at a time, and refuses input that goes on after it.
+- packsheet takes one order at a time, and refuses input that goes on after it or gives a field twice.

@@ -2,8 +2,6 @@
 package main
 
 import (
-	"encoding/json"
-	"errors"
 	"fmt"
 	"io"
 	"os"
@@ -11,17 +9,6 @@ import (
 
 	"pallets"
 )
-
-type order struct {
-	Pallet pallets.Pallet
-	Lines  []orderLine
-}
-
-type orderLine struct {
-	Name     string
-	Quantity int
-	pallets.Carton
-}
 
 func main() {
 	if err := run(os.Stdin, os.Stdout); err != nil {
@@ -31,14 +18,9 @@ func main() {
 }
 
 func run(in io.Reader, out io.Writer) error {
-	var order order
-	decoder := json.NewDecoder(in)
-	decoder.DisallowUnknownFields() // A misspelled MustStayUpright mustn't be read as false.
-	if err := decoder.Decode(&order); err != nil {
+	order, err := readOrder(in)
+	if err != nil {
 		return fmt.Errorf("reading the order: %w", err)
-	}
-	if _, err := decoder.Token(); err != io.EOF {
-		return errors.New("reading the order: there's more after its end")
 	}
 
 	sheet := sheet{pallet: order.Pallet}

@@ -1,0 +1,69 @@
+package main
+
+import (
+	"bytes"
+	"encoding/json"
+	"errors"
+	"fmt"
+	"io"
+	"slices"
+	"strings"
+
+	"pallets"
+)
+
+type order struct {
+	Pallet pallets.Pallet
+	Lines  []orderLine
+}
+
+type orderLine struct {
+	Name     string
+	Quantity int
+	pallets.Carton
+}
+
+// readOrder refuses input that it could only read by dropping a part of it.
+func readOrder(in io.Reader) (order order, err error) {
+	text, err := io.ReadAll(in)
+	if err != nil {
+		return order, err
+	}
+	decoder := json.NewDecoder(bytes.NewReader(text))
+	decoder.DisallowUnknownFields() // A misspelled MustStayUpright mustn't be read as false.
+	if err := decoder.Decode(&order); err != nil {
+		return order, err
+	}
+	if _, err := decoder.Token(); err != io.EOF {
+		return order, errors.New("there's more after its end")
+	}
+	return order, refuseRepeats(json.NewDecoder(bytes.NewReader(text)))
+}
+
+// refuseRepeats reads one value, and fails if an object in it gives a field twice. Decode would read
+// the second on top of the first, and it ignores case when it matches a field.
+func refuseRepeats(decoder *json.Decoder) error {
+	opening, err := decoder.Token()
+	if _, hasParts := opening.(json.Delim); !hasParts {
+		return err
+	}
+	var fields []string
+	for decoder.More() {
+		if opening == json.Delim('{') {
+			token, err := decoder.Token()
+			if err != nil {
+				return err
+			}
+			field := token.(string)
+			if slices.ContainsFunc(fields, func(other string) bool { return strings.EqualFold(other, field) }) {
+				return fmt.Errorf("it gives %q twice", field)
+			}
+			fields = append(fields, field)
+		}
+		if err := refuseRepeats(decoder); err != nil {
+			return err
+		}
+	}
+	_, err = decoder.Token() // The closing bracket.
+	return err
+}
