@@ -99,3 +99,12 @@ func TestNoFieldMayBeGivenTwice(t *testing.T) {
 		}
 	}
 }
+
+func TestLineWithNoStopIsRefused(t *testing.T) {
+	order, objects := sampleOrder(t)
+	delete(objects[2], "Stop") // The beans are for the last stop.
+	err := run(strings.NewReader(toJSON(t, order)), io.Discard)
+	if err == nil || !strings.Contains(err.Error(), `"tinned beans" needs a stop`) {
+		t.Errorf("got %v", err)
+	}
+}
