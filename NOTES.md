@@ -37,3 +37,5 @@
 - If an order gives one name to cartons that differ in more than their stop, the packer's sheet adds
   each one's line in the order, as in "jam jars (line 2)". Spacing in a name is evened out first.
 - packsheet takes one order at a time, and refuses input that goes on after it or gives a field twice.
+- Each line of packsheet's order needs a quantity and a stop. Without a crush limit, nothing goes on
+  the carton, and it may be tipped unless the line says otherwise. Its name may be left out.

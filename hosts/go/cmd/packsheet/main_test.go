@@ -7,6 +7,7 @@ import (
 	"io"
 	"maps"
 	"os"
+	"regexp"
 	"strings"
 	"testing"
 )
@@ -106,5 +107,33 @@ func TestLineWithNoStopIsRefused(t *testing.T) {
 	err := run(strings.NewReader(toJSON(t, order)), io.Discard)
 	if err == nil || !strings.Contains(err.Error(), `"tinned beans" needs a stop`) {
 		t.Errorf("got %v", err)
+	}
+}
+
+// A field that's missing or null never gets a carton loaded on a guess, unless NOTES.md gives it a
+// default.
+func TestNothingIsLoadedOnAGuess(t *testing.T) {
+	hasDefault := map[string]bool{"Name": true, "CrushLimit": true, "MustStayUpright": true}
+	order, objects := sampleOrder(t)
+	for at, object := range objects {
+		name, _ := object["Name"].(string) // Any other object affects every carton.
+		step := regexp.MustCompile(`(?m)^ *\d+\. ` + name)
+		for field, value := range maps.Clone(object) {
+			object[field] = nil
+			withNull := toJSON(t, order)
+			delete(object, field)
+			without := toJSON(t, order)
+			object[field] = value
+
+			for _, text := range []string{withNull, without} {
+				var sheet strings.Builder
+				err := run(strings.NewReader(text), &sheet)
+				if hasDefault[field] && err != nil {
+					t.Errorf("object %d has no %s, and is refused: %v", at, field, err)
+				} else if !hasDefault[field] && step.MatchString(sheet.String()) {
+					t.Errorf("object %d has no %s, and is loaded anyway", at, field)
+				}
+			}
+		}
 	}
 }
