@@ -26,9 +26,6 @@ func run(in io.Reader, out io.Writer) error {
 	sheet := sheet{pallet: order.Pallet}
 	names := namesFor(order.Lines)
 	for i, line := range order.Lines {
-		if line.Quantity < 1 {
-			return fmt.Errorf("%q needs a quantity of at least 1", line.Name)
-		}
 		for range line.Quantity {
 			sheet.names = append(sheet.names, names[i])
 			sheet.cartons = append(sheet.cartons, line.Carton)

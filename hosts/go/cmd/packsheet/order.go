@@ -23,7 +23,7 @@ type orderLine struct {
 	pallets.Carton
 }
 
-// readOrder refuses input that it could only read by dropping a part of it.
+// readOrder refuses input that it could only read by dropping a part of it, or by guessing.
 func readOrder(in io.Reader) (order order, err error) {
 	text, err := io.ReadAll(in)
 	if err != nil {
@@ -37,7 +37,24 @@ func readOrder(in io.Reader) (order order, err error) {
 	if _, err := decoder.Token(); err != io.EOF {
 		return order, errors.New("there's more after its end")
 	}
-	return order, refuseRepeats(json.NewDecoder(bytes.NewReader(text)))
+	if err := refuseRepeats(json.NewDecoder(bytes.NewReader(text))); err != nil {
+		return order, err
+	}
+
+	// A missing stop is read as 0, which is a valid one.
+	var given struct{ Lines []struct{ Stop *int64 } }
+	if err := json.Unmarshal(text, &given); err != nil {
+		return order, err
+	}
+	for i, line := range order.Lines {
+		if line.Quantity < 1 {
+			return order, fmt.Errorf("%q needs a quantity of at least 1", line.Name)
+		}
+		if given.Lines[i].Stop == nil {
+			return order, fmt.Errorf("%q needs a stop", line.Name)
+		}
+	}
+	return order, nil
 }
 
 // refuseRepeats reads one value, and fails if an object in it gives a field twice. Decode would read
