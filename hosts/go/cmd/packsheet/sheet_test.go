@@ -85,6 +85,30 @@ func TestDifferentCartonsNeverShareAName(t *testing.T) {
 	}
 }
 
+func TestNameThatLooksLikeALineNumber(t *testing.T) {
+	pallet := pallets.Pallet{Length: 400, Width: 400, MaxHeight: 900, MaxWeight: 90_000}
+	fragile := pallets.Carton{Length: 400, Width: 400, Height: 300, Weight: 9000}
+	firm, strong := fragile, fragile
+	firm.CrushLimit, strong.CrushLimit = 10_000, 50_000
+
+	sheet := printSheet(t, pallet, []orderLine{{"jars", 1, firm}, {"jars", 1, strong}, {"jars (line 2)", 1, fragile}})
+	if strings.Count(sheet, ". jars (line 2)  ") > 1 {
+		t.Errorf("the packer can't tell which goes underneath:\n%s", sheet)
+	}
+}
+
+func TestNamesThatDifferOnlyInTheirBytes(t *testing.T) {
+	pallet := pallets.Pallet{Length: 400, Width: 400, MaxHeight: 900, MaxWeight: 90_000}
+	fragile := pallets.Carton{Length: 400, Width: 400, Height: 300, Weight: 9000}
+	strong := fragile
+	strong.CrushLimit = 50_000
+
+	sheet := printSheet(t, pallet, []orderLine{{"cr\u00e8me", 1, fragile}, {"cre\u0300me", 1, strong}})
+	if !strings.Contains(sheet, "1. cre\u0300me (line 2) ") || !strings.Contains(sheet, "2. cr\u00e8me (line 1) ") {
+		t.Errorf("the packer can't tell which goes underneath:\n%s", sheet)
+	}
+}
+
 // A reader goes through a sheet as the packer would, and compares each part of it with the plan.
 type reader struct {
 	t          *testing.T
