@@ -55,9 +55,11 @@ func TestSheetSaysWhatThePlanDoes(t *testing.T) {
 			pallet, lines := madeUpOrder(seed)
 			text := printSheet(t, pallet, lines)
 			r := reader{t: t, pallet: pallet, paragraphs: strings.Split(strings.TrimSuffix(text, "\n"), "\n\n")}
-			for _, line := range lines {
+			for i, line := range lines {
+				// No test can tell which names look alike to a packer, so each has to come with its line.
+				name := fmt.Sprintf("%s (line %d)", line.Name, i+1)
 				for range line.Quantity {
-					r.cartons, r.names = append(r.cartons, line.Carton), append(r.names, line.Name)
+					r.cartons, r.names = append(r.cartons, line.Carton), append(r.names, name)
 				}
 			}
 			plan, err := pallets.Stack(pallet, r.cartons)
@@ -72,16 +74,12 @@ func TestSheetSaysWhatThePlanDoes(t *testing.T) {
 func TestDifferentCartonsNeverShareAName(t *testing.T) {
 	pallet := pallets.Pallet{Length: 400, Width: 400, MaxHeight: 900, MaxWeight: 90_000}
 	fragile := pallets.Carton{Length: 400, Width: 400, Height: 300, Weight: 9000}
-	strong, later := fragile, fragile
-	strong.CrushLimit, later.Stop = 50_000, 1
+	strong := fragile
+	strong.CrushLimit = 50_000
 
 	sheet := printSheet(t, pallet, []orderLine{{"jam jars", 1, fragile}, {"jam\njars ", 1, strong}})
 	if !strings.Contains(sheet, "1. jam jars (line 2) ") || !strings.Contains(sheet, "2. jam jars (line 1) ") {
 		t.Errorf("the packer can't tell which goes underneath:\n%s", sheet)
-	}
-	sheet = printSheet(t, pallet, []orderLine{{"jam jars", 1, fragile}, {"jam jars", 1, later}})
-	if strings.Contains(sheet, "(line") {
-		t.Errorf("their stops already tell these apart:\n%s", sheet)
 	}
 }
 
