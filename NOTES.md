@@ -34,8 +34,8 @@
   measured, and the rest of the order is still planned.
 - A pallet's length, width and height limit have to be from 1 mm to 1 km, and its weight limit can't
   be negative. Otherwise the call is refused.
-- If an order gives one name to cartons that differ in more than their stop, the packer's sheet adds
-  each one's line in the order, as in "jam jars (line 2)". Spacing in a name is evened out first.
+- The packer's sheet gives each carton's line in the order, as in "jam jars (line 2)", since names
+  can look alike. Spacing in a name is evened out.
 - packsheet takes one order at a time, and refuses input that goes on after it or gives a field twice.
 - Each line of packsheet's order needs a quantity and a stop. Without a crush limit, nothing goes on
   the carton, and it may be tipped unless the line says otherwise. Its name may be left out.

@@ -24,10 +24,10 @@ func run(in io.Reader, out io.Writer) error {
 	}
 
 	sheet := sheet{pallet: order.Pallet}
-	names := namesFor(order.Lines)
 	for i, line := range order.Lines {
+		name := nameFor(line, i+1)
 		for range line.Quantity {
-			sheet.names = append(sheet.names, names[i])
+			sheet.names = append(sheet.names, name)
 			sheet.cartons = append(sheet.cartons, line.Carton)
 		}
 	}
@@ -41,23 +41,8 @@ func run(in io.Reader, out io.Writer) error {
 	return err
 }
 
-// namesFor returns what the sheet calls each line's cartons. A step doesn't show a weight or a crush
-// limit, so if different cartons shared a name, the packer could put the fragile one underneath.
-func namesFor(lines []orderLine) []string {
-	names := make([]string, len(lines))
-	kinds := map[string]map[pallets.Carton]bool{}
-	for i, line := range lines {
-		name := strings.Join(strings.Fields(line.Name), " ") // Spacing can't tell two names apart.
-		if kinds[name] == nil {
-			kinds[name] = map[pallets.Carton]bool{}
-		}
-		line.Stop = 0 // Each step does show its stop.
-		names[i], kinds[name][line.Carton] = name, true
-	}
-	for i, name := range names {
-		if len(kinds[name]) > 1 {
-			names[i] = fmt.Sprintf("%s (line %d)", name, i+1)
-		}
-	}
-	return names
+// nameFor returns what the sheet calls a line's cartons. A step doesn't show a weight or a crush
+// limit, so if two names looked alike, the packer could put the fragile carton underneath.
+func nameFor(line orderLine, number int) string {
+	return fmt.Sprintf("%s (line %d)", strings.Join(strings.Fields(line.Name), " "), number)
 }
