@@ -107,6 +107,17 @@ func TestNamesThatDifferOnlyInTheirBytes(t *testing.T) {
 	}
 }
 
+func TestNameCannotHideItsStep(t *testing.T) {
+	pallet := pallets.Pallet{Length: 400, Width: 400, MaxHeight: 900, MaxWeight: 90_000}
+	carton := pallets.Carton{Length: 400, Width: 400, Height: 300, Weight: 9000}
+
+	// One hides all that follows it on a terminal, and the other prints the rest of the line backward.
+	sheet := printSheet(t, pallet, []orderLine{{"jars\x1b[8m", 1, carton}, {"eggs\u202e", 1, carton}})
+	if strings.ContainsAny(sheet, "\x1b\u202e") {
+		t.Errorf("got %q", sheet[:200])
+	}
+}
+
 // A reader goes through a sheet as the packer would, and compares each part of it with the plan.
 type reader struct {
 	t          *testing.T
