@@ -11,6 +11,7 @@ import (
 	"strconv"
 	"strings"
 	"testing"
+	"unicode"
 
 	"pallets"
 )
@@ -115,6 +116,29 @@ func TestNameCannotHideItsStep(t *testing.T) {
 	sheet := printSheet(t, pallet, []orderLine{{"jars\x1b[8m", 1, carton}, {"eggs\u202e", 1, carton}})
 	if strings.ContainsAny(sheet, "\x1b\u202e") {
 		t.Errorf("got %q", sheet[:200])
+	}
+}
+
+// Between them, these names have every character that there is.
+func TestNamesPutNoControlsOnTheSheet(t *testing.T) {
+	var lines []orderLine
+	for first := rune(0); first <= unicode.MaxRune; first += 256 {
+		var name strings.Builder
+		for r := first; r < first+256; r++ {
+			name.WriteRune(r)
+		}
+		lines = append(lines, orderLine{Name: name.String(), Quantity: 1})
+	}
+	sheet := printSheet(t, pallets.Pallet{Length: 1, Width: 1, MaxHeight: 1}, lines)
+
+	// The cartons are all left off, so each has one line, below the key, a gap and a heading.
+	if got := strings.Count(sheet, "\n"); got != 3+len(lines) {
+		t.Errorf("%d cartons take %d lines", len(lines), got)
+	}
+	for _, r := range sheet {
+		if r != '\n' && unicode.In(r, unicode.Cc, unicode.Zl, unicode.Zp, unicode.Bidi_Control) {
+			t.Errorf("the sheet has %U", r)
+		}
 	}
 }
 
