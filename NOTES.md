@@ -35,7 +35,7 @@
 - A pallet's length, width and height limit have to be from 1 mm to 1 km, and its weight limit can't
   be negative. Otherwise the call is refused.
 - The packer's sheet gives each carton's line in the order, as in "jam jars (line 2)", since names
-  can look alike. Spacing in a name is evened out.
+  can look alike. Spacing in a name is evened out, and a control character counts as a space.
 - packsheet takes one order at a time, and refuses input that goes on after it or gives a field twice.
 - Each line of packsheet's order needs a quantity and a stop. Without a crush limit, nothing goes on
   the carton, and it may be tipped unless the line says otherwise. Its name may be left out.

@@ -6,6 +6,7 @@ import (
 	"io"
 	"os"
 	"strings"
+	"unicode"
 
 	"pallets"
 )
@@ -44,5 +45,10 @@ func run(in io.Reader, out io.Writer) error {
 // nameFor returns what the sheet calls a line's cartons. A step doesn't show a weight or a crush
 // limit, so if two names looked alike, the packer could put the fragile carton underneath.
 func nameFor(line orderLine, number int) string {
-	return fmt.Sprintf("%s (line %d)", strings.Join(strings.Fields(line.Name), " "), number)
+	return fmt.Sprintf("%s (line %d)", strings.Join(strings.FieldsFunc(line.Name, isSpacing), " "), number)
+}
+
+// A control character counts as spacing, since it could hide or reverse the rest of the step.
+func isSpacing(r rune) bool {
+	return unicode.In(r, unicode.White_Space, unicode.Cc, unicode.Bidi_Control)
 }
