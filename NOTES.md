@@ -3,11 +3,20 @@
 ## Open questions about the spec
 - **Does delivery order also hold between pallets?** The library isn't told how the truck is laid
   out, so it assumes that the driver can get to every pallet. A stop's cartons may be on several.
+  In a truck that unloads from the back, that isn't enough. Each of 40 made-up orders with five
+  stops had two pallets that would block each other, whichever stood in front. Loading all of a stop
+  before starting the next would end that, and took 1 to 3% more pallets in a trial.
+- **Should a thin carton be kept from standing on its edge?** Support only looks at what's under a
+  carton. Given six panels of 1100 × 700 × 30, the planner lays one flat and stands the second on
+  its 30 mm edge, with next to nothing beside it. A limit on height for a base's width would stop
+  that, but it needs a number, and a rule for thin cartons that must stay upright.
 - **How does weight divide when a carton rests on several others?** That depends on which is a hair
   taller or stiffer, and the order doesn't say. So each is taken to bear all of it. This can cost
   a pallet that an even split would save.
 - **Does a carton that's tipped keep its crush limit?** There's only one limit, so it's used for
   every side. Mark a carton upright if it's weaker on its side.
+- **How large may an order be?** There's no limit, and a call can't be canceled. Thousands of tiny
+  cartons take minutes, and packsheet takes ever more memory if a barcode is typed as a quantity.
 
 ## Rules that must always hold
 1. **Nothing goes missing.** Each carton is on exactly one pallet, or is left off with a true
@@ -29,7 +38,8 @@
   work for each pallet. It doesn't promise the fewest pallets.
 - Support is for a pallet that's standing still, with each carton's weight near its middle. Tall,
   narrow piles are allowed, and the load isn't balanced across the deck, so it needs wrapping.
-- Reaching a carton means lifting it straight up. A later stop's freight may stand beside it.
+- Reaching a carton means lifting it straight up. A later stop's freight may stand beside it, even
+  on all four sides.
 - A carton with a size or weight of zero or less, or a negative crush limit, is left off as badly
   measured, and the rest of the order is still planned.
 - A pallet's length, width and height limit have to be from 1 mm to 1 km, and its weight limit can't

@@ -83,8 +83,11 @@ reason for that is true.
 - **At the edge of Stet.** They cover `plan`, and not the C interface, the Go wrapper or packsheet.
   A pallet's limits are checked on each call, and an invalid pallet gets `ErrBadPallet`.
 - **At memory and time.** They assume that neither runs out, and don't say how long a call takes.
-- **At the standard library,** a few of whose claims are assumed, such as that a sort only compares
-  the list's own items.
+- **At the standard library,** about 60 of whose claims are assumed, such as that a sort only
+  compares the list's own items.
+- **At what's under a carton.** Nothing says that a thin carton or a tall pile won't topple.
+- **At each pallet's edge.** Nothing says that the pallets can be lined up in a truck so that none
+  blocks another.
 - **At which steps get proposed.** The search only tries corners, and skips those that look
   unpromising, so it can miss a place where a carton would fit. A plan with one carton on each
   pallet would keep every rule above.
@@ -97,10 +100,12 @@ reason for that is true.
 - The packer's sheet. For 200 made-up orders, each step and diagram is
   [read back](hosts/go/cmd/packsheet/sheet_test.go) and compared with the plan. A carton that's
   too small to hold its number has none in the diagram, and only its step says where it goes.
+- Reading the order. packsheet refuses one that repeats a field or leaves out a stop.
 - That an order gets the same plan each time, even when several goroutines call at once. The
   compiler does check that planning reads no clock, file or outside source of random numbers.
-- How tightly it packs. These are made-up orders, with one product in ten fragile, on pallets of
-  1200 × 800 × 1500. Each call uses one core.
+- How tightly it packs. Up to 343 strong cartons of one size that tile a pallet get just one, even
+  if no two weigh the same. The table has made-up orders, with one product in ten fragile, on
+  pallets of 1200 × 800 × 1500. Each call uses one core.
 
 | Order | Volume filled | Time |
 |-|-|-|
@@ -110,7 +115,7 @@ reason for that is true.
 | 5,000 parcels of 4 to 12 cm, 5 stops | 22 to 35% | 0.3 to 1.3 s |
 
 It does worst when thousands of small, different cartons share a pallet: 20,000 of 1 to 5 cm take
-six minutes. A call can't be canceled.
+six minutes or more. A call can't be canceled.
 
 ## How it works
 
