@@ -1,0 +1,43 @@
+package main
+
+import (
+	"fmt"
+	"regexp"
+	"strings"
+	"testing"
+)
+
+// orderOf has a line for each quantity. Its cartons are all too large, so they take no time to plan.
+func orderOf(quantities ...any) string {
+	var lines []string
+	for _, quantity := range quantities {
+		lines = append(lines, fmt.Sprintf(`{"Name": "awning", "Quantity": %v, "Stop": 1,
+			"Length": 2400, "Width": 200, "Height": 200, "Weight": 8000, "CrushLimit": 100000}`, quantity))
+	}
+	return `{"Pallet": {"Length": 1200, "Width": 800, "MaxHeight": 1500, "MaxWeight": 1000000},
+		"Lines": [` + strings.Join(lines, ",") + `]}`
+}
+
+func expectAllLeftOff(t *testing.T, order string, cartons int) {
+	t.Helper()
+	var sheet strings.Builder
+	err := run(strings.NewReader(order), &sheet)
+	if got := strings.Count(sheet.String(), "too large"); err != nil || got != cartons {
+		t.Errorf("got %v, and %d of %d cartons left off", err, got, cartons)
+	}
+}
+
+func expectTooManyAt(t *testing.T, order string, line int) {
+	t.Helper()
+	var sheet strings.Builder
+	err := run(strings.NewReader(order), &sheet)
+	want := regexp.MustCompile(fmt.Sprintf(`\bline %d\b.*\b20000\b`, line))
+	if err == nil || !want.MatchString(err.Error()) || sheet.Len() > 0 {
+		t.Errorf("line %d passes the limit: got %v, and a sheet of %d bytes", line, err, sheet.Len())
+	}
+}
+
+func TestOneCartonOverTheLimitIsRefused(t *testing.T) {
+	expectAllLeftOff(t, orderOf(10_000, 10_000), 20_000)
+	expectTooManyAt(t, orderOf(10_000, 10_001), 2)
+}
