@@ -2,6 +2,7 @@ package main
 
 import (
 	"fmt"
+	"math/rand"
 	"regexp"
 	"strings"
 	"testing"
@@ -40,4 +41,23 @@ func expectTooManyAt(t *testing.T, order string, line int) {
 func TestOneCartonOverTheLimitIsRefused(t *testing.T) {
 	expectAllLeftOff(t, orderOf(10_000, 10_000), 20_000)
 	expectTooManyAt(t, orderOf(10_000, 10_001), 2)
+}
+
+// Each order reaches the limit exactly, and then gets more lines.
+func TestLimitIsOnTheTotalHoweverItIsSplit(t *testing.T) {
+	for seed := range int64(50) {
+		random := rand.New(rand.NewSource(seed))
+		var quantities []any
+		for room := 20_000; room > 0; {
+			quantity := 1 + random.Intn(room)
+			quantities, room = append(quantities, quantity), room-quantity
+		}
+		expectAllLeftOff(t, orderOf(quantities...), 20_000)
+
+		firstOver := len(quantities) + 1
+		for range 1 + random.Intn(3) {
+			quantities = append(quantities, 1<<random.Intn(16))
+		}
+		expectTooManyAt(t, orderOf(quantities...), firstOver)
+	}
 }
