@@ -15,8 +15,6 @@
   a pallet that an even split would save.
 - **Does a carton that's tipped keep its crush limit?** There's only one limit, so it's used for
   every side. Mark a carton upright if it's weaker on its side.
-- **How large may an order be?** There's no limit, and a call can't be canceled. Thousands of tiny
-  cartons take minutes, and packsheet takes ever more memory if a barcode is typed as a quantity.
 
 ## Rules that must always hold
 1. **Nothing goes missing.** Each carton is on exactly one pallet, or is left off with a true
@@ -49,3 +47,5 @@
 - packsheet takes one order at a time, and refuses input that goes on after it or gives a field twice.
 - Each line of packsheet's order needs a quantity and a stop. Without a crush limit, nothing goes on
   the carton, and it may be tipped unless the line says otherwise. Its name may be left out.
+- packsheet refuses an order of more than 20,000 cartons, counting any that would be left off. Its
+  error gives the limit, and the line at which the total passes it. The library takes any number.

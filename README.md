@@ -100,7 +100,8 @@ reason for that is true.
 - The packer's sheet. For 200 made-up orders, each step and diagram is
   [read back](hosts/go/cmd/packsheet/sheet_test.go) and compared with the plan. A carton that's
   too small to hold its number has none in the diagram, and only its step says where it goes.
-- Reading the order. packsheet refuses one that repeats a field or leaves out a stop.
+- Reading the order. packsheet refuses one that repeats a field, leaves out a stop or has more than
+  20,000 cartons.
 - That an order gets the same plan each time, even when several goroutines call at once. The
   compiler does check that planning reads no clock, file or outside source of random numbers.
 - How tightly it packs. Up to 343 strong cartons of one size that tile a pallet get just one, even

@@ -6,3 +6,16 @@ stet build --lib c pallets.stet -o hosts/go/built
 cd hosts/go
 go vet ./...
 go test -count=1 ./...
+
+# The built command plans the largest order that it takes, and refuses one more carton.
+go build -o built/packsheet ./cmd/packsheet
+packsheet_for() {
+  built/packsheet <<END
+{"Pallet": {"Length": 1200, "Width": 800, "MaxHeight": 1500, "MaxWeight": 1000000},
+ "Lines": [{"Name": "tea", "Quantity": $1, "Stop": 1,
+            "Length": 100, "Width": 100, "Height": 100, "Weight": 100, "CrushLimit": 100000}]}
+END
+}
+
+[ "$(packsheet_for 20000 | grep -c '[0-9]\. tea')" = 20000 ]
+[ "$(packsheet_for 20001 2>/dev/null || echo "exit $?")" = "exit 1" ]

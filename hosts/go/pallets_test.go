@@ -73,3 +73,13 @@ func TestBadPalletIsRefused(t *testing.T) {
 		}
 	}
 }
+
+func TestLibraryTakesMoreCartonsThanPacksheet(t *testing.T) {
+	cartons := make([]Carton, 20_001)
+	for i := range cartons {
+		cartons[i] = Carton{Length: 2400, Width: 200, Height: 200, Weight: 8000, CrushLimit: 100_000, Stop: 1}
+	}
+	if plan := mustStack(t, euro, cartons); len(plan.LeftOff) != len(cartons) {
+		t.Errorf("%d were left off", len(plan.LeftOff))
+	}
+}

@@ -32,6 +32,7 @@ func TestBadOrdersAreRefused(t *testing.T) {
 		`{`:                              "reading the order",
 		`{"Lines": [{"Upright": true}]}`: "unknown field",
 		`{"Lines": [{"Name": "eggs"}]}`:  "quantity",
+		`{"Lines": [{"Quantity": 1.5}]}`: "cannot unmarshal number 1.5",
 		`{"Lines": []} {"Lines": []}`:    "more after its end",
 		`{"Pallet": {"Length": 1200}}`:   "invalid pallet",
 	} {

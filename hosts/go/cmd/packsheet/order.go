@@ -7,10 +7,14 @@ import (
 	"fmt"
 	"io"
 	"slices"
+	"strconv"
 	"strings"
 
 	"pallets"
 )
+
+// Each carton takes memory, even one that's left off.
+const mostCartons = 20_000
 
 type order struct {
 	Pallet pallets.Pallet
@@ -19,11 +23,25 @@ type order struct {
 
 type orderLine struct {
 	Name     string
-	Quantity int
+	Quantity quantity
 	pallets.Carton
 }
 
-// readOrder refuses input that it could only read by dropping a part of it, or by guessing.
+type quantity int
+
+// UnmarshalJSON reads any number over the limit as just over it, so that a barcode that's too long
+// for an int is refused like any other.
+func (q *quantity) UnmarshalJSON(text []byte) error {
+	// ParseFloat gives 0 for what isn't a number, and infinity for one that's too large.
+	if number, _ := strconv.ParseFloat(string(text), 64); number > mostCartons {
+		*q = mostCartons + 1
+		return nil
+	}
+	return json.Unmarshal(text, (*int)(q))
+}
+
+// readOrder refuses an order with too many cartons, and input that it could only read by dropping a
+// part of it, or by guessing.
 func readOrder(in io.Reader) (order order, err error) {
 	text, err := io.ReadAll(in)
 	if err != nil {
@@ -46,9 +64,13 @@ func readOrder(in io.Reader) (order order, err error) {
 	if err := json.Unmarshal(text, &given); err != nil {
 		return order, err
 	}
+	var total quantity
 	for i, line := range order.Lines {
 		if line.Quantity < 1 {
 			return order, fmt.Errorf("%q needs a quantity of at least 1", line.Name)
+		}
+		if total += line.Quantity; total > mostCartons {
+			return order, fmt.Errorf("line %d takes it past the limit of %d cartons", i+1, mostCartons)
 		}
 		if given.Lines[i].Stop == nil {
 			return order, fmt.Errorf("%q needs a stop", line.Name)
@@ -60,6 +82,7 @@ func readOrder(in io.Reader) (order order, err error) {
 // refuseRepeats reads one value, and fails if an object in it gives a field twice. Decode would read
 // the second on top of the first, and it ignores case when it matches a field.
 func refuseRepeats(decoder *json.Decoder) error {
+	decoder.UseNumber() // A quantity may be too large for a float.
 	opening, err := decoder.Token()
 	if _, hasParts := opening.(json.Delim); !hasParts {
 		return err

@@ -2,6 +2,7 @@ package main
 
 import (
 	"fmt"
+	"math"
 	"math/rand"
 	"regexp"
 	"strings"
@@ -59,5 +60,14 @@ func TestLimitIsOnTheTotalHoweverItIsSplit(t *testing.T) {
 			quantities = append(quantities, 1<<random.Intn(16))
 		}
 		expectTooManyAt(t, orderOf(quantities...), firstOver)
+	}
+}
+
+func TestBarcodeAsAQuantityIsRefused(t *testing.T) {
+	for _, barcode := range []any{
+		5012345678900, "5.01235E+12", math.MaxInt64, "9400111899223197428490", strings.Repeat("9", 400),
+	} {
+		expectTooManyAt(t, orderOf(barcode), 1)
+		expectTooManyAt(t, orderOf(1, barcode), 2)
 	}
 }

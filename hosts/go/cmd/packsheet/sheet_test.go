@@ -28,7 +28,7 @@ func madeUpOrder(seed int64) (pallets.Pallet, []orderLine) {
 	}
 	lines := make([]orderLine, random.Intn(8))
 	for i := range lines {
-		lines[i] = orderLine{fmt.Sprintf("crème %d%s", i, strings.Repeat(" 5%", i)), 1 + random.Intn(7), pallets.Carton{
+		lines[i] = orderLine{fmt.Sprintf("crème %d%s", i, strings.Repeat(" 5%", i)), quantity(1 + random.Intn(7)), pallets.Carton{
 			Length: unit * between(0, 45), Width: unit * between(1, 25), Height: unit * between(1, 20),
 			Weight: between(1, 30_000), CrushLimit: between(0, 100_000),
 			Stop: between(-1, 11), MustStayUpright: random.Intn(2) == 0,
