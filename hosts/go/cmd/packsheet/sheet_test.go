@@ -142,6 +142,26 @@ func TestNamesPutNoControlsOnTheSheet(t *testing.T) {
 	}
 }
 
+var euro = pallets.Pallet{Length: 1200, Width: 800, MaxHeight: 1500, MaxWeight: 1_000_000}
+
+func TestSmallCubesAreNumberedOrListed(t *testing.T) {
+	cube := pallets.Carton{Length: 50, Width: 50, Height: 50, Weight: 100, CrushLimit: 100_000, Stop: 1}
+	sheet := printSheet(t, euro, []orderLine{{"cubes", 12, cube}})
+
+	rowOrList := regexp.MustCompile(`(?m)^(     |Too small to number:).*`)
+	times := map[string]int{}
+	for _, line := range rowOrList.FindAllString(sheet, -1) {
+		for _, number := range digits.FindAllString(line, -1) {
+			times[number]++
+		}
+	}
+	for step := 1; step <= 12; step++ {
+		if got := times[strconv.Itoa(step)]; got != 1 {
+			t.Errorf("step %d is numbered or listed %d times", step, got)
+		}
+	}
+}
+
 // A reader goes through a sheet as the packer would, and compares each part of it with the plan.
 type reader struct {
 	t          *testing.T
