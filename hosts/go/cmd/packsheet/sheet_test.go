@@ -254,11 +254,12 @@ func (r *reader) readDiagram(lines []string, earlier, shown []pallets.Step) {
 	}
 
 	deck := r.frameOf(pallets.Step{Length: r.pallet.Length, Width: r.pallet.Width})
-	if len(lines) != deck.bottom+1 {
+	if len(lines) <= deck.bottom {
 		fail("the deck has %d rows", len(lines))
 	}
+	rows, under := lines[:deck.bottom+1], lines[deck.bottom+1:]
 	labels := map[string]frame{}
-	for row, line := range lines {
+	for row, line := range rows {
 		if line = strings.TrimPrefix(line, "     "); len(line) != deck.right+1 {
 			fail("row %d has %d columns", row, len(line))
 		}
@@ -276,10 +277,14 @@ func (r *reader) readDiagram(lines []string, earlier, shown []pallets.Step) {
 		}
 	}
 
+	var unnumbered []string
 	for i, step := range shown {
 		number, f := strconv.Itoa(len(earlier)+i+1), r.frameOf(step)
 		label, isLabeled := labels[number]
 		delete(labels, number)
+		if !isLabeled {
+			unnumbered = append(unnumbered, number)
+		}
 		if hasRoom := f.right-f.left > len(number) && f.bottom-f.top > 1; hasRoom && !isLabeled {
 			fail("step %s has no number", number)
 		}
@@ -295,6 +300,14 @@ func (r *reader) readDiagram(lines []string, earlier, shown []pallets.Step) {
 	}
 	if len(labels) > 0 {
 		fail("%v aren't among these steps", labels)
+	}
+
+	var list []string
+	if len(unnumbered) > 0 {
+		list = []string{"Too small to number: " + strings.Join(unnumbered, ", ")}
+	}
+	if !slices.Equal(under, list) {
+		fail("the deck should have %q under it", list)
 	}
 }
 
