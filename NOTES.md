@@ -27,7 +27,8 @@
    down from above.
 6. **The driver never lifts a later stop's freight** to reach this stop's.
 7. **Every order gets a plan,** if the pallet is valid, and no pallet in it is empty.
-8. **The packer's sheet says just what the plan does.**
+8. **The packer's sheet says just what the plan does.** Every step is either numbered in its
+   diagram or listed directly under it, in rising order, as in `Too small to number: 1, 3, 4`.
 
 ## Other rules
 - Cartons are lowered straight down, so the space under an overhang stays empty.

@@ -99,7 +99,7 @@ reason for that is true.
   all sizes of pallet, bad measurements and extreme numbers. It only runs in the tests.
 - The packer's sheet. For 200 made-up orders, each step and diagram is
   [read back](hosts/go/cmd/packsheet/sheet_test.go) and compared with the plan. A carton that's
-  too small to hold its number has none in the diagram, and only its step says where it goes.
+  too small to hold its number is listed under the diagram.
 - Reading the order. packsheet refuses one that repeats a field, leaves out a stop or has more than
   20,000 cartons.
 - That an order gets the same plan each time, even when several goroutines call at once. The

@@ -71,7 +71,8 @@ func endOfView(steps []pallets.Step, first int) int {
 	return len(steps)
 }
 
-// writeView outlines and numbers the steps from first to end. Earlier cartons are shaded.
+// writeView outlines and numbers the steps from first to end, and lists any that have no room for a
+// number. Earlier cartons are shaded.
 func (s *sheet) writeView(steps []pallets.Step, first, end int) {
 	// A character is about twice as tall as it's wide.
 	longest := max(s.pallet.Length, s.pallet.Width)
@@ -82,6 +83,7 @@ func (s *sheet) writeView(steps []pallets.Step, first, end int) {
 	for r := range grid {
 		grid[r] = bytes.Repeat([]byte{'.'}, column(s.pallet.Length)+1)
 	}
+	var unnumbered []string
 	for at, step := range steps[:end] {
 		left, right := column(step.X), column(step.X+step.Length)
 		top, bottom := row(step.Y), row(step.Y+step.Width)
@@ -94,11 +96,19 @@ func (s *sheet) writeView(steps []pallets.Step, first, end int) {
 				}
 			}
 		}
-		if label := strconv.Itoa(at + 1); at >= first && len(label) < right-left && bottom-top > 1 {
+		if at < first {
+			continue
+		}
+		if label := strconv.Itoa(at + 1); len(label) < right-left && bottom-top > 1 {
 			copy(grid[(top+bottom)/2][(left+right+1-len(label))/2:], label)
+		} else {
+			unnumbered = append(unnumbered, label)
 		}
 	}
 	s.printf("\n     %s\n", bytes.Join(grid, []byte("\n     ")))
+	if len(unnumbered) > 0 {
+		s.printf("Too small to number: %s\n", strings.Join(unnumbered, ", "))
+	}
 }
 
 func outline(isSide, isEnd bool) byte {
