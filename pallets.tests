@@ -1,9 +1,15 @@
+import ./freight { Shape }
 import ./samples { carton, euro, upright }
 
 // The order's indexes, in the sequence that each pallet is built.
 fn Plan.sequences(self) -> List<List<Size>> { @pallets.map(steps => steps.map(step => step.index)) }
 
 fn Plan.counts(self) -> List<Int> { @pallets.map(steps => steps.size) }
+
+// How high each carton stands, as it's placed.
+fn Plan.heights(self) -> List<Int> {
+  @pallets.flat_map(steps => steps.map(step => Int(step.space.shape.height)))
+}
 
 // This covers the whole deck, and can't be stood on its edge.
 const slab = upright(1200, 800, 300)
@@ -42,6 +48,32 @@ test "a carton is tipped to fit, unless it must stay upright" {
   expect result.left_off == [LeftOff { index: 0, reason: :only_fits_tipped }]
   expect result.sequences() == [[1]]
   expect result.pallets[0][0].space.shape.height == 1400
+}
+
+test "thin panels lie flat in one pile, however their sides are given" {
+  panel = Carton {
+    ..each(carton(1100, 700, 30), carton(30, 700, 1100)),
+    weight: 8000,
+    crush_limit: 100_000,
+  }
+
+  result = plan(euro, List.filled(6, panel))
+  expect result.heights() == [30, 30, 30, 30, 30, 30]
+  expect result.pallets[0].map(step => step.space.z) == [0, 30, 60, 90, 120, 150]
+}
+
+test "a carton is tipped if it's over three times as high as its base is wide" {
+  expect plan(euro, [carton(100, 200, 300)]).heights() == [300]
+  expect plan(euro, [carton(100, 200, 301)]).heights() is [100] | [200]
+}
+
+test "a panel starts another pallet, sooner than stand on its edge in a gap" {
+  expect plan(euro, [upright(1200, 700, 1500), carton(1100, 700, 30)]).counts() == [1, 1]
+}
+
+test "a panel that can't lie flat stands as low as it can" {
+  result = plan(euro, [each(carton(1100, 900, 30), carton(30, 900, 1100))])
+  expect result.pallets[0][0].space.shape == Shape { length: 1100, width: 30, height: 900 }
 }
 
 test "the largest numbers don't overflow" {
