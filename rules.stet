@@ -66,6 +66,7 @@ pub spec fn is_sound(pallet: Pallet, steps: [Step]) -> Bool {
   keeps_limits(pallet, steps)
     and has_clear_paths(steps)
     and is_well_supported(steps)
+    and topples_nothing(pallet, steps)
     and crushes_nothing(steps)
     and is_in_delivery_order(steps)
 }
@@ -169,6 +170,25 @@ pub spec fn occupies(space: Space, x: Int, y: Int, z: Int) -> Bool {
   space.x <= x < space.x + space.shape.length
     and space.y <= y < space.y + space.shape.width
     and space.z <= z < top(space)
+}
+
+// Toppling
+
+pub spec fn topples_nothing(pallet: Pallet, steps: [Step]) -> Bool {
+  every step in steps { stands_well(pallet, step.carton, step.space.shape) }
+}
+
+// The carton is steady, or else it has no steady way to stand, and no lower one.
+pub spec fn stands_well(pallet: Pallet, carton: Carton, shape: Shape) -> Bool {
+  is_steady(shape) or every other: Shape {
+    if is_a_way_to_load(pallet, carton, other) {
+      not is_steady(other) and other.height >= shape.height
+    }
+  }
+}
+
+pub spec fn is_steady(shape: Shape) -> Bool {
+  shape.height <= 3 * shape.length and shape.height <= 3 * shape.width
 }
 
 // Crushing

@@ -104,6 +104,14 @@ func auditStep(pallet Pallet, cartons []Carton, before []Step, step Step) string
 		step.Y+step.Width > pallet.Width || step.Z+step.Height > pallet.MaxHeight {
 		return "outside"
 	}
+	for _, way := range waysToStand(pallet, carton) {
+		if !isSteady(step) && isSteady(way) {
+			return "could stand steady"
+		}
+		if !isSteady(step) && way.Height < step.Height {
+			return "could stand lower"
+		}
+	}
 	for _, other := range before {
 		if sharedArea(step, other) > 0 && other.Z+other.Height > step.Z {
 			return "blocked"
@@ -126,6 +134,21 @@ func auditStep(pallet Pallet, cartons []Carton, before []Step, step Step) string
 		}
 	}
 	return ""
+}
+
+func isSteady(step Step) bool { return step.Height <= 3*min(step.Length, step.Width) }
+
+// waysToStand returns each way that the carton may be set down on an empty pallet.
+func waysToStand(pallet Pallet, carton Carton) (ways []Step) {
+	l, w, h := carton.Length, carton.Width, carton.Height
+	for _, sides := range [][3]int64{{l, w, h}, {w, l, h}, {l, h, w}, {h, l, w}, {w, h, l}, {h, w, l}} {
+		way := Step{Length: sides[0], Width: sides[1], Height: sides[2]}
+		fits := way.Length <= pallet.Length && way.Width <= pallet.Width && way.Height <= pallet.MaxHeight
+		if fits && (way.Height == h || !carton.MustStayUpright) {
+			ways = append(ways, way)
+		}
+	}
+	return ways
 }
 
 // quarterMiddles returns the millimeters that are a quarter of the way in from each end of a side.
@@ -241,7 +264,11 @@ func TestAuditFindsFaultsInWholePlans(t *testing.T) {
 	slab := Carton{Length: 400, Width: 400, Height: 100, Weight: 10, CrushLimit: 100}
 	weak, long := slab, slab
 	weak.CrushLimit, long.Length = 9, 1501
+	panel := Carton{Length: 1100, Width: 900, Height: 30, Weight: 10}
 	at := func(index int, x, z int64) Step { return Step{index, x, 0, z, 400, 400, 100} }
+	standing := func(length, width, height int64) Plan {
+		return Plan{Pallets: [][]Step{{{Length: length, Width: width, Height: height}}}}
+	}
 
 	for fault, test := range map[string]struct {
 		cartons []Carton
@@ -249,6 +276,8 @@ func TestAuditFindsFaultsInWholePlans(t *testing.T) {
 	}{
 		"over a hollow": {[]Carton{slab, slab, slab}, Plan{Pallets: [][]Step{{at(0, 0, 0), at(1, 80, 100), at(2, 160, 200)}}}},
 		"whole weight":  {[]Carton{slab, weak, slab}, Plan{Pallets: [][]Step{{at(0, 0, 0), at(1, 400, 0), at(2, 1, 100)}}}},
+		"stand steady":  {[]Carton{slab}, standing(400, 100, 400)},
+		"stand lower":   {[]Carton{panel}, standing(900, 30, 1100)},
 		"empty":         {[]Carton{slab}, Plan{Pallets: [][]Step{{at(0, 0, 0)}, {}}}},
 		"listed 0":      {[]Carton{slab}, Plan{}},
 		"could have":    {[]Carton{slab}, Plan{LeftOff: []LeftOff{{0, TooLarge}}}},
