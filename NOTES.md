@@ -6,10 +6,6 @@
   In a truck that unloads from the back, that isn't enough. Each of 40 made-up orders with five
   stops had two pallets that would block each other, whichever stood in front. Loading all of a stop
   before starting the next would end that, and took 1 to 3% more pallets in a trial.
-- **Should a thin carton be kept from standing on its edge?** Support only looks at what's under a
-  carton. Given six panels of 1100 × 700 × 30, the planner lays one flat and stands the second on
-  its 30 mm edge, with next to nothing beside it. A limit on height for a base's width would stop
-  that, but it needs a number, and a rule for thin cartons that must stay upright.
 - **How does weight divide when a carton rests on several others?** That depends on which is a hair
   taller or stiffer, and the order doesn't say. So each is taken to bear all of it. This can cost
   a pallet that an even split would save.
@@ -29,6 +25,10 @@
 7. **Every order gets a plan,** if the pallet is valid, and no pallet in it is empty.
 8. **The packer's sheet says just what the plan does.** Every step is either numbered in its
    diagram or listed directly under it, in rising order, as in `Too small to number: 1, 3, 4`.
+9. **A carton that could stand steady always does,** even if that means tipping it or starting
+   another pallet. It's steady if its height, as placed, is at most three times the shorter side of
+   its base, whatever is beside it. Only the ways to stand that it's allowed, and that fit an empty
+   pallet, count. If none of those is steady, it still ships, in the lowest of them.
 
 ## Other rules
 - Cartons are lowered straight down, so the space under an overhang stays empty.

@@ -70,6 +70,9 @@ panic or loop forever. These hold for every plan, and [rules.stet](rules.stet) s
 - A carton that's off the deck has at least three quarters of its base on cartons placed before it.
   There's also unbroken freight down to the deck under the middle of each quarter of its base, so
   overhangs can't add up to a staircase.
+- A carton stands steady, at most three times as high as the shorter side of its base, if it has
+  such a way to stand that's allowed and fits an empty pallet. Otherwise it stands in the lowest way
+  that's allowed and fits.
 - After every step, each carton is within its crush limit, counting the whole weight of every
   carton that rests on it, directly or through others.
 - On each pallet the last stop's cartons go on first, and no later stop's carton is anywhere above
@@ -85,7 +88,8 @@ reason for that is true.
 - **At memory and time.** They assume that neither runs out, and don't say how long a call takes.
 - **At the standard library,** about 60 of whose claims are assumed, such as that a sort only
   compares the list's own items.
-- **At what's under a carton.** Nothing says that a thin carton or a tall pile won't topple.
+- **At each carton's own steadiness.** Tall piles of steady cartons are allowed, and nothing says
+  that they won't topple.
 - **At each pallet's edge.** Nothing says that the pallets can be lined up in a truck so that none
   blocks another.
 - **At which steps get proposed.** The search only tries corners, and skips those that look
@@ -105,8 +109,8 @@ reason for that is true.
 - That an order gets the same plan each time, even when several goroutines call at once. The
   compiler does check that planning reads no clock, file or outside source of random numbers.
 - How tightly it packs. Up to 343 strong cartons of one size that tile a pallet get just one, even
-  if no two weigh the same. The table has made-up orders, with one product in ten fragile, on
-  pallets of 1200 × 800 × 1500. Each call uses one core.
+  if no two weigh the same, unless they have to be tipped to stand steady. The table has made-up
+  orders, with one product in ten fragile, on pallets of 1200 × 800 × 1500. Each call uses one core.
 
 | Order | Volume filled | Time |
 |-|-|-|

@@ -63,12 +63,38 @@ fn Shape.has_base(self, a: Int, b: Int) -> Bool {
   (@length == a and @width == b) or (@length == b and @width == a)
 }
 
-// Returns each different shape that the carton may take and the pallet has room for. The upright
-// ones come first.
+pub fn Shape.is_steady(self) -> Bool { @height <= 3 * min(@length, @width) }
+
+// Returns each different shape in which the carton may be placed. Any upright ones come first.
 pub fn Pallet.shapes_for(self, carton: Carton) -> List<Shape> {
   claim result.size <= 6
   claim if rules.can_go(self, carton) { result.size > 0 }
-  claim every shape in result { rules.is_a_way_to_load(self, carton, shape) }
+  claim every shape: Shape {
+    result.has(shape) == rules.may_be_placed(self, carton, shape)
+  }
+
+  // If any shape is steady, the lowest is, so an unsteady one is only kept when there's no choice.
+  var shapes = @shapes_that_fit(carton)
+  lowest = shapes.min_by(shape => shape.height)?.height
+  shapes.retain(shape => shape.is_steady() or shape.height == lowest)
+  shapes
+}
+
+// Whether a shape that fits is steady, or is as near to that as the carton can get.
+pub fn Pallet.lets_stand(self, carton: Carton, shape: Shape) -> Bool {
+  proved require rules.is_a_way_to_load(self, carton, shape)
+  claim result == rules.stands_well(self, carton, shape)
+
+  shape.is_steady() or @shapes_for(carton).has(shape)
+}
+
+// Returns each different shape that the carton may take and the pallet has room for.
+fn Pallet.shapes_that_fit(self, carton: Carton) -> List<Shape> {
+  claim result.size <= 6
+  claim if rules.can_go(self, carton) { result.size > 0 }
+  claim every shape: Shape {
+    result.has(shape) == rules.is_a_way_to_load(self, carton, shape)
+  }
 
   var shapes = List<Shape>()
   @add_turns(edit shapes, carton.length, carton.width, carton.height)
@@ -97,9 +123,9 @@ pub fn Pallet.reason_to_leave_off(self, carton: Carton) -> Reason? {
 
   if not carton.is_measured() { return :bad_measurements }
   if carton.weight > @max_weight { return :too_heavy }
-  if not @shapes_for(carton).is_empty() { return none }
+  if not @shapes_that_fit(carton).is_empty() { return none }
 
-  tipped = @shapes_for(Carton { ..carton, must_stay_upright: false })
+  tipped = @shapes_that_fit(Carton { ..carton, must_stay_upright: false })
   if tipped.is_empty() { :too_large } else { :only_fits_tipped }
 }
 

@@ -74,9 +74,7 @@ fn Packing.place(edit self, index: Size, carton: Carton, lot: Lot, shapes: [Shap
     and lot.carton == carton
     and rules.can_go((old self).stack.pallet, carton)
     and shapes.size > 0
-    and every shape in shapes {
-      rules.is_a_way_to_load((old self).stack.pallet, carton, shape)
-    }
+    and every shape in shapes { rules.may_be_placed((old self).stack.pallet, carton, shape) }
 
   claim if is_first { result }
 

@@ -124,8 +124,11 @@ fn Grid.order(self, pallets: Int, stops: Int) -> List<Carton> {
   (length, width) = (euro.length / along, euro.width / across)
   height = euro.max_height / layers
   cell = if @is_turned { carton(width, length, height) } else { carton(length, width, height) }
+
+  // A cell that's unsteady would have to be tipped if it could be, and then it wouldn't tile.
+  must_stay_upright = @must_stay_upright or height > 3 * min(length, width)
   List.filled_by(pallets * along * across * layers, i => {
-    Carton { ..cell, weight: 10 + i, stop: i % stops, must_stay_upright: @must_stay_upright }
+    Carton { ..cell, weight: 10 + i, stop: i % stops, must_stay_upright }
   })
 }
 

@@ -187,6 +187,10 @@ pub spec fn stands_well(pallet: Pallet, carton: Carton, shape: Shape) -> Bool {
   }
 }
 
+pub spec fn may_be_placed(pallet: Pallet, carton: Carton, shape: Shape) -> Bool {
+  is_a_way_to_load(pallet, carton, shape) and stands_well(pallet, carton, shape)
+}
+
 pub spec fn is_steady(shape: Shape) -> Bool {
   shape.height <= 3 * shape.length and shape.height <= 3 * shape.width
 }

@@ -96,15 +96,10 @@ fn worth_of(stack: Stack) -> F64 { stack.steps.sum(step => share_of(stack.pallet
 // carton also counts the air that it would leave above a pile of its own kind. Otherwise all the
 // fragile ones would be left to the end, and take a pallet for each layer.
 fn share_of(pallet: Pallet, carton: Carton) -> F64 {
-  proved require rules.is_in_range(carton)
+  proved require rules.can_go(pallet, carton)
 
-  tallest = if carton.must_stay_upright {
-    carton.height
-  } else {
-    max(carton.height, max(carton.length, carton.width))
-  }
-
-  pile_height = F64(tallest) * (1.0 + F64(carton.crush_limit / carton.weight))
+  tallest = pallet.shapes_for(carton).max_by(shape => shape.height) else never
+  pile_height = F64(tallest.height) * (1.0 + F64(carton.crush_limit / carton.weight))
   room = F64(pallet.length * pallet.width) * min(pile_height, F64(pallet.max_height))
   F64(carton.volume()) / room + F64(carton.weight) / F64(pallet.max_weight)
 }

@@ -8,6 +8,7 @@ import ./support { find_bearers, is_supported }
 pub type Refusal =
   | not_this_carton
   | over_a_limit
+  | would_topple
   | out_of_order
   | blocked
   | poorly_supported
@@ -25,6 +26,7 @@ spec fn Refusal.is_true(self, pallet: Pallet, before: [Step], step: Step) -> Boo
       after.sum(each => each.carton.weight) > pallet.max_weight
         or not rules.is_inside(pallet, step.space)
     }
+    :would_topple => not rules.stands_well(pallet, step.carton, step.space.shape)
     :out_of_order => not rules.is_in_delivery_order(after)
     :blocked => not rules.has_clear_paths(after)
     :poorly_supported => not rules.is_supported(before, step.space)
@@ -61,6 +63,7 @@ pub fn Stack.add(edit self, step: Step) -> Refusal? {
   Step { carton, space, .. } = step
   if not carton.is_measured() or not carton.can_take(space.shape) { return :not_this_carton }
   if carton.weight > @spare_weight() or not @pallet.contains(space) { return :over_a_limit }
+  if not @pallet.lets_stand(carton, space.shape) { return :would_topple }
   if @steps.last() is some(last) and last.carton.stop < carton.stop { return :out_of_order }
   if is_blocked(@steps, space) { return :blocked }
   if not is_supported(@steps, space) { return :poorly_supported }

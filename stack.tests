@@ -46,6 +46,15 @@ test "a carton keeps its size, and stays upright if it must" {
   expect stack.add(Step { index: 0, carton: carton(400, 300, 200), space }) is none
 }
 
+test "a carton only stands unsteady if it has to, and then as low as it can" {
+  var stack = Stack(euro)
+  expect stack.put(carton(100, 200, 301), 0, 0, 0) == :would_topple
+  expect stack.put(carton(900, 30, 1100), 0, 0, 0) == :would_topple
+  expect stack.put(carton(1100, 30, 900), 0, 0, 0) is none
+  expect stack.put(carton(100, 200, 300), 0, 100, 0) is none
+  expect stack.put(upright(100, 200, 301), 0, 300, 0) is none
+}
+
 test "a later stop's carton can't follow an earlier stop's" {
   var stack = Stack(euro)
   expect stack.put(Carton { ..cube, stop: 2 }, 0, 0, 0) is none
