@@ -29,6 +29,8 @@
    another pallet. It's steady if its height, as placed, is at most three times the shorter side of
    its base, whatever is beside it. Only the ways to stand that it's allowed, and that fit an empty
    pallet, count. If none of those is steady, it still ships, in the lowest of them.
+10. **The packer is told to brace each carton that isn't standing steady,** and no other. Its Step
+    has NeedsBracing, and its line on the sheet ends in `, brace it`.
 
 ## Other rules
 - Cartons are lowered straight down, so the space under an overhang stays empty.

@@ -72,7 +72,7 @@ panic or loop forever. These hold for every plan, and [rules.stet](rules.stet) s
   overhangs can't add up to a staircase.
 - A carton stands steady, at most three times as high as the shorter side of its base, if it has
   such a way to stand that's allowed and fits an empty pallet. Otherwise it stands in the lowest way
-  that's allowed and fits.
+  that's allowed and fits. A step is marked as needing bracing exactly when its carton isn't steady.
 - After every step, each carton is within its crush limit, counting the whole weight of every
   carton that rests on it, directly or through others.
 - On each pallet the last stop's cartons go on first, and no later stop's carton is anywhere above

@@ -3,7 +3,7 @@ import ./samples { carton, euro }
 fn corners_after(spaces: [Space]) -> Corners {
   var corners = Corners(euro), steps = List<Step>()
   for index, space in spaces {
-    steps.push(Step { index, carton: carton(1, 1, 1), space })
+    steps.push(Step(index, carton(1, 1, 1), space))
     corners.update(steps)
   }
 

@@ -32,7 +32,12 @@ pub data Shape { length: Span, width: Span, height: Span }
 pub data Space { x: Offset, y: Offset, z: Offset, shape: Shape }
 
 // One instruction for the packer. `index` is the carton's position in the order.
-pub data Step { index: Size, carton: Carton, space: Space }
+pub data Step { index: Size, carton: Carton, space: Space, needs_bracing: Bool }
+  where needs_bracing == (not space.shape.is_steady())
+
+pub fn Step.new(index: Size, carton: Carton, space: Space) -> Step {
+  Step { index, carton, space, needs_bracing: not space.shape.is_steady() }
+}
 
 // Why a carton can't go even on an empty pallet. If several apply, the first is given.
 pub type Reason = bad_measurements | too_heavy | too_large | only_fits_tipped

@@ -93,7 +93,7 @@ fn Packing.place(edit self, index: Size, carton: Carton, lot: Lot, shapes: [Shap
 
     @work = @work.saturating_add(4 * @stack.steps.size + choices.size)
     space = Space { x: corner.x, y: corner.y, z: corner.z, shape: choice.shape }
-    match @stack.add(Step { index, carton, space }) {
+    match @stack.add(Step(index, carton, space)) {
       none => {
         @corners.update(@stack.steps)
         return true

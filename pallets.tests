@@ -76,6 +76,19 @@ test "a panel that can't lie flat stands as low as it can" {
   expect result.pallets[0][0].space.shape == Shape { length: 1100, width: 30, height: 900 }
 }
 
+test "just the cartons that can't stand steady need bracing" {
+  (alone, needs_bracing) = each(
+    (upright(100, 200, 300), false),
+    (upright(100, 200, 301), true),
+    (carton(100, 200, 301), false),
+    (carton(1100, 700, 30), false),
+    (carton(1100, 900, 30), true),
+    (carton(1400, 100, 100), true),
+  )
+
+  expect plan(euro, [alone]).pallets[0][0].needs_bracing == needs_bracing
+}
+
 test "the largest numbers don't overflow" {
   (most, side) = (Int.max_value(), 1_000_000)
   pallet = Pallet { length: side, width: side, max_height: side, max_weight: most }

@@ -75,14 +75,15 @@ pub spec fn is_sound(pallet: Pallet, steps: [Step]) -> Bool {
 
 pub spec fn keeps_limits(pallet: Pallet, steps: [Step]) -> Bool {
   steps.sum(step => step.carton.weight) <= pallet.max_weight and every step in steps {
-    step.carton.weight > 0 and is_inside(pallet, step.space) and keeps_its_shape(step)
+    step.carton.weight > 0
+      and is_inside(pallet, step.space)
+      and keeps_its_shape(step.carton, step.space.shape)
   }
 }
 
 // The carton may be turned to this shape, and then fits on an empty pallet.
 pub spec fn is_a_way_to_load(pallet: Pallet, carton: Carton, shape: Shape) -> Bool {
-  step = Step { index: 0, carton, space: Space { x: 0, y: 0, z: 0, shape } }
-  is_inside(pallet, step.space) and keeps_its_shape(step)
+  is_inside(pallet, Space { x: 0, y: 0, z: 0, shape }) and keeps_its_shape(carton, shape)
 }
 
 spec fn top(space: Space) -> Int { space.z + space.shape.height }
@@ -93,9 +94,9 @@ pub spec fn is_inside(pallet: Pallet, space: Space) -> Bool {
     and top(space) <= pallet.max_height
 }
 
-pub spec fn keeps_its_shape(step: Step) -> Bool {
-  Carton { length, width, height, must_stay_upright, .. } = step.carton
-  sides = (Int(step.space.shape.length), Int(step.space.shape.width), Int(step.space.shape.height))
+pub spec fn keeps_its_shape(carton: Carton, shape: Shape) -> Bool {
+  Carton { length, width, height, must_stay_upright, .. } = carton
+  sides = (Int(shape.length), Int(shape.width), Int(shape.height))
   is_upright = sides == (length, width, height) or sides == (width, length, height)
   is_tipped = sides == (length, height, width)
     or sides == (height, length, width)
@@ -175,7 +176,10 @@ pub spec fn occupies(space: Space, x: Int, y: Int, z: Int) -> Bool {
 // Toppling
 
 pub spec fn topples_nothing(pallet: Pallet, steps: [Step]) -> Bool {
-  every step in steps { stands_well(pallet, step.carton, step.space.shape) }
+  every step in steps {
+    stands_well(pallet, step.carton, step.space.shape)
+      and step.needs_bracing == (not is_steady(step.space.shape))
+  }
 }
 
 // The carton is steady, or else it has no steady way to stand, and no lower one.

@@ -20,7 +20,9 @@ spec fn Refusal.is_true(self, pallet: Pallet, before: [Step], step: Step) -> Boo
   after = before + [step]
   match self {
     :not_this_carton => {
-      step.carton.weight <= 0 or step.carton.crush_limit < 0 or not rules.keeps_its_shape(step)
+      step.carton.weight <= 0
+        or step.carton.crush_limit < 0
+        or not rules.keeps_its_shape(step.carton, step.space.shape)
     }
     :over_a_limit => {
       after.sum(each => each.carton.weight) > pallet.max_weight

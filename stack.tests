@@ -4,7 +4,7 @@ import ./samples { carton, euro, upright }
 // Puts a carton on as it stands, with its corner at x, y and z.
 fn Stack.put(edit self, carton: Carton, x: Int, y: Int, z: Int) -> Refusal? {
   shape = Shape { length: carton.length, width: carton.width, height: carton.height }
-  @add(Step { index: @steps.size, carton, space: Space { x, y, z, shape } })
+  @add(Step(@steps.size, carton, Space { x, y, z, shape }))
 }
 
 const cube = carton(400, 400, 400)
@@ -41,9 +41,9 @@ test "the load stays inside the pallet's edges, height and weight" {
 test "a carton keeps its size, and stays upright if it must" {
   var stack = Stack(euro)
   space = Space { x: 0, y: 0, z: 0, shape: Shape { length: 400, width: 200, height: 300 } }
-  expect stack.add(Step { index: 0, carton: cube, space }) == :not_this_carton
-  expect stack.add(Step { index: 0, carton: upright(400, 300, 200), space }) == :not_this_carton
-  expect stack.add(Step { index: 0, carton: carton(400, 300, 200), space }) is none
+  expect stack.add(Step(0, cube, space)) == :not_this_carton
+  expect stack.add(Step(0, upright(400, 300, 200), space)) == :not_this_carton
+  expect stack.add(Step(0, carton(400, 300, 200), space)) is none
 }
 
 test "a carton only stands unsteady if it has to, and then as low as it can" {

@@ -112,6 +112,9 @@ func auditStep(pallet Pallet, cartons []Carton, before []Step, step Step) string
 			return "could stand lower"
 		}
 	}
+	if step.NeedsBracing == isSteady(step) {
+		return "wrong about bracing"
+	}
 	for _, other := range before {
 		if sharedArea(step, other) > 0 && other.Z+other.Height > step.Z {
 			return "blocked"
@@ -247,11 +250,12 @@ func TestAuditFindsEachFault(t *testing.T) {
 		"buries":           func(_ *Pallet, bottom *Carton, _ *Step) { bottom.Stop-- },
 		"badly measured":   func(_ *Pallet, bottom *Carton, _ *Step) { bottom.Weight = 0 },
 		"follows":          func(_ *Pallet, first *Carton, next *Step) { first.Stop, next.X, next.Z = -1, 400, 0 },
+		"bracing":          func(_ *Pallet, _ *Carton, top *Step) { top.NeedsBracing = true },
 		"listed":           func(_ *Pallet, _ *Carton, top *Step) { top.Index = 0 },
 	} {
 		carton := Carton{Length: 400, Width: 300, Height: 200, Weight: 10, CrushLimit: 10, MustStayUpright: true}
 		pallet, cartons := euro, []Carton{carton, carton}
-		steps := []Step{{0, 0, 0, 0, 400, 300, 200}, {1, 0, 0, 200, 400, 300, 200}}
+		steps := []Step{{0, 0, 0, 0, 400, 300, 200, false}, {1, 0, 0, 200, 400, 300, 200, false}}
 		spoil(&pallet, &cartons[0], &steps[1])
 		err := audit(pallet, cartons, Plan{Pallets: [][]Step{steps}})
 		if err == nil || !strings.Contains(err.Error(), fault) {
@@ -265,7 +269,7 @@ func TestAuditFindsFaultsInWholePlans(t *testing.T) {
 	weak, long := slab, slab
 	weak.CrushLimit, long.Length = 9, 1501
 	panel := Carton{Length: 1100, Width: 900, Height: 30, Weight: 10}
-	at := func(index int, x, z int64) Step { return Step{index, x, 0, z, 400, 400, 100} }
+	at := func(index int, x, z int64) Step { return Step{index, x, 0, z, 400, 400, 100, false} }
 	standing := func(length, width, height int64) Plan {
 		return Plan{Pallets: [][]Step{{{Length: length, Width: width, Height: height}}}}
 	}
@@ -278,6 +282,7 @@ func TestAuditFindsFaultsInWholePlans(t *testing.T) {
 		"whole weight":  {[]Carton{slab, weak, slab}, Plan{Pallets: [][]Step{{at(0, 0, 0), at(1, 400, 0), at(2, 1, 100)}}}},
 		"stand steady":  {[]Carton{slab}, standing(400, 100, 400)},
 		"stand lower":   {[]Carton{panel}, standing(900, 30, 1100)},
+		"bracing":       {[]Carton{panel}, standing(1100, 30, 900)},
 		"empty":         {[]Carton{slab}, Plan{Pallets: [][]Step{{at(0, 0, 0)}, {}}}},
 		"listed 0":      {[]Carton{slab}, Plan{}},
 		"could have":    {[]Carton{slab}, Plan{LeftOff: []LeftOff{{0, TooLarge}}}},

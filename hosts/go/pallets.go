@@ -46,6 +46,10 @@ type Step struct {
 
 	// Its size along X, Y and Z. If Height is the carton's own, the carton stands upright.
 	Length, Width, Height int64
+
+	// It isn't standing steady: Height is over three times the shorter of Length and Width. That only
+	// happens to a carton that has no steady way to stand on this pallet.
+	NeedsBracing bool
 }
 
 // Reason says why a carton can't go even on an empty pallet.
@@ -151,6 +155,7 @@ func planFromC(from C.pallets_Plan) Plan {
 				Index: int(step.index),
 				X:     int64(space.x), Y: int64(space.y), Z: int64(space.z),
 				Length: int64(shape.length), Width: int64(shape.width), Height: int64(shape.height),
+				NeedsBracing: bool(step.needs_bracing),
 			}
 		}
 		plan.Pallets = append(plan.Pallets, steps)

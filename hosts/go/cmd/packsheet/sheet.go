@@ -54,6 +54,9 @@ func (s *sheet) writeStep(number int, step pallets.Step) {
 	if step.Height != carton.Height {
 		pose = "tipped"
 	}
+	if step.NeedsBracing {
+		pose += ", brace it"
+	}
 	s.printf("%3d. %-22s stop %d  at x %4d, y %4d, z %4d  %d x %d, %d high, %s\n", number,
 		s.names[step.Index], carton.Stop, step.X, step.Y, step.Z, step.Length, step.Width, step.Height, pose)
 }

@@ -162,6 +162,21 @@ func TestSmallCubesAreNumberedOrListed(t *testing.T) {
 	}
 }
 
+func TestPackerIsToldWhatToBrace(t *testing.T) {
+	for ending, carton := range map[string]pallets.Carton{
+		" 300 high, upright":                     {Length: 100, Width: 200, Height: 300, MustStayUpright: true},
+		" 301 high, upright, brace it":           {Length: 100, Width: 200, Height: 301, MustStayUpright: true},
+		" 30 high, tipped":                       {Length: 30, Width: 700, Height: 1100},
+		" 1100 x 30, 900 high, tipped, brace it": {Length: 1100, Width: 900, Height: 30},
+		" 1400 high, tipped, brace it":           {Length: 1400, Width: 100, Height: 100},
+	} {
+		carton.Weight = 8000
+		if sheet := printSheet(t, euro, []orderLine{{"goods", 1, carton}}); !strings.Contains(sheet, ending+"\n") {
+			t.Errorf("no line ends in %q:\n%s", ending, sheet)
+		}
+	}
+}
+
 // A reader goes through a sheet as the packer would, and compares each part of it with the plan.
 type reader struct {
 	t          *testing.T
@@ -226,6 +241,9 @@ func (r *reader) readStep(line string, number int, step pallets.Step) {
 	if base := [2]int64{step.Length, step.Width}; base == [2]int64{carton.Length, carton.Width} ||
 		base == [2]int64{carton.Width, carton.Length} {
 		pose = "upright"
+	}
+	if step.Height > 3*min(step.Length, step.Width) {
+		pose += ", brace it"
 	}
 	r.expect(line, "%d. %s stop %d at x %d, y %d, z %d %d x %d, %d high, %s", number, r.names[step.Index],
 		carton.Stop, step.X, step.Y, step.Z, step.Length, step.Width, step.Height, pose)
