@@ -6,6 +6,10 @@ fn Plan.sequences(self) -> List<List<Size>> { @pallets.map(steps => steps.map(st
 
 fn Plan.counts(self) -> List<Int> { @pallets.map(steps => steps.size) }
 
+fn Plan.stops(self) -> List<List<Int>> {
+  @pallets.map(steps => steps.map(step => step.carton.stop))
+}
+
 // How high each carton stands, as it's placed.
 fn Plan.heights(self) -> List<Int> {
   @pallets.flat_map(steps => steps.map(step => Int(step.space.shape.height)))
@@ -35,6 +39,20 @@ test "the crush limit counts every layer above" {
 test "the last stop goes at the bottom" {
   order = [Carton { ..slab, stop: 2 }, Carton { ..slab, stop: 1 }, Carton { ..slab, stop: 3 }]
   expect plan(euro, order).sequences() == [[2, 0, 1]]
+}
+
+const low = Pallet { ..euro, max_height: 1000 }
+
+fn slab_for(stop: Int, height: Int) -> Carton { Carton { ..slab, stop, height } }
+
+test "a stop is all loaded before the next begins, even if that takes another pallet" {
+  order = [slab_for(2, 600), slab_for(2, 600), slab_for(1, 400), slab_for(1, 400)]
+  expect plan(low, order).stops() == [[2], [2, 1], [1]]
+}
+
+test "stops share a pallet where they fit" {
+  order = [1, 2, 2, 3].map(stop => slab_for(stop, 500))
+  expect plan(low, order).stops() == [[3, 2], [2, 1]]
 }
 
 test "a fragile carton rides on top for an earlier stop, but needs its own pallet for a later one" {
