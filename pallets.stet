@@ -24,6 +24,9 @@ export fn plan(pallet: Pallet, cartons: [Carton]) -> Plan uses nothing {
     steps.size > 0 and rules.is_sound(pallet, steps) and rules.match_the_order(steps, cartons)
   }
 
+  // The pallets are listed in the order that they go into the truck.
+  claim rules.is_in_truck_order(result.pallets)
+
   // Each carton is listed exactly once.
   claim every index in 0..cartons.size {
     rules.times_placed(result.pallets, index) + result.left_off.count(left => left.index == index)

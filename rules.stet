@@ -242,6 +242,17 @@ pub spec fn is_in_delivery_order(steps: [Step]) -> Bool {
   }
 }
 
+// The first pallet goes in first, farthest from the door, and the stop never rises after it.
+pub spec fn is_in_truck_order(pallets: [List<Step>]) -> Bool {
+  every later in 0..pallets.size {
+    every earlier in 0..later {
+      every inner in pallets[earlier] {
+        every outer in pallets[later] { inner.carton.stop >= outer.carton.stop }
+      }
+    }
+  }
+}
+
 // What the rules above are there to prevent
 
 pub proof fn no_two_cartons_collide(pallet: Pallet, steps: [Step], i: Size, j: Size) {
@@ -258,6 +269,15 @@ pub proof fn no_later_stop_is_in_the_way(pallet: Pallet, steps: [Step], wanted: 
   require overlap_from_above(wanted.space, other.space), top(other.space) > wanted.space.z
 
   claim other.carton.stop <= wanted.carton.stop
+}
+
+// When the driver comes for a carton, no pallet nearer the door has freight that's staying on.
+pub proof fn no_pallet_is_in_the_way(pallets: [List<Step>], at: Size, wanted: Step) {
+  require is_in_truck_order(pallets), at < pallets.size, pallets[at].has(wanted)
+
+  claim every nearer in at + 1..pallets.size {
+    not pallets[nearer].any(other => other.carton.stop > wanted.carton.stop)
+  }
 }
 
 // No weight is lost on the way down: a carton is charged for one on top of it, and all of its load.

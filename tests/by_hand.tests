@@ -96,10 +96,27 @@ fn unload(pallet: Pallet, order: [Carton], steps: [Step], take cells: Cells) {
   expect left.is_empty()
 }
 
+// At each stop, the driver works inward from the door, and can't get past freight that stays on.
+fn unload_truck(order: [Carton], take pallets: List<List<Step>>) {
+  var truck = pallets
+  for stop in 0..=3 {
+    while truck.pop() is some(nearest) {
+      staying = nearest.filter(step => order[step.index].stop != stop)
+      if not staying.is_empty() {
+        truck.push(staying)
+        break
+      }
+    }
+  }
+
+  expect truck.is_empty()
+}
+
 test "a plan can be built and unloaded by hand" (deck: (Deck, Deck, Deck), products: [Product; 6]) {
   pallet = Pallet { length: deck.0, width: deck.1, max_height: deck.2, max_weight: 40 }
   order = order_of(products)
   result = plan(pallet, order)
+  unload_truck(order, result.pallets)
 
   var listed = result.left_off.map(left => left.index)
   for steps in result.pallets {

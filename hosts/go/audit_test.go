@@ -5,6 +5,7 @@ import (
 	"errors"
 	"fmt"
 	"maps"
+	"math"
 	"slices"
 	"strings"
 	"testing"
@@ -22,12 +23,17 @@ func audit(pallet Pallet, cartons []Carton, plan Plan) error {
 			return fmt.Errorf("carton %d: wrong reason %q", left.Index, left.Reason)
 		}
 	}
+	var lastStop int64 = math.MaxInt64
 	for number, steps := range plan.Pallets {
 		if err := auditPallet(pallet, cartons, steps); err != nil {
 			return fmt.Errorf("pallet %d: %w", number, err)
 		}
 		for _, step := range steps {
 			listed[step.Index]++
+			if cartons[step.Index].Stop > lastStop {
+				return fmt.Errorf("pallet %d: blocks the one before it", number)
+			}
+			lastStop = cartons[step.Index].Stop
 		}
 	}
 	for index, times := range listed {
@@ -266,8 +272,8 @@ func TestAuditFindsEachFault(t *testing.T) {
 
 func TestAuditFindsFaultsInWholePlans(t *testing.T) {
 	slab := Carton{Length: 400, Width: 400, Height: 100, Weight: 10, CrushLimit: 100}
-	weak, long := slab, slab
-	weak.CrushLimit, long.Length = 9, 1501
+	weak, long, later := slab, slab, slab
+	weak.CrushLimit, long.Length, later.Stop = 9, 1501, 1
 	panel := Carton{Length: 1100, Width: 900, Height: 30, Weight: 10}
 	at := func(index int, x, z int64) Step { return Step{index, x, 0, z, 400, 400, 100, false} }
 	standing := func(length, width, height int64) Plan {
@@ -283,6 +289,7 @@ func TestAuditFindsFaultsInWholePlans(t *testing.T) {
 		"stand steady":  {[]Carton{slab}, standing(400, 100, 400)},
 		"stand lower":   {[]Carton{panel}, standing(900, 30, 1100)},
 		"bracing":       {[]Carton{panel}, standing(1100, 30, 900)},
+		"blocks":        {[]Carton{slab, later}, Plan{Pallets: [][]Step{{at(0, 0, 0)}, {at(1, 0, 0)}}}},
 		"empty":         {[]Carton{slab}, Plan{Pallets: [][]Step{{at(0, 0, 0)}, {}}}},
 		"listed 0":      {[]Carton{slab}, Plan{}},
 		"could have":    {[]Carton{slab}, Plan{LeftOff: []LeftOff{{0, TooLarge}}}},
