@@ -1,11 +1,6 @@
 # Notes
 
 ## Open questions about the spec
-- **Does delivery order also hold between pallets?** The library isn't told how the truck is laid
-  out, so it assumes that the driver can get to every pallet. A stop's cartons may be on several.
-  In a truck that unloads from the back, that isn't enough. Each of 40 made-up orders with five
-  stops had two pallets that would block each other, whichever stood in front. Loading all of a stop
-  before starting the next would end that, and took 1 to 3% more pallets in a trial.
 - **How does weight divide when a carton rests on several others?** That depends on which is a hair
   taller or stiffer, and the order doesn't say. So each is taken to bear all of it. This can cost
   a pallet that an even split would save.
@@ -21,7 +16,9 @@
 4. **No carton is poorly supported,** at the step when it goes on or at any later one.
 5. **Nothing gets crushed.** No carton bears more than its limit, counting all the weight passed
    down from above.
-6. **The driver never lifts a later stop's freight** to reach this stop's.
+6. **The driver never moves a later stop's freight** to reach this stop's, on the same pallet or
+   another. A plan lists its pallets in loading order, and the first goes farthest from the door.
+   From the first pallet's first step to the last pallet's last, the stop never rises.
 7. **Every order gets a plan,** if the pallet is valid, and no pallet in it is empty.
 8. **The packer's sheet says just what the plan does.** Every step is either numbered in its
    diagram or listed directly under it, in rising order, as in `Too small to number: 1, 3, 4`.
@@ -35,6 +32,7 @@
 ## Other rules
 - Cartons are lowered straight down, so the space under an overhang stays empty.
 - Only cartons whose tops are at exactly the same height share in supporting another.
+- Stops share a pallet where they fit, once all of the later stop's cartons have been placed.
 - The search stops as soon as all the remaining cartons fit, and otherwise after a fixed amount of
   work for each pallet. It doesn't promise the fewest pallets.
 - Support is for a pallet that's standing still, with each carton's weight near its middle. Tall,

@@ -55,7 +55,8 @@ func main() {
 ```
 
 Lower stops are delivered first, and a crush limit of 0 means that nothing goes on top. A pallet's
-limits leave out its own height and weight. [pallets.go](hosts/go/pallets.go) describes each field.
+limits leave out its own height and weight. The pallets are listed in loading order, for a truck
+that unloads from the back. [pallets.go](hosts/go/pallets.go) describes each field.
 
 ## What's proved
 
@@ -77,6 +78,8 @@ panic or loop forever. These hold for every plan, and [rules.stet](rules.stet) s
   carton that rests on it, directly or through others.
 - On each pallet the last stop's cartons go on first, and no later stop's carton is anywhere above
   an earlier stop's.
+- The stop never rises from one pallet to the next either. So with the pallets loaded as listed,
+  none that's nearer the door has freight for a later stop than any carton behind it.
 
 When the search proposes a step, it's refused only if it would break one of those rules, and the
 reason for that is true.
@@ -90,8 +93,6 @@ reason for that is true.
   compares the list's own items.
 - **At each carton's own steadiness.** Tall piles of steady cartons are allowed, and nothing says
   that they won't topple.
-- **At each pallet's edge.** Nothing says that the pallets can be lined up in a truck so that none
-  blocks another.
 - **At which steps get proposed.** The search only tries corners, and skips those that look
   unpromising, so it can miss a place where a carton would fit. A plan with one carton on each
   pallet would keep every rule above.

@@ -27,8 +27,18 @@ pub fn Packing.new(pallet: Pallet) -> Packing {
 
 pub spec fn Packing.is_new(self) -> Bool { @stack.steps.is_empty() and @corners.is_bare() }
 
-// Adds as many of each lot's cartons as there's a place for.
+// The stop that the next carton has to be for, or none if they're all on. The waiting cartons are
+// sorted by stop, so this only moves on once every one of a stop's cartons has been placed.
+pub fn Packing.stop_due(self, cartons: [Carton], waiting: [Size]) -> Int? {
+  proved require rules.is_in_loading_order(cartons, waiting)
+
+  cartons[try waiting.get(@stack.steps.size)].stop
+}
+
+// Adds as many of each lot's cartons as there's a place for. If one has to wait for the next
+// pallet, so do all those for earlier stops, or that pallet would block them in the truck.
 pub fn Packing.add_lots(edit self, lots: [Lot], cartons: [Carton], waiting: [Size]) {
+  proved require rules.is_in_loading_order(cartons, waiting)
   proved require every lot in lots { lot.describes(cartons, waiting) }
   claim @stack.pallet == old @stack.pallet
   claim if rules.draws_from(old @stack.steps, cartons, waiting) {
@@ -38,7 +48,7 @@ pub fn Packing.add_lots(edit self, lots: [Lot], cartons: [Carton], waiting: [Siz
   // Nothing comes off, and an empty pallet doesn't stay empty.
   claim @stack.steps.size >= (old @stack.steps).size
   claim if (old self).is_new() and lots.size > 0 and rules.can_go(@stack.pallet, lots[0].carton) {
-    @stack.steps.size > 0
+    if lots[0].carton.stop == cartons[waiting[0]].stop { @stack.steps.size > 0 }
   }
 
   for at, lot in lots {
@@ -49,6 +59,8 @@ pub fn Packing.add_lots(edit self, lots: [Lot], cartons: [Carton], waiting: [Siz
     for done, index in waiting[lot.first..lot.end] {
       invariant @stack.steps.size == before.stack.steps.size + done
       invariant if done == 0 { identical(self, before) }
+
+      if @stop_due(cartons, waiting) != lot.carton.stop { return }
 
       // If one doesn't fit, nor will the next, since they're identical.
       if not @place(index, cartons[index], lot, shapes) { break }

@@ -58,7 +58,25 @@ export fn plan(pallet: Pallet, cartons: [Carton]) -> Plan uses nothing {
         == 1
     }
 
+    // Nothing that's still waiting is for a later stop than a carton that's been loaded.
+    invariant rules.is_in_loading_order(cartons, waiting) and rules.is_in_truck_order(pallets)
+    invariant every steps in pallets {
+      every step in steps {
+        every index in waiting { cartons[index].stop <= step.carton.stop }
+      }
+    }
+
     stack = search.fill_pallet(pallet, cartons, waiting)
+    prove every at in 0..stack.steps.size {
+      every place in 0..waiting.size {
+        if cartons[waiting[place]].stop > stack.steps[at].carton.stop {
+          stack.steps.any(step => step.index == waiting[place])
+        }
+      }
+    } by {
+      later_stops_are_all_on(stack.steps, cartons, waiting, at)
+    }
+
     remove_placed(edit waiting, stack)
     pallets.push(stack.steps)
   }
@@ -68,7 +86,7 @@ export fn plan(pallet: Pallet, cartons: [Carton]) -> Plan uses nothing {
 
 // Returns the indexes of the cartons that can go, in loading order, and those that are left off.
 fn sort_out(pallet: Pallet, cartons: [Carton]) -> (List<Size>, List<LeftOff>) {
-  claim rules.can_all_go(pallet, cartons, result.0)
+  claim rules.can_all_go(pallet, cartons, result.0) and rules.is_in_loading_order(cartons, result.0)
   claim every i: Int { result.0.count(index => index == i) <= 1 }
   claim every i in 0..cartons.size {
     result.0.count(index => index == i) + result.1.count(left => left.index == i) == 1
@@ -117,5 +135,21 @@ fn remove_placed(edit waiting: List<Size>, stack: Stack) {
   prove every i: Int {
     waiting.count(index => index == i)
       == if placed.has(i) { 0 } else { (old waiting).count(index => index == i) }
+  }
+}
+
+// When a stop begins, there have been as many steps as there are cartons for later stops, and each
+// took a different one of those.
+proof fn later_stops_are_all_on(steps: [Step], cartons: [Carton], waiting: [Size], at: Int) {
+  require rules.is_in_loading_order(cartons, waiting), rules.draws_from(steps, cartons, waiting)
+  require steps.all_distinct(step => step.index), 0 <= at < steps.size
+  claim every index in waiting {
+    if cartons[index].stop > steps[at].carton.stop { steps.any(step => step.index == index) }
+  }
+
+  if at > 0 and steps[at - 1].carton.stop == steps[at].carton.stop {
+    later_stops_are_all_on(steps, cartons, waiting, at - 1)
+  } else {
+    pigeonhole(steps[..at], step => step.index, waiting[..at])
   }
 }

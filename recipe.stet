@@ -40,9 +40,17 @@ pub fn Lot.following(self, leader: Lot) -> Lot {
   Lot { ..self, turn: leader.turn, keeps_turn: leader.keeps_turn, aim: leader.aim }
 }
 
-// There's at least one lot, and each is some or all of one of the sources.
+pub spec fn is_by_stop(lots: [Lot]) -> Bool {
+  every later in 0..lots.size {
+    every earlier in 0..later { lots[earlier].carton.stop >= lots[later].carton.stop }
+  }
+}
+
+// The lots begin with the same stop as the sources, and each is some or all of one of them.
 pub spec fn is_made_from(lots: [Lot], sources: [Lot]) -> Bool {
-  lots.size > 0 and every lot in lots {
+  begins_alike =
+    lots.size > 0 and sources.size > 0 and lots[0].carton.stop == sources[0].carton.stop
+  begins_alike and is_by_stop(lots) and every lot in lots {
     any source in sources {
       lot.carton == source.carton and source.first <= lot.first < lot.end <= source.end
     }
@@ -51,9 +59,10 @@ pub spec fn is_made_from(lots: [Lot], sources: [Lot]) -> Bool {
 
 // Groups neighbors in the list that are identical.
 pub fn lots_of(cartons: [Carton], waiting: [Size]) -> List<Lot> {
-  proved require every index in waiting { index < cartons.size }
+  proved require rules.is_in_loading_order(cartons, waiting)
   claim (result.size > 0) == (waiting.size > 0)
   claim every lot in result { lot.describes(cartons, waiting) }
+  claim is_by_stop(result) and if result.first() is some(lot) { lot.first == 0 }
 
   var lots = List<Lot>()
   for at, index in waiting {
@@ -71,7 +80,7 @@ pub fn lots_of(cartons: [Carton], waiting: [Size]) -> List<Lot> {
 
 // The first of these builds low, with cartons the right way up where they fit.
 pub fn obvious(pallet: Pallet, lots: [Lot]) -> List<List<Lot>> {
-  proved require lots.size > 0
+  proved require lots.size > 0 and is_by_stop(lots)
   proved require every lot in lots { lot.first < lot.end and rules.can_go(pallet, lot.carton) }
   claim result.size > 0 and every recipe in result { is_made_from(recipe, lots) }
 
@@ -86,7 +95,7 @@ pub fn obvious(pallet: Pallet, lots: [Lot]) -> List<List<Lot>> {
 }
 
 fn arrange(lots: [Lot], priority: Priority, aim: Aim) -> List<Lot> {
-  proved require lots.size > 0
+  proved require lots.size > 0 and is_by_stop(lots)
   proved require every lot in lots { lot.first < lot.end and rules.is_in_range(lot.carton) }
   claim is_made_from(result, lots)
 
@@ -122,7 +131,7 @@ fn Priority.of(self, carton: Carton) -> Int {
 
 // Makes one random change, which keeps the stops in order.
 pub fn vary(edit lots: List<Lot>, edit rng: Rng) {
-  proved require lots.size > 0 and every lot in lots { lot.first < lot.end }
+  proved require lots.size > 0 and is_by_stop(lots) and every lot in lots { lot.first < lot.end }
   claim is_made_from(lots, old lots)
 
   at = rng.below(lots.size)

@@ -57,8 +57,20 @@ pub spec fn match_the_order(steps: [Step], cartons: [Carton]) -> Bool {
   }
 }
 
+// The last stop's cartons are first in line.
+pub spec fn is_in_loading_order(cartons: [Carton], waiting: [Size]) -> Bool {
+  (every index in waiting { index < cartons.size }) and every later in 0..waiting.size {
+    every earlier in 0..later {
+      cartons[waiting[earlier]].stop >= cartons[waiting[later]].stop
+    }
+  }
+}
+
+// The steps are for waiting cartons, and their stops read just as those at the head of the line do.
 pub spec fn draws_from(steps: [Step], cartons: [Carton], waiting: [Size]) -> Bool {
-  match_the_order(steps, cartons) and every step in steps { waiting.has(step.index) }
+  match_the_order(steps, cartons) and steps.size <= waiting.size and every at, step in steps {
+    waiting.has(step.index) and cartons.get(waiting[at])?.stop == step.carton.stop
+  }
 }
 
 // Everything that has to be true of one pallet's building sequence.

@@ -18,6 +18,7 @@ const most_lots = 100
 // Fills one pallet from the cartons whose indexes are waiting, which are in loading order.
 pub fn fill_pallet(pallet: Pallet, cartons: [Carton], waiting: [Size]) -> Stack {
   proved require waiting.size > 0 and rules.can_all_go(pallet, cartons, waiting)
+  proved require rules.is_in_loading_order(cartons, waiting)
   claim result.pallet == pallet and rules.draws_from(result.steps, cartons, waiting)
   claim result.steps.size > 0
 
@@ -69,6 +70,7 @@ fn carry_on(
   cartons: [Carton],
   waiting: [Size],
 ) -> Size {
+  proved require rules.is_in_loading_order(cartons, waiting)
   proved require tried.size > 0 and every lot in others { lot.describes(cartons, waiting) }
   claim result <= others.size
   claim packing.stack.pallet == old packing.stack.pallet
@@ -111,13 +113,15 @@ pub fn sort_for_loading(edit waiting: List<Size>, cartons: [Carton]) {
   }
 
   claim is_permutation(waiting, old waiting)
+  claim rules.is_in_loading_order(cartons, waiting)
 
-  waiting.sort_with((a, b) => sort_key(cartons[a]) > sort_key(cartons[b]))
+  waiting.sort_by(index => sort_key(cartons[index]))
 }
 
+// ~ reverses the stops as - would, but can't overflow.
 fn sort_key(carton: Carton) -> (Int, Int, Int, Int, Int, Int, Bool) {
   proved require rules.is_in_range(carton)
 
   Carton { length, width, weight, crush_limit, stop, must_stay_upright, .. } = carton
-  (stop, carton.volume(), crush_limit, weight, length, width, must_stay_upright)
+  (~stop, -carton.volume(), -crush_limit, -weight, -length, -width, not must_stay_upright)
 }

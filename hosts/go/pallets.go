@@ -77,7 +77,8 @@ type LeftOff struct {
 
 // Plan lists each carton of an order exactly once.
 type Plan struct {
-	Pallets [][]Step // Each pallet's building sequence.
+	// Each pallet's building sequence. The first pallet goes into the truck first, farthest from the door.
+	Pallets [][]Step
 	LeftOff []LeftOff
 }
 
