@@ -129,12 +129,14 @@ fn Priority.of(self, carton: Carton) -> Int {
   }
 }
 
-// Makes one random change, which keeps the stops in order.
-pub fn vary(edit lots: List<Lot>, edit rng: Rng) {
+// Makes one random change, which keeps the stops in order. The pallet filled up during `stop_due`,
+// so a change to an earlier stop's lots would make no difference.
+pub fn vary(edit lots: List<Lot>, stop_due: Int, edit rng: Rng) {
   proved require lots.size > 0 and is_by_stop(lots) and every lot in lots { lot.first < lot.end }
   claim is_made_from(lots, old lots)
 
-  at = rng.below(lots.size)
+  reached = 1 + lots[1..].partition_point(lot => lot.carton.stop >= stop_due)
+  at = rng.below(reached)
   match rng.below(8) {
     0..=2 => {
       lots[at].turn = rng.below(6)

@@ -33,12 +33,13 @@ pub fn fill_pallet(pallet: Pallet, cartons: [Carton], waiting: [Size]) -> Stack 
     invariant attempt == 0
       or (recipe.is_made_from(best_lots, searched) and best.stack.steps.size > 0)
 
+    stop_due = best.stop_due(cartons, waiting) else break
     var tried = if attempt < starts.size { starts[attempt] } else { best_lots }
     if attempt >= starts.size {
       for _ in 0..=rng.below(3) {
         invariant recipe.is_made_from(tried, searched)
 
-        recipe.vary(edit tried, edit rng)
+        recipe.vary(edit tried, stop_due, edit rng)
       }
     }
 
@@ -53,7 +54,7 @@ pub fn fill_pallet(pallet: Pallet, cartons: [Carton], waiting: [Size]) -> Stack 
       (best, best_lots, best_worth, best_reached) = (packing, tried, worth, reached)
     }
 
-    if best.stack.steps.size == waiting.size or work >= most_work { break }
+    if work >= most_work { break }
   }
 
   // The lots that the best attempt didn't reach fill its gaps.
