@@ -43,6 +43,8 @@
   measured, and the rest of the order is still planned.
 - A pallet's length, width and height limit have to be from 1 mm to 1 km, and its weight limit can't
   be negative. Otherwise the call is refused.
+- A sheet with more than one pallet has `Load the truck in this order: pallet 1 goes in first.` as
+  its second line.
 - The packer's sheet gives each carton's line in the order, as in "jam jars (line 2)", since names
   can look alike. Spacing in a name is evened out, and a control character counts as a space.
 - packsheet takes one order at a time, and refuses input that goes on after it or gives a field twice.

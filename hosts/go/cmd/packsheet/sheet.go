@@ -21,6 +21,9 @@ func (s *sheet) printf(format string, args ...any) { fmt.Fprintf(&s.text, format
 
 func (s *sheet) write(plan pallets.Plan) {
 	s.printf("Lengths are in mm. Diagrams are from above: x runs right and y down, from the top left.\n")
+	if len(plan.Pallets) > 1 {
+		s.printf("Load the truck in this order: pallet 1 goes in first.\n")
+	}
 	for number, steps := range plan.Pallets {
 		var weight, height int64
 		for _, step := range steps {

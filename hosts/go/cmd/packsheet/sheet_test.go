@@ -177,6 +177,29 @@ func TestPackerIsToldWhatToBrace(t *testing.T) {
 	}
 }
 
+const loadingOrder = "Load the truck in this order: pallet 1 goes in first."
+
+func TestSheetOfSeveralPalletsGivesTheLoadingOrder(t *testing.T) {
+	low := euro
+	low.MaxHeight = 1000
+	slabs := func(count quantity, stop, height int64) orderLine {
+		return orderLine{"slabs", count, pallets.Carton{
+			Length: 1200, Width: 800, Height: height, Weight: 8000, CrushLimit: 100_000, Stop: stop, MustStayUpright: true,
+		}}
+	}
+
+	for want, lines := range map[string][]orderLine{
+		"PALLET stop 2 PALLET stop 2 stop 1 PALLET stop 1": {slabs(2, 2, 600), slabs(2, 1, 400)},
+		"PALLET stop 3 stop 2 PALLET stop 2 stop 1":        {slabs(1, 1, 500), slabs(2, 2, 500), slabs(1, 3, 500)},
+	} {
+		sheet := printSheet(t, low, lines)
+		got := strings.Join(regexp.MustCompile(`PALLET|stop \d`).FindAllString(sheet, -1), " ")
+		if got != want || strings.Split(sheet, "\n")[1] != loadingOrder || strings.Contains(sheet, "Too small") {
+			t.Errorf("want %q, and got this sheet:\n%s", want, sheet)
+		}
+	}
+}
+
 // A reader goes through a sheet as the packer would, and compares each part of it with the plan.
 type reader struct {
 	t          *testing.T
@@ -205,7 +228,13 @@ func (r *reader) expect(got, format string, args ...any) {
 }
 
 func (r *reader) readSheet(plan pallets.Plan) {
-	r.next() // The key to the diagrams.
+	underKey := strings.Join(r.next()[1:], " ")
+	if len(plan.Pallets) > 1 {
+		r.expect(underKey, loadingOrder)
+	} else {
+		r.expect(underKey, "")
+	}
+
 	for number, steps := range plan.Pallets {
 		var grams, height int64
 		for _, step := range steps {
