@@ -1,11 +1,7 @@
 # Notes
 
 ## Open questions about the spec
-- **How does weight divide when a carton rests on several others?** That depends on which is a hair
-  taller or stiffer, and the order doesn't say. So each is taken to bear all of it. This can cost
-  a pallet that an even split would save.
-- **Does a carton that's tipped keep its crush limit?** There's only one limit, so it's used for
-  every side. Mark a carton upright if it's weaker on its side.
+None.
 
 ## Rules that must always hold
 1. **Nothing goes missing.** Each carton is on exactly one pallet, or is left off with a true
@@ -15,7 +11,8 @@
 3. **A carton never goes where another already is,** or under one that's already there.
 4. **No carton is poorly supported,** at the step when it goes on or at any later one.
 5. **Nothing gets crushed.** No carton bears more than its limit, counting all the weight passed
-   down from above.
+   down from above. A carton that rests on several others is charged in full to each, and one crush
+   limit serves for every side.
 6. **The driver never moves a later stop's freight** to reach this stop's, on the same pallet or
    another. A plan lists its pallets in loading order, and the first goes farthest from the door.
    From the first pallet's first step to the last pallet's last, the stop never rises.
@@ -37,8 +34,8 @@
   work for each pallet. It doesn't promise the fewest pallets.
 - Support is for a pallet that's standing still, with each carton's weight near its middle. Tall,
   narrow piles are allowed, and the load isn't balanced across the deck, so it needs wrapping.
-- Reaching a carton means lifting it straight up. A later stop's freight may stand beside it, even
-  on all four sides.
+- Reaching a carton means lifting it straight up, whatever stands beside it on its pallet. That may
+  be a later stop's freight, even on all four sides.
 - A carton with a size or weight of zero or less, or a negative crush limit, is left off as badly
   measured, and the rest of the order is still planned.
 - A pallet's length, width and height limit have to be from 1 mm to 1 km, and its weight limit can't
