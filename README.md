@@ -89,7 +89,7 @@ reason for that is true.
 - **At the edge of Stet.** They cover `plan`, and not the C interface, the Go wrapper or packsheet.
   A pallet's limits are checked on each call, and an invalid pallet gets `ErrBadPallet`.
 - **At memory and time.** They assume that neither runs out, and don't say how long a call takes.
-- **At the standard library,** about 60 of whose claims are assumed, such as that a sort only
+- **At the standard library,** about 65 of whose claims are assumed, such as that a sort only
   compares the list's own items.
 - **At each carton's own steadiness.** Tall piles of steady cartons are allowed, and nothing says
   that they won't topple.
@@ -109,23 +109,32 @@ reason for that is true.
   20,000 cartons.
 - That an order gets the same plan each time, even when several goroutines call at once. The
   compiler does check that planning reads no clock, file or outside source of random numbers.
+- That stops share a pallet where they fit.
 - How tightly it packs. Up to 343 strong cartons of one size that tile a pallet get just one, even
   if no two weigh the same, unless they have to be tipped to stand steady. The table has made-up
   orders, with one product in ten fragile, on pallets of 1200 × 800 × 1500. Each call uses one core.
 
 | Order | Volume filled | Time |
 |-|-|-|
-| 200 cartons, 12 products, 5 stops | 74% | 0.2 s |
-| 200 cartons, all different, 5 stops | 73% | 0.2 s |
-| 10,000 cartons, 100 products, 30 stops | 83% | 9 s |
-| 5,000 parcels of 4 to 12 cm, 5 stops | 22 to 35% | 0.3 to 1.3 s |
+| 200 cartons, 12 products, 5 stops | 74% | 0.5 s |
+| 200 cartons, 12 products, 20 stops | 67% | 0.6 s |
+| 200 cartons, 12 products with sides of 3 to 70 cm, 1 stop | 70% | 0.5 s |
+| 200 cartons, all different, 5 stops | 73% | 0.7 s |
+| 10,000 cartons, 100 products, 30 stops | 84% | 29 s |
+| 5,000 parcels of 4 to 12 cm, 5 stops | 22 to 29% | 0.4 to 1.2 s |
+
+Keeping the pallets in delivery order costs about 1% more of them, or less, where each stop has a
+pallet's worth of freight. It costs more with many small stops: 5% for 200 cartons and 20 stops, and
+16% for 1,000 different parcels and 100 stops. Standing cartons steady costs 4 to 5% where many are
+thin.
 
 It does worst when thousands of small, different cartons share a pallet: 20,000 of 1 to 5 cm take
 six minutes or more. A call can't be canceled.
 
 ## How it works
 
-[stack.stet](stack.stet) refuses just the steps that break a rule, so the rest is free to guess.
+[stack.stet](stack.stet) refuses just the steps that break a pallet's rules, so the rest can guess.
 [corners.stet](corners.stet) tracks where a carton might go, and [packing.stet](packing.stet) tries
 cartons there, following a [recipe](recipe.stet). [search.stet](search.stet) tries up to 1,000
-recipes for each pallet, and keeps the best. NOTES.md has the open questions.
+recipes for each pallet, and keeps the best. An attempt ends at the first stop that it can't finish,
+which keeps the pallets in delivery order. NOTES.md has the rules.

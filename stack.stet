@@ -1,5 +1,5 @@
 // One pallet as it's being built. This is the only way to add a carton to a plan, and it refuses
-// just the steps that would break a rule, so the search can propose whatever it likes.
+// just the steps that would break a pallet's rules, so the search can propose whatever it likes.
 
 import ./freight { Grams, Pallet, Space, Step }
 import ./rules
