@@ -33,7 +33,7 @@ spec fn Refusal.is_true(self, pallet: Pallet, before: [Step], step: Step) -> Boo
     :blocked => not rules.has_clear_paths(after)
     :poorly_supported => not rules.is_supported(before, step.space)
     :already_on => before.any(other => other.index == step.index)
-    :would_crush => not rules.crushes_nothing(after)
+    :would_crush => step.carton.weight > 0 and not rules.crushes_nothing(after)
   }
 }
 
