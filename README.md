@@ -100,7 +100,7 @@ reason for that is true.
 ## What's only tested
 
 - What Go receives. [An audit](hosts/go/audit_test.go) that shares no code with the library checks
-  each rule in the list above, on about 100 made-up orders of real size and 500 odd ones, which have
+  each rule in the list above, on about 150 made-up orders of real size and 500 odd ones, which have
   all sizes of pallet, bad measurements and extreme numbers. It only runs in the tests.
 - The packer's sheet. For 200 made-up orders, each step and diagram is
   [read back](hosts/go/cmd/packsheet/sheet_test.go) and compared with the plan. A carton that's
@@ -123,8 +123,8 @@ reason for that is true.
 | 10,000 cartons, 100 products, 30 stops | 84% | 29 s |
 | 5,000 parcels of 4 to 12 cm, 5 stops | 22 to 29% | 0.4 to 1.2 s |
 
-Keeping the pallets in delivery order costs about 1% more of them, or less, where each stop has a
-pallet's worth of freight. It costs more with many small stops: 5% for 200 cartons and 20 stops, and
+Keeping the pallets in delivery order costs about 1% more of them, or less, for 200 cartons and 5
+stops. It costs more where a stop has under a pallet's worth: 5% for 200 cartons and 20 stops, and
 16% for 1,000 different parcels and 100 stops. Standing cartons steady costs 4 to 5% where many are
 thin.
 
