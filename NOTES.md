@@ -5,7 +5,8 @@ None.
 
 ## Rules that must always hold
 1. **Nothing goes missing.** Each carton is on exactly one pallet, or is left off with a true
-   reason. It's only left off if it couldn't go on an empty pallet.
+   reason. It's only left off if it couldn't go on an empty pallet or, with a fleet, if it and one
+   empty pallet are over the payload, or else every truck has been used. The first of those is given.
 2. **The load stays within the pallet's limits:** its edges, its height and its weight. Each carton
    keeps its real size, and one that must stay upright does.
 3. **A carton never goes where another already is,** or under one that's already there.
@@ -15,8 +16,9 @@ None.
    limit serves for every side.
 6. **The driver never moves a later stop's freight** to reach this stop's, on the same pallet or
    another. A plan lists its pallets in loading order, and the first goes farthest from the door.
-   From the first pallet's first step to the last pallet's last, the stop never rises.
-7. **Every order gets a plan,** if the pallet is valid, and no pallet in it is empty.
+   From the first pallet's first step to the last pallet's last, the stop never rises. With a fleet,
+   this holds within each truck.
+7. **Every order gets a plan,** if the pallet and any fleet are valid. No pallet or truck is empty.
 8. **The packer's sheet says just what the plan does.** Every step is either numbered in its
    diagram or listed directly under it, in rising order, as in `Too small to number: 1, 3, 4`.
 9. **A carton that could stand steady always does,** even if that means tipping it or starting
@@ -25,6 +27,20 @@ None.
    pallet, count. If none of those is steady, it still ships, in the lowest of them.
 10. **The packer is told to brace each carton that isn't standing steady,** and no other. Its Step
     has NeedsBracing, and its line on the sheet ends in `, brace it`.
+
+With a fleet, these hold too. They don't count a carton that couldn't go even on an empty truck.
+
+11. **No truck is over its places or its payload,** even if a pallet has to be built lighter. The
+    payload counts the empty pallets, and a pallet's own limit doesn't.
+12. **Truck 1 takes the lowest stops.** No carton is for a lower stop than one on an earlier truck.
+13. **A stop that fits one truck arrives whole, or stays behind whole.** It's only split if its
+    cartons, as an order of their own, need more than one truck. It then starts on an empty truck,
+    and fills each as well as the search can. Its last truck may take further stops.
+14. **A truck takes the next stop too** whenever the plan without a fleet, for its cartons and all of
+    that stop's, is within its limits. If that plan for the whole order is, there's one truck, with
+    just those pallets.
+15. **Hiring another truck never changes a load.** Too few trucks are loaded exactly as the first of
+    plenty would be, and the remaining cartons are left off as `no room on the trucks`.
 
 ## Other rules
 - Cartons are lowered straight down, so the space under an overhang stays empty.
@@ -40,8 +56,16 @@ None.
   measured, and the rest of the order is still planned.
 - A pallet's length, width and height limit have to be from 1 mm to 1 km, and its weight limit can't
   be negative. Otherwise the call is refused.
-- A sheet with more than one pallet has `Load the truck in this order: pallet 1 goes in first.` as
-  its second line.
+- A fleet needs at least one truck and one place, and a pallet weight from zero up to the payload.
+  Otherwise the call is refused, with an error of its own. A bad pallet is reported first.
+- The cartons that are left off are listed in the order's sequence.
+- Without a fleet, a sheet with more than one pallet has `Load the truck in this order: pallet 1 goes
+  in first.` as its second line.
+- With a fleet, each truck has a heading such as `TRUCK 2 OF 3: stops 4 to 7, 8 pallets, 2950.0 kg`,
+  which counts the trucks used and includes the empty pallets' weight. Under it go the line about
+  loading, if it has several pallets, and `Only part of stop 4 is on this truck.` for a split stop.
+  Pallets are numbered within their truck, as in `TRUCK 2, PALLET 1 OF 8`.
+- A fleet in packsheet's order needs all four of its fields. `"Fleet": null` means no fleet.
 - The packer's sheet gives each carton's line in the order, as in "jam jars (line 2)", since names
   can look alike. Spacing in a name is evened out, and a control character counts as a space.
 - packsheet takes one order at a time, and refuses input that goes on after it or gives a field twice.
