@@ -5,9 +5,9 @@
 must not panic
 
 import ./freight { Carton, Pallet, Reason, Step }
+import ./loading
 import ./rules
 import ./search
-import ./stack { Stack }
 
 // `index` is the carton's position in the order.
 pub data LeftOff { index: Size, reason: Reason }
@@ -45,42 +45,9 @@ export fn plan(pallet: Pallet, cartons: [Carton]) -> Plan uses nothing {
 
   (to_load, left_off) = sort_out(pallet, cartons)
   var waiting = to_load
-  var pallets = List<List<Step>>()
-  while not waiting.is_empty() {
-    decreases waiting.size
 
-    // This is why each new pallet takes at least one carton.
-    invariant rules.can_all_go(pallet, cartons, waiting)
-    invariant every i in 0..cartons.size {
-      rules.times_placed(pallets, i)
-          + waiting.count(other => other == i)
-          + left_off.count(left => left.index == i)
-        == 1
-    }
-
-    // Nothing that's still waiting is for a later stop than a carton that's been loaded.
-    invariant rules.is_in_loading_order(cartons, waiting) and rules.is_in_truck_order(pallets)
-    invariant every steps in pallets {
-      every step in steps {
-        every index in waiting { cartons[index].stop <= step.carton.stop }
-      }
-    }
-
-    stack = search.fill_pallet(pallet, cartons, waiting)
-    prove every at in 0..stack.steps.size {
-      every place in 0..waiting.size {
-        if cartons[waiting[place]].stop > stack.steps[at].carton.stop {
-          stack.steps.any(step => step.index == waiting[place])
-        }
-      }
-    } by {
-      later_stops_are_all_on(stack.steps, cartons, waiting, at)
-    }
-
-    remove_placed(edit waiting, stack)
-    pallets.push(stack.steps)
-  }
-
+  // No order needs more than a pallet for each carton.
+  pallets = loading.fill_pallets(pallet, cartons, edit waiting, most: waiting.size)
   Plan { pallets, left_off }
 }
 
@@ -111,45 +78,4 @@ fn sort_out(pallet: Pallet, cartons: [Carton]) -> (List<Size>, List<LeftOff>) {
 
   search.sort_for_loading(edit waiting, cartons)
   (waiting, left_off)
-}
-
-fn remove_placed(edit waiting: List<Size>, stack: Stack) {
-  proved require every step in stack.steps { waiting.has(step.index) }
-  proved require every i: Int { waiting.count(index => index == i) <= 1 }
-  claim if stack.steps.size > 0 { waiting.size < (old waiting).size }
-  claim every index in waiting { (old waiting).has(index) }
-  claim every i: Int {
-    waiting.count(index => index == i) + stack.steps.count(step => step.index == i)
-      == (old waiting).count(index => index == i)
-  }
-
-  placed = Set.of(stack.steps.map(step => step.index))
-  waiting.retain(index => not placed.has(index))
-
-  // Splitting the count this way keeps the proof's search short.
-  prove every i: Int { placed.has(i) == stack.steps.any(step => step.index == i) }
-  prove every i: Int {
-    stack.steps.count(step => step.index == i) == Int(placed.has(i))
-  }
-
-  prove every i: Int {
-    waiting.count(index => index == i)
-      == if placed.has(i) { 0 } else { (old waiting).count(index => index == i) }
-  }
-}
-
-// When a stop begins, there have been as many steps as there are cartons for later stops, and each
-// took a different one of those.
-proof fn later_stops_are_all_on(steps: [Step], cartons: [Carton], waiting: [Size], at: Int) {
-  require rules.is_in_loading_order(cartons, waiting), rules.draws_from(steps, cartons, waiting)
-  require steps.all_distinct(step => step.index), 0 <= at < steps.size
-  claim every index in waiting {
-    if cartons[index].stop > steps[at].carton.stop { steps.any(step => step.index == index) }
-  }
-
-  if at > 0 and steps[at - 1].carton.stop == steps[at].carton.stop {
-    later_stops_are_all_on(steps, cartons, waiting, at - 1)
-  } else {
-    pigeonhole(steps[..at], step => step.index, waiting[..at])
-  }
 }

@@ -66,10 +66,25 @@ pub spec fn is_in_loading_order(cartons: [Carton], waiting: [Size]) -> Bool {
   }
 }
 
+// The waiting cartons can all go, and each is in line once, in loading order.
+pub spec fn is_a_queue(pallet: Pallet, cartons: [Carton], waiting: [Size]) -> Bool {
+  can_all_go(pallet, cartons, waiting)
+    and is_in_loading_order(cartons, waiting)
+    and every i: Int { waiting.count(index => index == i) <= 1 }
+}
+
 // The steps are for waiting cartons, and their stops read just as those at the head of the line do.
 pub spec fn draws_from(steps: [Step], cartons: [Carton], waiting: [Size]) -> Bool {
   match_the_order(steps, cartons) and steps.size <= waiting.size and every at, step in steps {
     waiting.has(step.index) and cartons.get(waiting[at])?.stop == step.carton.stop
+  }
+}
+
+// Each pallet can be built from this order's cartons, and they can go into a truck as they're
+// listed.
+pub spec fn can_be_loaded(pallet: Pallet, cartons: [Carton], pallets: [List<Step>]) -> Bool {
+  is_in_truck_order(pallets) and every steps in pallets {
+    steps.size > 0 and is_sound(pallet, steps) and match_the_order(steps, cartons)
   }
 }
 

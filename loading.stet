@@ -1,0 +1,102 @@
+// Fills one pallet after another from the cartons that are waiting.
+
+import ./freight { Carton, Pallet, Step }
+import ./rules
+import ./search
+import ./stack { Stack }
+
+// Stops when nothing is waiting, or after `most` pallets. That doesn't change how any is built.
+pub fn fill_pallets(
+  pallet: Pallet,
+  cartons: [Carton],
+  edit waiting: List<Size>,
+  most: Int,
+) -> List<List<Step>> {
+  proved require rules.is_a_queue(pallet, cartons, waiting) and most >= 0
+  claim rules.can_be_loaded(pallet, cartons, result)
+  claim every i: Int {
+    rules.times_placed(result, i) + waiting.count(index => index == i)
+      == (old waiting).count(index => index == i)
+  }
+
+  claim result.size <= most
+  claim waiting.is_empty() or result.size == most < (old waiting).size
+
+  var pallets = List<List<Step>>()
+  while not waiting.is_empty() and pallets.size < most {
+    decreases waiting.size
+
+    // This is why each new pallet takes at least one carton.
+    invariant rules.can_all_go(pallet, cartons, waiting)
+    invariant pallets.size + waiting.size <= (old waiting).size
+    invariant every i: Int {
+      rules.times_placed(pallets, i) + waiting.count(index => index == i)
+        == (old waiting).count(index => index == i)
+    }
+
+    // Nothing that's still waiting is for a later stop than a carton that's been loaded.
+    invariant rules.is_in_loading_order(cartons, waiting) and rules.is_in_truck_order(pallets)
+    invariant every steps in pallets {
+      every step in steps {
+        every index in waiting { cartons[index].stop <= step.carton.stop }
+      }
+    }
+
+    stack = search.fill_pallet(pallet, cartons, waiting)
+    prove every at in 0..stack.steps.size {
+      every place in 0..waiting.size {
+        if cartons[waiting[place]].stop > stack.steps[at].carton.stop {
+          stack.steps.any(step => step.index == waiting[place])
+        }
+      }
+    } by {
+      later_stops_are_all_on(stack.steps, cartons, waiting, at)
+    }
+
+    remove_placed(edit waiting, stack)
+    pallets.push(stack.steps)
+  }
+
+  pallets
+}
+
+fn remove_placed(edit waiting: List<Size>, stack: Stack) {
+  proved require every step in stack.steps { waiting.has(step.index) }
+  proved require every i: Int { waiting.count(index => index == i) <= 1 }
+  claim if stack.steps.size > 0 { waiting.size < (old waiting).size }
+  claim every index in waiting { (old waiting).has(index) }
+  claim every i: Int {
+    waiting.count(index => index == i) + stack.steps.count(step => step.index == i)
+      == (old waiting).count(index => index == i)
+  }
+
+  placed = Set.of(stack.steps.map(step => step.index))
+  waiting.retain(index => not placed.has(index))
+
+  // Splitting the count this way keeps the proof's search short.
+  prove every i: Int { placed.has(i) == stack.steps.any(step => step.index == i) }
+  prove every i: Int {
+    stack.steps.count(step => step.index == i) == Int(placed.has(i))
+  }
+
+  prove every i: Int {
+    waiting.count(index => index == i)
+      == if placed.has(i) { 0 } else { (old waiting).count(index => index == i) }
+  }
+}
+
+// When a stop begins, there have been as many steps as there are cartons for later stops, and each
+// took a different one of those.
+proof fn later_stops_are_all_on(steps: [Step], cartons: [Carton], waiting: [Size], at: Int) {
+  require rules.is_in_loading_order(cartons, waiting), rules.draws_from(steps, cartons, waiting)
+  require steps.all_distinct(step => step.index), 0 <= at < steps.size
+  claim every index in waiting {
+    if cartons[index].stop > steps[at].carton.stop { steps.any(step => step.index == index) }
+  }
+
+  if at > 0 and steps[at - 1].carton.stop == steps[at].carton.stop {
+    later_stops_are_all_on(steps, cartons, waiting, at - 1)
+  } else {
+    pigeonhole(steps[..at], step => step.index, waiting[..at])
+  }
+}
