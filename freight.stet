@@ -1,5 +1,5 @@
-// Pallets, cartons and the space that a carton takes. Lengths are in millimeters, and weights are
-// in grams.
+// Trucks, pallets, cartons and the space that a carton takes. Lengths are in millimeters, and
+// weights are in grams.
 
 import ./rules
 
@@ -9,9 +9,14 @@ export const longest_side = 1_000_000
 pub type Span = Int where 1 <= it <= longest_side
 pub type Offset = Int where 0 <= it <= longest_side
 pub type Grams = Int where it >= 0
+pub type Count = Int where it >= 1
 
 // The limits are on the freight, and leave out the pallet's own height and weight.
 pub data Pallet { length: Span, width: Span, max_height: Span, max_weight: Grams }
+
+// Like trucks, each with this many places for pallets. The payload includes the empty pallets.
+pub data Fleet { trucks: Count, places: Count, payload: Grams, pallet_weight: Grams }
+  where pallet_weight <= payload
 
 // These are plain Ints, so that one badly measured carton is left off and the rest still ship.
 pub data Carton {

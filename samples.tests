@@ -1,6 +1,6 @@
 // Values that several files of tests start from.
 
-import ./freight { Carton, Pallet }
+import ./freight { Carton, Fleet, Pallet }
 
 pub const euro = Pallet { length: 1200, width: 800, max_height: 1500, max_weight: 500_000 }
 
@@ -11,4 +11,17 @@ pub fn carton(length: Int, width: Int, height: Int) -> Carton {
 
 pub fn upright(length: Int, width: Int, height: Int) -> Carton {
   Carton { ..carton(length, width, height), must_stay_upright: true }
+}
+
+pub const meter_high = Pallet { ..euro, max_height: 1000, max_weight: 1_000_000 }
+pub const vans = Fleet { trucks: 9, places: 2, payload: 5_000_000, pallet_weight: 25_000 }
+
+// A carton of 100 kg for each of these stops. Two fill a pallet that's a meter high.
+pub fn slabs(stops: [Int]) -> List<Carton> {
+  stops.map(stop => Carton {
+    ..upright(1200, 800, 500),
+    weight: 100_000,
+    crush_limit: 1_000_000,
+    stop,
+  })
 }
