@@ -44,8 +44,14 @@ pub fn Step.new(index: Size, carton: Carton, space: Space) -> Step {
   Step { index, carton, space, needs_bracing: not space.shape.is_steady() }
 }
 
-// Why a carton can't go even on an empty pallet. If several apply, the first is given.
-pub type Reason = bad_measurements | too_heavy | too_large | only_fits_tipped
+// Why a carton is left off. If several apply, the first is given. The last two need a fleet.
+pub type Reason =
+  | bad_measurements
+  | too_heavy
+  | too_large
+  | only_fits_tipped
+  | too_heavy_for_truck
+  | no_room
 
 // A size or a weight of zero is most likely one that nobody entered.
 pub fn Carton.is_measured(self) -> Bool {

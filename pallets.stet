@@ -4,7 +4,8 @@
 // One panic would lose the whole order. This covers every module that the planner imports.
 must not panic
 
-import ./freight { Carton, Pallet, Reason, Step }
+import ./dispatch { Truck }
+import ./freight { Carton, Fleet, Pallet, Reason, Step }
 import ./loading
 import ./rules
 import ./search
@@ -16,6 +17,8 @@ pub data Plan {
   pallets: List<List<Step>>,  // Each pallet's building sequence.
   left_off: List<LeftOff>,
 }
+
+pub data Route { trucks: List<Truck>, left_off: List<LeftOff> }
 
 // Uses as many pallets of this kind as it takes. The same order always gets the same plan.
 export fn plan(pallet: Pallet, cartons: [Carton]) -> Plan uses nothing {
@@ -43,7 +46,7 @@ export fn plan(pallet: Pallet, cartons: [Carton]) -> Plan uses nothing {
   claim never panics
   claim terminates
 
-  (to_load, left_off) = sort_out(pallet, cartons)
+  (to_load, left_off) = sort_out(pallet, none, cartons)
   var waiting = to_load
 
   // No order needs more than a pallet for each carton.
@@ -51,8 +54,26 @@ export fn plan(pallet: Pallet, cartons: [Carton]) -> Plan uses nothing {
   Plan { pallets, left_off }
 }
 
+// Divides an order among a fleet's trucks. The first truck takes the lowest stops.
+export fn plan_route(pallet: Pallet, fleet: Fleet, cartons: [Carton]) -> Route uses nothing {
+  (to_load, refused) = sort_out(pallet, fleet, cartons)
+  var waiting = to_load, trucks = List<Truck>()
+  while not waiting.is_empty() and trucks.size < fleet.trucks {
+    decreases fleet.trucks - trucks.size
+
+    truck = dispatch.load_next(pallet, fleet, cartons, waiting)
+    loaded = truck.indexes()
+    waiting.retain(index => not loaded.has(index))
+    trucks.push(truck)
+  }
+
+  var left_off = refused + waiting.map(index => LeftOff { index, reason: :no_room })
+  left_off.sort_by(left => left.index)
+  Route { trucks, left_off }
+}
+
 // Returns the indexes of the cartons that can go, in loading order, and those that are left off.
-fn sort_out(pallet: Pallet, cartons: [Carton]) -> (List<Size>, List<LeftOff>) {
+fn sort_out(pallet: Pallet, fleet: Fleet?, cartons: [Carton]) -> (List<Size>, List<LeftOff>) {
   claim rules.can_all_go(pallet, cartons, result.0) and rules.is_in_loading_order(cartons, result.0)
   claim every i: Int { result.0.count(index => index == i) <= 1 }
   claim every i in 0..cartons.size {
@@ -61,7 +82,7 @@ fn sort_out(pallet: Pallet, cartons: [Carton]) -> (List<Size>, List<LeftOff>) {
 
   claim every left in result.1 {
     left.index < cartons.size
-      and rules.reason_to_leave_off(pallet, cartons[left.index]) == left.reason
+      and rules.reason_not_to_ship(pallet, fleet, cartons[left.index]) == left.reason
   }
 
   var waiting = List<Size>(), left_off = List<LeftOff>()
@@ -72,6 +93,9 @@ fn sort_out(pallet: Pallet, cartons: [Carton]) -> (List<Size>, List<LeftOff>) {
 
     match pallet.reason_to_leave_off(carton) {
       some(reason) => left_off.push(LeftOff { index, reason })
+      none if fleet is some(trucks) and carton.weight > trucks.payload - trucks.pallet_weight => {
+        left_off.push(LeftOff { index, reason: :too_heavy_for_truck })
+      }
       none => waiting.push(index)
     }
   }

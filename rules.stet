@@ -1,7 +1,7 @@
 // The rules that a plan keeps, stated for the claims. None of this runs, and it calls none of the
 // code that it judges.
 
-import ./freight { Carton, Pallet, Reason, Shape, Space, Step, longest_side }
+import ./freight { Carton, Fleet, Pallet, Reason, Shape, Space, Step, longest_side }
 
 spec fn fits_standing(pallet: Pallet, a: Int, b: Int, height: Int) -> Bool {
   height <= pallet.max_height
@@ -27,6 +27,13 @@ pub spec fn reason_to_leave_off(pallet: Pallet, carton: Carton) -> Reason? {
   } else {
     none
   }
+}
+
+// This is none for a carton that could go on an empty pallet, in an empty truck of any fleet given.
+pub spec fn reason_not_to_ship(pallet: Pallet, fleet: Fleet?, carton: Carton) -> Reason? {
+  if reason_to_leave_off(pallet, carton) is some(reason) { return reason }
+  trucks = fleet else return none
+  if carton.weight + trucks.pallet_weight > trucks.payload { :too_heavy_for_truck } else { none }
 }
 
 pub spec fn can_go(pallet: Pallet, carton: Carton) -> Bool {
