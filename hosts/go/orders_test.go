@@ -141,7 +141,8 @@ func TestOddOrdersAreSound(t *testing.T) {
 			}
 		}
 	}
-	if len(reasonsSeen) != len(reasons) || stacked < 500 {
+	want := map[Reason]bool{BadMeasurements: true, TooHeavy: true, TooLarge: true, OnlyFitsTipped: true}
+	if !reflect.DeepEqual(reasonsSeen, want) || stacked < 500 {
 		t.Errorf("the orders are too tame: %d cartons were stacked, and the reasons were %v", stacked, reasonsSeen)
 	}
 }

@@ -27,6 +27,14 @@ type Pallet struct {
 	MaxWeight     int64
 }
 
+// Fleet describes trucks that are all alike.
+type Fleet struct {
+	Trucks       int64
+	Places       int64 // How many pallets a truck has room for.
+	Payload      int64 // The most that a truck's cartons and their empty pallets may weigh.
+	PalletWeight int64 // What one empty pallet weighs.
+}
+
 // Carton is one piece of an order.
 type Carton struct {
 	Length, Width, Height int64
@@ -52,7 +60,7 @@ type Step struct {
 	NeedsBracing bool
 }
 
-// Reason says why a carton can't go even on an empty pallet.
+// Reason says why a carton is left off. If several apply, the first of these is given.
 type Reason string
 
 const (
@@ -60,13 +68,19 @@ const (
 	TooHeavy        Reason = "heavier than the pallet's limit"
 	TooLarge        Reason = "too large for the pallet, however it's turned"
 	OnlyFitsTipped  Reason = "must stay upright, but only fits on its side"
+
+	// Only Dispatch gives these.
+	TooHeavyForTruck Reason = "heavier than the truck can carry"
+	NoRoom           Reason = "no room on the trucks"
 )
 
 var reasons = map[C.pallets_Reason]Reason{
-	C.pallets_Reason_bad_measurements: BadMeasurements,
-	C.pallets_Reason_too_heavy:        TooHeavy,
-	C.pallets_Reason_too_large:        TooLarge,
-	C.pallets_Reason_only_fits_tipped: OnlyFitsTipped,
+	C.pallets_Reason_bad_measurements:    BadMeasurements,
+	C.pallets_Reason_too_heavy:           TooHeavy,
+	C.pallets_Reason_too_large:           TooLarge,
+	C.pallets_Reason_only_fits_tipped:    OnlyFitsTipped,
+	C.pallets_Reason_too_heavy_for_truck: TooHeavyForTruck,
+	C.pallets_Reason_no_room:             NoRoom,
 }
 
 // LeftOff is a carton that isn't on any pallet.
@@ -82,8 +96,23 @@ type Plan struct {
 	LeftOff []LeftOff
 }
 
+// Truck is one truck's load.
+type Truck struct {
+	// Each pallet's building sequence. The first pallet goes in first, farthest from the door.
+	Pallets [][]Step
+}
+
+// Route lists each carton of an order exactly once.
+type Route struct {
+	Trucks  []Truck   // Only those that are used. The first has the lowest stops.
+	LeftOff []LeftOff // In the order's sequence.
+}
+
 // ErrBadPallet means that a length isn't from 1 to 1,000,000, or that MaxWeight is negative.
 var ErrBadPallet = errors.New("invalid pallet")
+
+// ErrBadFleet means that there are no trucks or no places, or that PalletWeight isn't from 0 to Payload.
+var ErrBadFleet = errors.New("invalid fleet")
 
 // Stack plans an order on as many pallets as it takes. The same order always gets the same plan,
 // and any number of goroutines may call it at once.
@@ -92,6 +121,48 @@ func Stack(pallet Pallet, cartons []Carton) (Plan, error) {
 		return Plan{}, fmt.Errorf("%w: %+v", ErrBadPallet, pallet)
 	}
 
+	var plan Plan
+	err := call(func(heap *C.pallets_Heap) bool {
+		limits := pallet.toC()
+		var result C.pallets_Plan
+		if C.pallets_try_plan(heap, &limits, cartonsToC(cartons), &result) != C.pallets_RETURNED {
+			return false
+		}
+		plan = Plan{palletsFromC(result.pallets), leftOffFromC(result.left_off)}
+		return true
+	})
+	return plan, err
+}
+
+// Dispatch plans an order onto a fleet's trucks, lowest stops first. It only splits a stop that needs
+// more than one truck by itself. With too few trucks, it loads them just as it would the first of
+// plenty. Like Stack, it always gives the same answer, and may be called by many goroutines at once.
+func Dispatch(pallet Pallet, fleet Fleet, cartons []Carton) (Route, error) {
+	if !pallet.isValid() {
+		return Route{}, fmt.Errorf("%w: %+v", ErrBadPallet, pallet)
+	}
+	if !fleet.isValid() {
+		return Route{}, fmt.Errorf("%w: %+v", ErrBadFleet, fleet)
+	}
+
+	var route Route
+	err := call(func(heap *C.pallets_Heap) bool {
+		limits, trucks := pallet.toC(), fleet.toC()
+		var result C.pallets_Route
+		if C.pallets_try_plan_route(heap, &limits, &trucks, cartonsToC(cartons), &result) != C.pallets_RETURNED {
+			return false
+		}
+		for _, truck := range unsafe.Slice(result.trucks.data, result.trucks.size) {
+			route.Trucks = append(route.Trucks, Truck{palletsFromC(truck.pallets)})
+		}
+		route.LeftOff = leftOffFromC(result.left_off)
+		return true
+	})
+	return route, err
+}
+
+// call gives a heap to use, which calls the library, copies the result and says whether there was one.
+func call(use func(*C.pallets_Heap) bool) error {
 	// The reason that a call stopped is kept by its thread.
 	runtime.LockOSThread()
 	defer runtime.UnlockOSThread()
@@ -99,23 +170,15 @@ func Stack(pallet Pallet, cartons []Carton) (Plan, error) {
 	// The heap owns all that the call allocates, including the result.
 	heap := (*C.pallets_Heap)(C.calloc(1, C.sizeof_pallets_Heap))
 	if heap == nil {
-		return Plan{}, errors.New("planning stopped: out of memory")
+		return errors.New("planning stopped: out of memory")
 	}
 	defer C.free(unsafe.Pointer(heap))
 	defer C.pallets_free_heap(heap)
 
-	limits := pallet.toC()
-	order := make([]C.pallets_Carton, len(cartons))
-	for i, carton := range cartons {
-		order[i] = carton.toC()
+	if !use(heap) {
+		return fmt.Errorf("planning stopped: %s", C.GoString(C.pallets_stopped()))
 	}
-	slice := C.pallets_CartonSlice{data: unsafe.SliceData(order), size: C.size_t(len(order))}
-
-	var result C.pallets_Plan
-	if C.pallets_try_plan(heap, &limits, slice, &result) != C.pallets_RETURNED {
-		return Plan{}, fmt.Errorf("planning stopped: %s", C.GoString(C.pallets_stopped()))
-	}
-	return planFromC(result), nil
+	return nil
 }
 
 // The library tests this too, but its refusal can't be told apart from a panic.
@@ -134,6 +197,19 @@ func (p Pallet) toC() C.pallets_Pallet {
 	}
 }
 
+func (f Fleet) isValid() bool {
+	return f.Trucks >= 1 && f.Places >= 1 && 0 <= f.PalletWeight && f.PalletWeight <= f.Payload
+}
+
+func (f Fleet) toC() C.pallets_Fleet {
+	return C.pallets_Fleet{
+		trucks:        C.int64_t(f.Trucks),
+		places:        C.int64_t(f.Places),
+		payload:       C.int64_t(f.Payload),
+		pallet_weight: C.int64_t(f.PalletWeight),
+	}
+}
+
 func (c Carton) toC() C.pallets_Carton {
 	return C.pallets_Carton{
 		length:            C.int64_t(c.Length),
@@ -146,9 +222,16 @@ func (c Carton) toC() C.pallets_Carton {
 	}
 }
 
-func planFromC(from C.pallets_Plan) Plan {
-	var plan Plan
-	for _, list := range unsafe.Slice(from.pallets.data, from.pallets.size) {
+func cartonsToC(cartons []Carton) C.pallets_CartonSlice {
+	order := make([]C.pallets_Carton, len(cartons))
+	for i, carton := range cartons {
+		order[i] = carton.toC()
+	}
+	return C.pallets_CartonSlice{data: unsafe.SliceData(order), size: C.size_t(len(order))}
+}
+
+func palletsFromC(from C.pallets_StepListList) (pallets [][]Step) {
+	for _, list := range unsafe.Slice(from.data, from.size) {
 		steps := make([]Step, list.size)
 		for i, step := range unsafe.Slice(list.data, list.size) {
 			space, shape := step.space, step.space.shape
@@ -159,10 +242,14 @@ func planFromC(from C.pallets_Plan) Plan {
 				NeedsBracing: bool(step.needs_bracing),
 			}
 		}
-		plan.Pallets = append(plan.Pallets, steps)
+		pallets = append(pallets, steps)
 	}
-	for _, left := range unsafe.Slice(from.left_off.data, from.left_off.size) {
-		plan.LeftOff = append(plan.LeftOff, LeftOff{int(left.index), reasons[left.reason]})
+	return pallets
+}
+
+func leftOffFromC(from C.pallets_LeftOffList) (leftOff []LeftOff) {
+	for _, left := range unsafe.Slice(from.data, from.size) {
+		leftOff = append(leftOff, LeftOff{int(left.index), reasons[left.reason]})
 	}
-	return plan
+	return leftOff
 }

@@ -83,3 +83,62 @@ func TestLibraryTakesMoreCartonsThanPacksheet(t *testing.T) {
 		t.Errorf("%d were left off", len(plan.LeftOff))
 	}
 }
+
+var (
+	meterHigh = Pallet{Length: 1200, Width: 800, MaxHeight: 1000, MaxWeight: 1_000_000}
+	vans      = Fleet{Trucks: 3, Places: 2, Payload: 449_999, PalletWeight: 25_000}
+)
+
+// slabs has a carton for each of these stops. Two fill a pallet, and a van can carry three.
+func slabs(stops ...int64) (cartons []Carton) {
+	for _, stop := range stops {
+		cartons = append(cartons, Carton{1200, 800, 500, 100_000, 1_000_000, stop, true})
+	}
+	return cartons
+}
+
+func TestTrucksAndReasonsReachGo(t *testing.T) {
+	cartons := slabs(3, 2, 1, 1)
+	cartons[3].Weight++
+	route, err := Dispatch(meterHigh, Fleet{Trucks: 2, Places: 1, Payload: 125_000, PalletWeight: 25_000}, cartons)
+	want := Route{
+		Trucks: []Truck{
+			{[][]Step{{{Index: 2, Length: 1200, Width: 800, Height: 500}}}},
+			{[][]Step{{{Index: 1, Length: 1200, Width: 800, Height: 500}}}},
+		},
+		LeftOff: []LeftOff{{0, "no room on the trucks"}, {3, "heavier than the truck can carry"}},
+	}
+	if err != nil || !reflect.DeepEqual(route, want) {
+		t.Errorf("got %v and %+v, want %+v", err, route, want)
+	}
+}
+
+// The wrapper tests a fleet's limits too, and has to agree with the library at each end.
+func TestSmallestAndLargestFleetsGetARoute(t *testing.T) {
+	const most = math.MaxInt64
+	for fleet, trucks := range map[Fleet]int{{1, 1, 0, 0}: 0, {most, most, most, 25_000}: 1, {most, most, most, most}: 0} {
+		if route, err := Dispatch(meterHigh, fleet, slabs(1, 2, 2, 3)); err != nil || len(route.Trucks) != trucks {
+			t.Errorf("%+v: got %v and %+v", fleet, err, route)
+		}
+	}
+}
+
+func TestBadFleetIsRefused(t *testing.T) {
+	for _, spoil := range []func(*Fleet){
+		func(f *Fleet) { f.Trucks = 0 },
+		func(f *Fleet) { f.Trucks = -1 },
+		func(f *Fleet) { f.Places = 0 },
+		func(f *Fleet) { f.PalletWeight = -1 },
+		func(f *Fleet) { f.Payload = 24_999 },
+		func(f *Fleet) { f.Payload = math.MinInt64 },
+	} {
+		fleet := vans
+		spoil(&fleet)
+		if _, err := Dispatch(meterHigh, fleet, nil); !errors.Is(err, ErrBadFleet) || errors.Is(err, ErrBadPallet) {
+			t.Errorf("%+v: got %v", fleet, err)
+		}
+		if _, err := Dispatch(Pallet{}, fleet, nil); !errors.Is(err, ErrBadPallet) || errors.Is(err, ErrBadFleet) {
+			t.Errorf("%+v, with a bad pallet: got %v", fleet, err)
+		}
+	}
+}
