@@ -33,11 +33,19 @@ func run(in io.Reader, out io.Writer) error {
 		}
 	}
 
-	plan, err := pallets.Stack(order.Pallet, sheet.cartons)
-	if err != nil {
-		return err
+	if order.Fleet == nil {
+		plan, err := pallets.Stack(order.Pallet, sheet.cartons)
+		if err != nil {
+			return err
+		}
+		sheet.writePlan(plan)
+	} else {
+		route, err := pallets.Dispatch(order.Pallet, *order.Fleet, sheet.cartons)
+		if err != nil {
+			return err
+		}
+		sheet.writeRoute(route, order.Fleet.PalletWeight)
 	}
-	sheet.write(plan)
 	_, err = io.WriteString(out, sheet.text.String())
 	return err
 }

@@ -18,6 +18,7 @@ const mostCartons = 20_000
 
 type order struct {
 	Pallet pallets.Pallet
+	Fleet  *pallets.Fleet // This may be left out.
 	Lines  []orderLine
 }
 
@@ -59,10 +60,16 @@ func readOrder(in io.Reader) (order order, err error) {
 		return order, err
 	}
 
-	// A missing stop is read as 0, which is a valid one.
-	var given struct{ Lines []struct{ Stop *int64 } }
+	// A missing number is read as 0, which is a valid stop, payload or pallet weight.
+	var given struct {
+		Fleet *struct{ Trucks, Places, Payload, PalletWeight *int64 }
+		Lines []struct{ Stop *int64 }
+	}
 	if err := json.Unmarshal(text, &given); err != nil {
 		return order, err
+	}
+	if f := given.Fleet; f != nil && (f.Trucks == nil || f.Places == nil || f.Payload == nil || f.PalletWeight == nil) {
+		return order, errors.New("a fleet needs Trucks, Places, Payload and PalletWeight")
 	}
 	var total quantity
 	for i, line := range order.Lines {

@@ -3,6 +3,7 @@ package main
 import (
 	"bytes"
 	"fmt"
+	"slices"
 	"strconv"
 	"strings"
 
@@ -19,18 +20,80 @@ type sheet struct {
 
 func (s *sheet) printf(format string, args ...any) { fmt.Fprintf(&s.text, format, args...) }
 
-func (s *sheet) write(plan pallets.Plan) {
-	s.printf("Lengths are in mm. Diagrams are from above: x runs right and y down, from the top left.\n")
-	if len(plan.Pallets) > 1 {
+const key = "Lengths are in mm. Diagrams are from above: x runs right and y down, from the top left.\n"
+
+func (s *sheet) writePlan(plan pallets.Plan) {
+	s.printf(key)
+	s.writeLoadingOrder(plan.Pallets)
+	s.writePallets("", plan.Pallets)
+	s.writeLeftOff(plan.LeftOff)
+}
+
+func (s *sheet) writeRoute(route pallets.Route, palletWeight int64) {
+	// A stop that only lacks cartons which no truck could take isn't split.
+	stopSizes := map[int64]int{}
+	for _, carton := range s.cartons {
+		stopSizes[carton.Stop]++
+	}
+	for _, left := range route.LeftOff {
+		if left.Reason != pallets.NoRoom {
+			stopSizes[s.cartons[left.Index].Stop]--
+		}
+	}
+
+	s.printf(key)
+	for number, truck := range route.Trucks {
+		var stops []int64
+		weight, onBoard := palletWeight*int64(len(truck.Pallets)), map[int64]int{}
+		for _, step := range slices.Concat(truck.Pallets...) {
+			carton := s.cartons[step.Index]
+			stops = append(stops, carton.Stop)
+			weight += carton.Weight
+			onBoard[carton.Stop]++
+		}
+		lowest := slices.Min(stops)
+		s.printf("\nTRUCK %d OF %d: %s, %s, %.1f kg\n", number+1, len(route.Trucks),
+			stopRange(lowest, slices.Max(stops)), palletCount(len(truck.Pallets)), float64(weight)/1000)
+		s.writeLoadingOrder(truck.Pallets)
+
+		// A split stop starts on an empty truck, so only the lowest can be one.
+		if onBoard[lowest] < stopSizes[lowest] {
+			s.printf("Only part of stop %d is on this truck.\n", lowest)
+		}
+		s.writePallets(fmt.Sprintf("TRUCK %d, ", number+1), truck.Pallets)
+	}
+	s.writeLeftOff(route.LeftOff)
+}
+
+func stopRange(lowest, highest int64) string {
+	if lowest == highest {
+		return fmt.Sprintf("stop %d", lowest)
+	}
+	return fmt.Sprintf("stops %d to %d", lowest, highest)
+}
+
+func palletCount(count int) string {
+	if count == 1 {
+		return "1 pallet"
+	}
+	return fmt.Sprintf("%d pallets", count)
+}
+
+func (s *sheet) writeLoadingOrder(load [][]pallets.Step) {
+	if len(load) > 1 {
 		s.printf("Load the truck in this order: pallet 1 goes in first.\n")
 	}
-	for number, steps := range plan.Pallets {
+}
+
+// writePallets begins each pallet's heading with the prefix.
+func (s *sheet) writePallets(prefix string, load [][]pallets.Step) {
+	for number, steps := range load {
 		var weight, height int64
 		for _, step := range steps {
 			weight += s.cartons[step.Index].Weight
 			height = max(height, step.Z+step.Height)
 		}
-		s.printf("\nPALLET %d OF %d: %.1f kg, %d high\n", number+1, len(plan.Pallets), float64(weight)/1000, height)
+		s.printf("\n%sPALLET %d OF %d: %.1f kg, %d high\n", prefix, number+1, len(load), float64(weight)/1000, height)
 
 		for first := 0; first < len(steps); {
 			end := endOfView(steps, first)
@@ -42,11 +105,13 @@ func (s *sheet) write(plan pallets.Plan) {
 			first = end
 		}
 	}
+}
 
-	if len(plan.LeftOff) > 0 {
+func (s *sheet) writeLeftOff(leftOff []pallets.LeftOff) {
+	if len(leftOff) > 0 {
 		s.printf("\nLEFT OFF\n")
 	}
-	for _, left := range plan.LeftOff {
+	for _, left := range leftOff {
 		s.printf("     %s: %s\n", s.names[left.Index], left.Reason)
 	}
 }

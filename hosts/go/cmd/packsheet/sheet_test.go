@@ -54,15 +54,7 @@ func TestSheetSaysWhatThePlanDoes(t *testing.T) {
 	for seed := range int64(200) {
 		t.Run(fmt.Sprint("order ", seed), func(t *testing.T) {
 			pallet, lines := madeUpOrder(seed)
-			text := printSheet(t, pallet, lines)
-			r := reader{t: t, pallet: pallet, paragraphs: strings.Split(strings.TrimSuffix(text, "\n"), "\n\n")}
-			for i, line := range lines {
-				// No test can tell which names look alike to a packer, so each has to come with its line.
-				name := fmt.Sprintf("%s (line %d)", line.Name, i+1)
-				for range line.Quantity {
-					r.cartons, r.names = append(r.cartons, line.Carton), append(r.names, name)
-				}
-			}
+			r := newReader(t, pallet, lines, printSheet(t, pallet, lines))
 			plan, err := pallets.Stack(pallet, r.cartons)
 			if err != nil {
 				t.Fatal(err)
@@ -209,6 +201,18 @@ type reader struct {
 	paragraphs []string
 }
 
+func newReader(t *testing.T, pallet pallets.Pallet, lines []orderLine, text string) reader {
+	r := reader{t: t, pallet: pallet, paragraphs: strings.Split(strings.TrimSuffix(text, "\n"), "\n\n")}
+	for i, line := range lines {
+		// No test can tell which names look alike to a packer, so each has to come with its line.
+		name := fmt.Sprintf("%s (line %d)", line.Name, i+1)
+		for range line.Quantity {
+			r.cartons, r.names = append(r.cartons, line.Carton), append(r.names, name)
+		}
+	}
+	return r
+}
+
 // next returns the lines of the next paragraph.
 func (r *reader) next() []string {
 	if len(r.paragraphs) == 0 {
@@ -234,14 +238,18 @@ func (r *reader) readSheet(plan pallets.Plan) {
 	} else {
 		r.expect(underKey, "")
 	}
+	r.readPallets("", plan.Pallets)
+	r.readEnd(plan.LeftOff)
+}
 
-	for number, steps := range plan.Pallets {
+func (r *reader) readPallets(prefix string, load [][]pallets.Step) {
+	for number, steps := range load {
 		var grams, height int64
 		for _, step := range steps {
 			grams, height = grams+r.cartons[step.Index].Weight, max(height, step.Z+step.Height)
 		}
-		r.expect(strings.Join(r.next(), " "), "PALLET %d OF %d: %.1f kg, %d high",
-			number+1, len(plan.Pallets), float64(grams)/1000, height)
+		r.expect(strings.Join(r.next(), " "), "%sPALLET %d OF %d: %.1f kg, %d high",
+			prefix, number+1, len(load), float64(grams)/1000, height)
 
 		for done := 0; done < len(steps); {
 			lines := r.next()
@@ -252,10 +260,12 @@ func (r *reader) readSheet(plan pallets.Plan) {
 			done += len(lines)
 		}
 	}
+}
 
-	if len(plan.LeftOff) > 0 {
+func (r *reader) readEnd(leftOff []pallets.LeftOff) {
+	if len(leftOff) > 0 {
 		want := "LEFT OFF"
-		for _, left := range plan.LeftOff {
+		for _, left := range leftOff {
 			want += fmt.Sprintf(" %s: %s", r.names[left.Index], left.Reason)
 		}
 		r.expect(strings.Join(r.next(), " "), "%s", want)
