@@ -1,5 +1,4 @@
-// Loads one truck from the cartons that are waiting. Nothing here reads how many trucks there are,
-// so hiring another never changes a load.
+// Loads one truck after another from the cartons that are waiting.
 
 import ./freight { Carton, Fleet, Pallet, Step }
 import ./loading
@@ -9,36 +8,107 @@ import ./rules
 pub data Truck { pallets: List<List<Step>> }
 
 // Its cartons' positions in the order.
-pub fn Truck.indexes(self) -> Set<Size> {
+fn Truck.indexes(self) -> Set<Size> {
   Set.of(@pallets.flat_map(steps => steps.map(step => step.index)))
 }
 
+// Stops when nothing is waiting, or the trucks run out. That's the only use of how many there are,
+// so hiring another never changes a load.
+pub fn load_trucks(
+  pallet: Pallet,
+  fleet: Fleet,
+  cartons: [Carton],
+  edit waiting: List<Size>,
+) -> List<Truck> {
+  proved require rules.is_a_queue(pallet, cartons, waiting)
+
+  // The whole order may fit one truck even though its first few stops don't.
+  var all = copy waiting
+  pallets = loading.fill_pallets(pallet, cartons, edit all, most: waiting.size)
+  if 0 < pallets.size <= most_pallets(fleet, cartons, waiting) {
+    waiting.clear()
+    return [Truck { pallets }]
+  }
+
+  shares = shares_in(pallets, cartons)
+  var trucks = List<Truck>()
+  while not waiting.is_empty() and trucks.size < fleet.trucks {
+    decreases fleet.trucks - trucks.size
+
+    truck = load_next(pallet, fleet, cartons, waiting, shares)
+    loaded = truck.indexes()
+    waiting.retain(index => not loaded.has(index))
+    trucks.push(truck)
+  }
+
+  trucks
+}
+
 // Loads an empty truck with the lowest stops, whose cartons are at the end of the line.
-pub fn load_next(pallet: Pallet, fleet: Fleet, cartons: [Carton], waiting: [Size]) -> Truck {
+fn load_next(
+  pallet: Pallet,
+  fleet: Fleet,
+  cartons: [Carton],
+  waiting: [Size],
+  shares: [F64],
+) -> Truck {
   proved require rules.is_a_queue(pallet, cartons, waiting) and waiting.size > 0
+  proved require shares.size == cartons.size
 
-  // Everything may fit even though a part of it doesn't, so that's tried first.
   starts = stop_starts(cartons, waiting)
-  if starts.size > 1 and load_whole(pallet, fleet, cartons, waiting) is some(truck) { return truck }
-
-  var too_many = 0, taken = starts.size - 1
-  lowest = waiting[starts[taken]..]
+  stops = starts.size
+  lowest = waiting[starts[stops - 1]..]
   var truck = load_stop(pallet, fleet, cartons, lowest)
-  if not truck.indexes().has_all(Set.of(lowest)) { return truck }
+  loaded = truck.indexes()
+  if not lowest.all(index => loaded.has(index)) { return truck }
 
-  // Each try plans a truckload, so adding one stop at a time would be too slow. This still ends
-  // with a truck that has tried the next stop, and can't take it.
-  while taken - too_many > 1 {
-    decreases taken - too_many
+  // Each try plans a truckload, so adding one stop at a time would be too slow. This strides away
+  // from a guess, and then closes in, until one more stop is known not to fit.
+  var taken = 1, too_many = stops + 1, stride = 1
+  first = guess_first(fleet, waiting, shares)
+  var guess = starts.count(start => start >= first)
+  while too_many - taken > 1 {
+    decreases too_many - taken
 
-    tried = (too_many + taken) / 2
-    match load_whole(pallet, fleet, cartons, waiting[starts[tried]..]) {
-      some(fuller) => (truck, taken) = (fuller, tried)
-      none => too_many = tried
+    tried = guess.clamp(taken + 1, too_many - 1)
+    if load_whole(pallet, fleet, cartons, waiting[starts[stops - tried]..]) is some(fuller) {
+      (truck, taken) = (fuller, tried)
+      guess = min(tried + stride, (taken + too_many) / 2)
+    } else {
+      too_many = tried
+      guess = max(tried - stride, (taken + too_many) / 2)
     }
+
+    stride = min(2 * stride, stops)
   }
 
   truck
+}
+
+// Roughly how much of a pallet each carton needs, going by how many it shares one with here.
+fn shares_in(pallets: [List<Step>], cartons: [Carton]) -> List<F64> {
+  proved require every steps in pallets { rules.match_the_order(steps, cartons) }
+  claim result.size == cartons.size
+
+  var shares = List.filled(cartons.size, 0.0)
+  for steps in pallets {
+    for step in steps { shares[step.index] = 1.0 / F64(steps.size) }
+  }
+
+  shares
+}
+
+// Guesses how far back in the line a truck's places will reach.
+fn guess_first(fleet: Fleet, waiting: [Size], shares: [F64]) -> Int {
+  proved require every index in waiting { index < shares.size }
+
+  var places = 0.0
+  for at, index in reverse waiting {
+    places += shares[index]
+    if places > F64(fleet.places) { return at + 1 }
+  }
+
+  0
 }
 
 // Where each stop begins in the line.
@@ -64,21 +134,23 @@ fn load_stop(pallet: Pallet, fleet: Fleet, cartons: [Carton], waiting: [Size]) -
 fn load_whole(pallet: Pallet, fleet: Fleet, cartons: [Carton], waiting: [Size]) -> Truck? {
   proved require rules.is_a_queue(pallet, cartons, waiting)
 
+  var left = copy waiting
+  pallets = loading.fill_pallets(pallet, cartons, edit left, most_pallets(fleet, cartons, waiting))
+  if left.is_empty() { Truck { pallets } } else { none }
+}
+
+// The most pallets that a truck could carry these cartons on. It's 0 if they're too heavy for it.
+fn most_pallets(fleet: Fleet, cartons: [Carton], waiting: [Size]) -> Int {
+  proved require every index in waiting { index < cartons.size and cartons[index].weight > 0 }
+
   var spare: Int = fleet.payload
   for index in waiting {
     spare -= cartons[index].weight
-    if spare < 0 { return none }
+    if spare < 0 { return 0 }
   }
 
-  most = if fleet.pallet_weight == 0 {
-    fleet.places
-  } else {
-    min(fleet.places, spare / fleet.pallet_weight)
-  }
-
-  var left = copy waiting
-  pallets = loading.fill_pallets(pallet, cartons, edit left, most)
-  if left.is_empty() { Truck { pallets } } else { none }
+  if fleet.pallet_weight == 0 { return fleet.places }
+  min(fleet.places, spare / fleet.pallet_weight)
 }
 
 // Adds pallets until the places or the payload run out, and builds each as light as it has to be.

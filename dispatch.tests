@@ -31,3 +31,12 @@ test "a light carton uses the payload that's too little for a heavy one" {
   order = slabs([1, 1, 1]) + [crate]
   expect counts(meter_high, Fleet { ..vans, payload: 300_000 }, order) == [2, 1]
 }
+
+test "a truck takes as many stops as fit, however bad the guess" {
+  order = slabs(List.filled_by(20, at => 20 - at))
+  waiting = List<Size>.filled_by(20, index => index)
+  fleet = Fleet { ..vans, places: each(1, 2, 7, 10, 11) }
+  truck =
+    load_next(meter_high, fleet, order, waiting, List.filled(20, each(0.0, 0.4, 0.5, 0.7, 99.0)))
+  expect truck.indexes().size == min(2 * fleet.places, 20)
+}

@@ -57,16 +57,8 @@ export fn plan(pallet: Pallet, cartons: [Carton]) -> Plan uses nothing {
 // Divides an order among a fleet's trucks. The first truck takes the lowest stops.
 export fn plan_route(pallet: Pallet, fleet: Fleet, cartons: [Carton]) -> Route uses nothing {
   (to_load, refused) = sort_out(pallet, fleet, cartons)
-  var waiting = to_load, trucks = List<Truck>()
-  while not waiting.is_empty() and trucks.size < fleet.trucks {
-    decreases fleet.trucks - trucks.size
-
-    truck = dispatch.load_next(pallet, fleet, cartons, waiting)
-    loaded = truck.indexes()
-    waiting.retain(index => not loaded.has(index))
-    trucks.push(truck)
-  }
-
+  var waiting = to_load
+  trucks = dispatch.load_trucks(pallet, fleet, cartons, edit waiting)
   var left_off = refused + waiting.map(index => LeftOff { index, reason: :no_room })
   left_off.sort_by(left => left.index)
   Route { trucks, left_off }

@@ -11,7 +11,7 @@ go test -count=1 ./...
 go build -o built/packsheet ./cmd/packsheet
 packsheet_for() {
   built/packsheet <<END
-{"Pallet": {"Length": 1200, "Width": 800, "MaxHeight": 1500, "MaxWeight": 1000000},
+{"Pallet": {"Length": 1200, "Width": 800, "MaxHeight": 1500, "MaxWeight": 1000000}, $2
  "Lines": [{"Name": "tea", "Quantity": $1, "Stop": 1,
             "Length": 100, "Width": 100, "Height": 100, "Weight": 100, "CrushLimit": 100000}]}
 END
@@ -19,3 +19,9 @@ END
 
 [ "$(packsheet_for 20000 | grep -c '[0-9]\. tea')" = 20000 ]
 [ "$(packsheet_for 20001 2>/dev/null || echo "exit $?")" = "exit 1" ]
+
+# It plans that order onto trucks too, and prints nothing for a bad fleet.
+fleet_of() { echo '"Fleet": {"Trucks": '"$1"', "Places": 8, "Payload": 3000000, "PalletWeight": 25000},'; }
+
+[ "$(packsheet_for 20000 "$(fleet_of 2)" | grep -c '[0-9]\. tea')" = 20000 ]
+[ "$(packsheet_for 1 "$(fleet_of 0)" 2>/dev/null || echo "exit $?")" = "exit 1" ]

@@ -31,6 +31,15 @@ test "an order that fits one truck, to the gram, keeps its pallets" {
   expect stops(plan_route(meter_high, lighter, order)) == [[[2, 2], [1]], [[3]]]
 }
 
+test "an order that fits one truck gets just one, even if its first stop alone needs two" {
+  // The fragile slab can only go on top, and needs both halves under it.
+  half = upright(600, 800, 500)
+  order = [Carton { ..slabs([1])[0], crush_limit: 0 }, half, Carton { ..half, stop: 2 }]
+  fleet = Fleet { ..vans, places: 1 }
+  expect stops(plan_route(meter_high, fleet, order[..2])) == [[[1]], [[1]]]
+  expect stops(plan_route(meter_high, fleet, order)) == [[[2, 1, 1]]]
+}
+
 test "a stop that fits one truck isn't split to save a truck" {
   route = plan_route(meter_high, vans, slabs([1, 1, 1, 2, 2, 2, 3, 3]))
   expect stops(route) == [[[1, 1], [1]], [[2, 2], [2]], [[3, 3]]]

@@ -50,6 +50,16 @@ func TestOddRoutesAreSound(t *testing.T) {
 	}
 }
 
+func TestDeliveryRoundsAreSound(t *testing.T) {
+	t.Parallel()
+	for _, stops := range []int{2, 30} {
+		j := job{t, euro, Fleet{9, 2, 550_000, 25_000}, mix{"", 120, 12, stops, 200, 500, 10}.order(0)}
+		if err := j.audit(j.dispatch()); err != nil {
+			t.Errorf("%d stops: %v", stops, err)
+		}
+	}
+}
+
 func TestCallersAtOnceGetTheSameRoutes(t *testing.T) {
 	routes := make([]Route, 32)
 	var callers sync.WaitGroup
