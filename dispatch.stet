@@ -9,6 +9,8 @@ pub data Truck { pallets: List<List<Step>> }
 
 // Its cartons' positions in the order.
 fn Truck.indexes(self) -> Set<Size> {
+  claim every index: Size { result.has(index) == rules.carries(self, index) }
+
   Set.of(@pallets.flat_map(steps => steps.map(step => step.index)))
 }
 
@@ -21,6 +23,19 @@ pub fn load_trucks(
   edit waiting: List<Size>,
 ) -> List<Truck> {
   proved require rules.is_a_queue(pallet, cartons, waiting)
+  proved require rules.can_carry_each(fleet, cartons, waiting)
+  claim result.size <= fleet.trucks and (waiting.is_empty() or result.size == fleet.trucks)
+  claim every truck in result { rules.is_a_truckload(pallet, fleet, cartons, truck.pallets) }
+  claim every i: Int {
+    rules.times_carried(result, i) + waiting.count(index => index == i)
+      == (old waiting).count(index => index == i)
+  }
+
+  claim every index in waiting { (old waiting).has(index) }
+  claim rules.is_in_route_order(result, cartons)
+  claim every truck in result {
+    every index in waiting { rules.ends_by(truck, cartons, cartons[index].stop) }
+  }
 
   // The whole order may fit one truck even though its first few stops don't.
   var all = copy waiting
@@ -34,6 +49,19 @@ pub fn load_trucks(
   var trucks = List<Truck>()
   while not waiting.is_empty() and trucks.size < fleet.trucks {
     decreases fleet.trucks - trucks.size
+
+    invariant rules.is_a_queue(pallet, cartons, waiting)
+      and rules.can_carry_each(fleet, cartons, waiting)
+    invariant every truck in trucks { rules.is_a_truckload(pallet, fleet, cartons, truck.pallets) }
+    invariant every i: Int {
+      rules.times_carried(trucks, i) + waiting.count(index => index == i)
+        == (old waiting).count(index => index == i)
+    }
+
+    invariant rules.is_in_route_order(trucks, cartons)
+    invariant every truck in trucks {
+      every index in waiting { rules.ends_by(truck, cartons, cartons[index].stop) }
+    }
 
     truck = load_next(pallet, fleet, cartons, waiting, shares)
     loaded = truck.indexes()
@@ -54,6 +82,12 @@ fn load_next(
 ) -> Truck {
   proved require rules.is_a_queue(pallet, cartons, waiting) and waiting.size > 0
   proved require shares.size == cartons.size
+  proved require rules.can_carry_each(fleet, cartons, waiting)
+  claim rules.is_a_truckload(pallet, fleet, cartons, result.pallets)
+  claim rules.is_loaded_from(result, waiting)
+  claim every index in waiting {
+    rules.carries(result, index) or rules.ends_by(result, cartons, cartons[index].stop)
+  }
 
   starts = stop_starts(cartons, waiting)
   stops = starts.size
@@ -69,6 +103,13 @@ fn load_next(
   var guess = starts.count(start => start >= first)
   while too_many - taken > 1 {
     decreases too_many - taken
+
+    invariant 1 <= taken < too_many <= stops + 1 and 1 <= stride <= stops
+    invariant rules.is_a_truckload(pallet, fleet, cartons, truck.pallets)
+    invariant every i: Int {
+      rules.times_placed(truck.pallets, i)
+        == waiting[starts[stops - taken]..].count(index => index == i)
+    }
 
     tried = guess.clamp(taken + 1, too_many - 1)
     if load_whole(pallet, fleet, cartons, waiting[starts[stops - tried]..]) is some(fuller) {
@@ -114,6 +155,15 @@ fn guess_first(fleet: Fleet, waiting: [Size], shares: [F64]) -> Int {
 // Where each stop begins in the line.
 fn stop_starts(cartons: [Carton], waiting: [Size]) -> List<Size> {
   proved require rules.is_in_loading_order(cartons, waiting)
+  claim (result.size > 0) == (waiting.size > 0)
+  claim every start in result {
+    start < waiting.size
+      and (start == 0 or cartons[waiting[start - 1]].stop != cartons[waiting[start]].stop)
+  }
+
+  claim if result.last() is some(start) {
+    every at in start..waiting.size { cartons[waiting[at]].stop == cartons[waiting[start]].stop }
+  }
 
   var starts = List<Size>()
   for at, index in waiting {
@@ -126,13 +176,21 @@ fn stop_starts(cartons: [Carton], waiting: [Size]) -> List<Size> {
 // Loads an empty truck with all of one stop's cartons, or else with as many as the search can.
 fn load_stop(pallet: Pallet, fleet: Fleet, cartons: [Carton], waiting: [Size]) -> Truck {
   proved require rules.is_a_queue(pallet, cartons, waiting)
+  proved require rules.can_carry_each(fleet, cartons, waiting) and waiting.size > 0
+  claim rules.is_a_truckload(pallet, fleet, cartons, result.pallets)
+  claim rules.is_loaded_from(result, waiting)
 
   load_whole(pallet, fleet, cartons, waiting) else fill(pallet, fleet, cartons, waiting)
 }
 
 // Plans these cartons as if there were no fleet. It's none if that plan is over a truck's limits.
 fn load_whole(pallet: Pallet, fleet: Fleet, cartons: [Carton], waiting: [Size]) -> Truck? {
-  proved require rules.is_a_queue(pallet, cartons, waiting)
+  proved require rules.is_a_queue(pallet, cartons, waiting) and waiting.size > 0
+  claim if result is some(truck) {
+    rules.is_a_truckload(pallet, fleet, cartons, truck.pallets) and every i: Int {
+      rules.times_placed(truck.pallets, i) == waiting.count(index => index == i)
+    }
+  }
 
   var left = copy waiting
   pallets = loading.fill_pallets(pallet, cartons, edit left, most_pallets(fleet, cartons, waiting))
@@ -142,6 +200,14 @@ fn load_whole(pallet: Pallet, fleet: Fleet, cartons: [Carton], waiting: [Size]) 
 // The most pallets that a truck could carry these cartons on. It's 0 if they're too heavy for it.
 fn most_pallets(fleet: Fleet, cartons: [Carton], waiting: [Size]) -> Int {
   proved require every index in waiting { index < cartons.size and cartons[index].weight > 0 }
+  claim result >= 0
+  claim every count: Int {
+    if count > 0 {
+      (count <= result)
+        == (count <= fleet.places
+          and rules.weight_waiting(cartons, waiting) + count * fleet.pallet_weight <= fleet.payload)
+    }
+  }
 
   var spare: Int = fleet.payload
   for index in waiting {
@@ -156,16 +222,40 @@ fn most_pallets(fleet: Fleet, cartons: [Carton], waiting: [Size]) -> Int {
 // Adds pallets until the places or the payload run out, and builds each as light as it has to be.
 fn fill(pallet: Pallet, fleet: Fleet, cartons: [Carton], waiting: [Size]) -> Truck {
   proved require rules.is_a_queue(pallet, cartons, waiting)
+  proved require rules.can_carry_each(fleet, cartons, waiting) and waiting.size > 0
+  claim rules.is_a_truckload(pallet, fleet, cartons, result.pallets)
+  claim rules.is_loaded_from(result, waiting)
 
   var pallets = List<List<Step>>(), left = copy waiting, spare: Int = fleet.payload
   while pallets.size < fleet.places {
     decreases fleet.places - pallets.size
 
+    invariant 0
+      <= spare
+      == fleet.payload - rules.weight_on(pallets) - pallets.size * fleet.pallet_weight
+    invariant rules.is_a_queue(pallet, cartons, left)
+      and rules.can_be_loaded(pallet, cartons, pallets)
+    invariant if pallets.is_empty() { left == waiting }
+    invariant every i: Int {
+      rules.times_placed(pallets, i) + left.count(index => index == i)
+        <= waiting.count(index => index == i)
+    }
+
+    invariant every steps in pallets {
+      every step in steps {
+        every index in left { cartons[index].stop <= step.carton.stop }
+      }
+    }
+
     max_weight = min(pallet.max_weight, spare - fleet.pallet_weight)
     left.retain(index => cartons[index].weight <= max_weight)
     if left.is_empty() { break }
 
-    steps = loading.fill_pallets(Pallet { ..pallet, max_weight }, cartons, edit left, most: 1)[0]
+    lighter = Pallet { ..pallet, max_weight }
+    steps = loading.fill_pallets(lighter, cartons, edit left, most: 1)[0]
+    prove rules.keeps_limits(lighter, steps)
+    prove every step in steps { step.carton.weight > 0 }
+    prove steps.sum(step => step.carton.weight) <= max_weight
     spare -= fleet.pallet_weight + steps.sum(step => step.carton.weight)
     pallets.push(steps)
   }

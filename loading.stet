@@ -19,6 +19,22 @@ pub fn fill_pallets(
       == (old waiting).count(index => index == i)
   }
 
+  claim rules.weight_on(result) + rules.weight_waiting(cartons, waiting)
+    == rules.weight_waiting(cartons, old waiting)
+
+  claim every index in waiting { (old waiting).has(index) }
+  claim every steps in result {
+    every step in steps { (old waiting).has(step.index) }
+  }
+
+  // What's still waiting could go on further pallets, in the same truck.
+  claim rules.is_a_queue(pallet, cartons, waiting)
+  claim every steps in result {
+    every step in steps {
+      every index in waiting { cartons[index].stop <= step.carton.stop }
+    }
+  }
+
   claim result.size <= most
   claim waiting.is_empty() or result.size == most < (old waiting).size
 
@@ -33,6 +49,9 @@ pub fn fill_pallets(
       rules.times_placed(pallets, i) + waiting.count(index => index == i)
         == (old waiting).count(index => index == i)
     }
+
+    invariant rules.weight_on(pallets) + rules.weight_waiting(cartons, waiting)
+      == rules.weight_waiting(cartons, old waiting)
 
     // Nothing that's still waiting is for a later stop than a carton that's been loaded.
     invariant rules.is_in_loading_order(cartons, waiting) and rules.is_in_truck_order(pallets)
@@ -53,7 +72,9 @@ pub fn fill_pallets(
       later_stops_are_all_on(stack.steps, cartons, waiting, at)
     }
 
+    spec before = waiting
     remove_placed(edit waiting, stack)
+    proof no_weight_is_lost(stack.steps, cartons, before, waiting)
     pallets.push(stack.steps)
   }
 
@@ -99,4 +120,30 @@ proof fn later_stops_are_all_on(steps: [Step], cartons: [Carton], waiting: [Size
   } else {
     pigeonhole(steps[..at], step => step.index, waiting[..at])
   }
+}
+
+proof fn no_weight_is_lost(steps: [Step], cartons: [Carton], before: [Size], after: [Size]) {
+  require rules.match_the_order(steps, cartons)
+  require every i: Int {
+    after.count(index => index == i) + steps.count(step => step.index == i)
+      == before.count(index => index == i)
+  }
+
+  claim steps.sum(step => step.carton.weight) + rules.weight_waiting(cartons, after)
+    == rules.weight_waiting(cartons, before)
+
+  placed = steps.map(step => step.index)
+  prove every i: Int {
+    placed.count(index => index == i) == steps.count(step => step.index == i)
+  }
+
+  prove every i: Size { (after + placed).count_of(i) == before.count_of(i) } by {
+    prove after.count_of(i) == after.count(index => index == i)
+    prove placed.count_of(i) == placed.count(index => index == i)
+    prove before.count_of(i) == before.count(index => index == i)
+  }
+
+  prove is_permutation(after + placed, before)
+  prove rules.weight_waiting(cartons, after + placed) == rules.weight_waiting(cartons, before)
+  prove rules.weight_waiting(cartons, placed) == steps.sum(step => step.carton.weight)
 }

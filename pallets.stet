@@ -56,6 +56,38 @@ export fn plan(pallet: Pallet, cartons: [Carton]) -> Plan uses nothing {
 
 // Divides an order among a fleet's trucks. The first truck takes the lowest stops.
 export fn plan_route(pallet: Pallet, fleet: Fleet, cartons: [Carton]) -> Route uses nothing {
+  // Each truck is within its places and its payload, and keeps all of a plan's rules.
+  claim result.trucks.size <= fleet.trucks
+  claim every truck in result.trucks { rules.is_a_truckload(pallet, fleet, cartons, truck.pallets) }
+
+  claim rules.is_in_route_order(result.trucks, cartons)
+
+  // Each carton is listed exactly once.
+  claim every index in 0..cartons.size {
+    rules.times_carried(result.trucks, index) + result.left_off.count(left => left.index == index)
+      == 1
+  }
+
+  // Each reason is true. There's only no room if every truck is used, and none for a higher stop.
+  claim every left in result.left_off {
+    left.index < cartons.size
+      and left.reason
+        == (rules.reason_not_to_ship(pallet, fleet, cartons[left.index]) else :no_room)
+      and if left.reason == :no_room {
+        result.trucks.size == fleet.trucks and every truck in result.trucks {
+          rules.ends_by(truck, cartons, cartons[left.index].stop)
+        }
+      }
+  }
+
+  claim every at in 1..result.left_off.size {
+    result.left_off[at - 1].index <= result.left_off[at].index
+  }
+
+  // Every order gets a route.
+  claim never panics
+  claim terminates
+
   (to_load, refused) = sort_out(pallet, fleet, cartons)
   var waiting = to_load
   trucks = dispatch.load_trucks(pallet, fleet, cartons, edit waiting)
@@ -67,6 +99,7 @@ export fn plan_route(pallet: Pallet, fleet: Fleet, cartons: [Carton]) -> Route u
 // Returns the indexes of the cartons that can go, in loading order, and those that are left off.
 fn sort_out(pallet: Pallet, fleet: Fleet?, cartons: [Carton]) -> (List<Size>, List<LeftOff>) {
   claim rules.can_all_go(pallet, cartons, result.0) and rules.is_in_loading_order(cartons, result.0)
+  claim if fleet is some(trucks) { rules.can_carry_each(trucks, cartons, result.0) }
   claim every i: Int { result.0.count(index => index == i) <= 1 }
   claim every i in 0..cartons.size {
     result.0.count(index => index == i) + result.1.count(left => left.index == i) == 1

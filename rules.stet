@@ -1,6 +1,7 @@
 // The rules that a plan keeps, stated for the claims. None of this runs, and it calls none of the
 // code that it judges.
 
+import ./dispatch { Truck }
 import ./freight { Carton, Fleet, Pallet, Reason, Shape, Space, Step, longest_side }
 
 spec fn fits_standing(pallet: Pallet, a: Int, b: Int, height: Int) -> Bool {
@@ -282,6 +283,65 @@ pub spec fn is_in_truck_order(pallets: [List<Step>]) -> Bool {
     every earlier in 0..later {
       every inner in pallets[earlier] {
         every outer in pallets[later] { inner.carton.stop >= outer.carton.stop }
+      }
+    }
+  }
+}
+
+// Trucks
+
+pub spec fn weight_on(pallets: [List<Step>]) -> Int {
+  pallets.sum(steps => steps.sum(step => step.carton.weight))
+}
+
+pub spec fn weight_waiting(cartons: [Carton], waiting: [Size]) -> Int {
+  waiting.sum(index => cartons.get(index)?.weight else 0)
+}
+
+// Everything that has to be true of one truck's pallets.
+pub spec fn is_a_truckload(
+  pallet: Pallet,
+  fleet: Fleet,
+  cartons: [Carton],
+  pallets: [List<Step>],
+) -> Bool {
+  1 <= pallets.size <= fleet.places
+    and weight_on(pallets) + pallets.size * fleet.pallet_weight <= fleet.payload
+    and can_be_loaded(pallet, cartons, pallets)
+}
+
+pub spec fn can_carry_each(fleet: Fleet, cartons: [Carton], waiting: [Size]) -> Bool {
+  every index in waiting {
+    index < cartons.size and cartons[index].weight + fleet.pallet_weight <= fleet.payload
+  }
+}
+
+pub spec fn carries(truck: Truck, index: Int) -> Bool { times_placed(truck.pallets, index) > 0 }
+
+pub spec fn times_carried(trucks: [Truck], index: Int) -> Int {
+  trucks.sum(truck => times_placed(truck.pallets, index))
+}
+
+// The truck has only waiting cartons, and none of them twice.
+pub spec fn is_loaded_from(truck: Truck, waiting: [Size]) -> Bool {
+  every i: Int {
+    times_placed(truck.pallets, i) <= waiting.count(index => index == i)
+  }
+}
+
+// Nothing on the truck is for a higher stop than this one.
+pub spec fn ends_by(truck: Truck, cartons: [Carton], stop: Int) -> Bool {
+  every index, carton in cartons {
+    if carries(truck, index) { carton.stop <= stop }
+  }
+}
+
+// No carton is for a lower stop than one on an earlier truck.
+pub spec fn is_in_route_order(trucks: [Truck], cartons: [Carton]) -> Bool {
+  every later in 0..trucks.size {
+    every earlier in 0..later {
+      every index, carton in cartons {
+        if carries(trucks[later], index) { ends_by(trucks[earlier], cartons, carton.stop) }
       }
     }
   }
