@@ -1,5 +1,7 @@
 // Loads one truck after another from the cartons that are waiting.
 
+part proofs/dispatch
+
 import ./freight { Carton, Fleet, Pallet, Step }
 import ./loading
 import ./rules
@@ -12,6 +14,40 @@ fn Truck.indexes(self) -> Set<Size> {
   claim every index: Size { result.has(index) == rules.carries(self, index) }
 
   Set.of(@pallets.flat_map(steps => steps.map(step => step.index)))
+}
+
+// A stop is only split if an empty truck that's offered just its cartons leaves some behind.
+pub spec fn keeps_stops_whole(
+  pallet: Pallet,
+  fleet: Fleet,
+  cartons: [Carton],
+  waiting: [Size],
+  trucks: [Truck],
+) -> Bool {
+  opaque
+  every truck in trucks {
+    every stop: Int {
+      if rules.splits(truck, rules.for_stop(cartons, waiting, stop)) {
+        needs_several_trucks(pallet, fleet, cartons, rules.for_stop(cartons, waiting, stop))
+      }
+    }
+  }
+}
+
+spec fn needs_several_trucks(
+  pallet: Pallet,
+  fleet: Fleet,
+  cartons: [Carton],
+  indexes: [Size],
+) -> Bool {
+  opaque
+  0 < indexes.size <= 1 << 48
+    and cartons.size <= 1 << 48
+    and rules.is_a_queue(pallet, cartons, indexes)
+    and rules.can_carry_each(fleet, cartons, indexes)
+    and if load_stop(pallet, fleet, cartons, indexes) returns truck {
+      indexes.any(index => not rules.carries(truck, index))
+    }
 }
 
 // Stops when nothing is waiting, or the trucks run out. That's the only use of how many there are,
@@ -32,6 +68,7 @@ pub fn load_trucks(
   }
 
   claim every index in waiting { (old waiting).has(index) }
+  claim keeps_stops_whole(pallet, fleet, cartons, old waiting, result)
   claim rules.is_in_route_order(result, cartons)
   claim every truck in result {
     every index in waiting { rules.ends_by(truck, cartons, cartons[index].stop) }
@@ -41,6 +78,7 @@ pub fn load_trucks(
   var all = copy waiting
   pallets = loading.fill_pallets(pallet, cartons, edit all, most: waiting.size)
   if 0 < pallets.size <= most_pallets(fleet, cartons, waiting) {
+    proof no_stop_is_split(pallet, fleet, cartons, waiting, 0, Truck { pallets })
     waiting.clear()
     return [Truck { pallets }]
   }
@@ -63,8 +101,12 @@ pub fn load_trucks(
       every index in waiting { rules.ends_by(truck, cartons, cartons[index].stop) }
     }
 
+    invariant keeps_stops_whole(pallet, fleet, cartons, old waiting, trucks)
+    invariant has_whole_stops(pallet, fleet, cartons, old waiting, waiting)
+
     truck = load_next(pallet, fleet, cartons, waiting, shares)
     loaded = truck.indexes()
+    proof one_more_truck(pallet, fleet, cartons, old waiting, waiting, trucks, truck, loaded)
     waiting.retain(index => not loaded.has(index))
     trucks.push(truck)
   }
@@ -85,6 +127,7 @@ fn load_next(
   proved require rules.can_carry_each(fleet, cartons, waiting)
   claim rules.is_a_truckload(pallet, fleet, cartons, result.pallets)
   claim rules.is_loaded_from(result, waiting)
+  claim keeps_stops_whole(pallet, fleet, cartons, waiting, [result])
   claim every index in waiting {
     rules.carries(result, index) or rules.ends_by(result, cartons, cartons[index].stop)
   }
@@ -94,7 +137,10 @@ fn load_next(
   lowest = waiting[starts[stops - 1]..]
   var truck = load_stop(pallet, fleet, cartons, lowest)
   loaded = truck.indexes()
-  if not lowest.all(index => loaded.has(index)) { return truck }
+  if not lowest.all(index => loaded.has(index)) {
+    proof only_the_lowest_is_split(pallet, fleet, cartons, waiting, starts[stops - 1], truck)
+    return truck
+  }
 
   // Each try plans a truckload, so adding one stop at a time would be too slow. This strides away
   // from a guess, and then closes in, until one more stop is known not to fit.
@@ -123,6 +169,7 @@ fn load_next(
     stride = min(2 * stride, stops)
   }
 
+  proof no_stop_is_split(pallet, fleet, cartons, waiting, starts[stops - taken], truck)
   truck
 }
 

@@ -62,6 +62,15 @@ export fn plan_route(pallet: Pallet, fleet: Fleet, cartons: [Carton]) -> Route u
 
   claim rules.is_in_route_order(result.trucks, cartons)
 
+  // A stop that fits one truck arrives whole, or stays behind whole.
+  claim dispatch.keeps_stops_whole(
+    pallet,
+    fleet,
+    cartons,
+    sort_out(pallet, fleet, cartons).0,
+    result.trucks,
+  )
+
   // Each carton is listed exactly once.
   claim every index in 0..cartons.size {
     rules.times_carried(result.trucks, index) + result.left_off.count(left => left.index == index)

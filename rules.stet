@@ -329,6 +329,15 @@ pub spec fn is_loaded_from(truck: Truck, waiting: [Size]) -> Bool {
   }
 }
 
+pub spec fn for_stop(cartons: [Carton], waiting: [Size], stop: Int) -> [Size] {
+  waiting.filter(index => cartons.get(index)?.stop == stop)
+}
+
+// The truck has some of these cartons, but not all.
+pub spec fn splits(truck: Truck, indexes: [Size]) -> Bool {
+  indexes.any(index => carries(truck, index)) and indexes.any(index => not carries(truck, index))
+}
+
 // Nothing on the truck is for a higher stop than this one.
 pub spec fn ends_by(truck: Truck, cartons: [Carton], stop: Int) -> Bool {
   every index, carton in cartons {
