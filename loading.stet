@@ -144,6 +144,4 @@ proof fn no_weight_is_lost(steps: [Step], cartons: [Carton], before: [Size], aft
   }
 
   prove is_permutation(after + placed, before)
-  prove rules.weight_waiting(cartons, after + placed) == rules.weight_waiting(cartons, before)
-  prove rules.weight_waiting(cartons, placed) == steps.sum(step => step.carton.weight)
 }

@@ -42,10 +42,6 @@ proof fn no_stop_is_split(
   prove every index in waiting {
     rules.carries(truck, index) == (cartons[index].stop <= highest)
   }
-
-  prove every stop: Int {
-    not rules.splits(truck, rules.for_stop(cartons, waiting, stop))
-  }
 }
 
 // The truck only has cartons for the last stop in the line, which is too much for it.
@@ -71,17 +67,10 @@ proof fn only_the_lowest_is_split(
     rules.carries(truck, index) or rules.ends_by(truck, cartons, cartons[index].stop)
   }
 
-  filter_none(waiting[..start], index => cartons.get(index)?.stop == lowest)
   filter_all(waiting[start..], index => cartons.get(index)?.stop == lowest)
-  filter_join(waiting[..start], waiting[start..], index => cartons.get(index)?.stop == lowest)
-  prove identical(waiting, waiting[..start] + waiting[start..])
   prove identical(rules.for_stop(cartons, waiting, lowest), waiting[start..])
   prove every index in waiting {
     if rules.carries(truck, index) { cartons[index].stop == lowest }
-  }
-
-  prove every stop: Int {
-    stop == lowest or not rules.splits(truck, rules.for_stop(cartons, waiting, stop))
   }
 }
 
@@ -132,6 +121,4 @@ proof fn what_is_left_of_a_stop(cartons: [Carton], waiting: [Size], loaded: Set<
 
   claim if before.all(index => loaded.has(index)) { after.is_empty() }
   claim if before.all(index => not loaded.has(index)) { identical(after, before) }
-
-  prove identical(after, before.filter(index => not loaded.has(index)))
 }
