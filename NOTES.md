@@ -56,6 +56,8 @@ With a fleet, these hold too. They don't count a carton that couldn't go even on
   measured, and the rest of the order is still planned.
 - A pallet's length, width and height limit have to be from 1 mm to 1 km, and its weight limit can't
   be negative. Otherwise the call is refused.
+- More cartons sometimes pack better than fewer, so a truck may take several further stops together
+  where the next alone wouldn't fit. The planner doesn't promise the fewest trucks.
 - A fleet needs at least one truck and one place, and a pallet weight from zero up to the payload.
   Otherwise the call is refused, with an error of its own. A bad pallet is reported first.
 - The cartons that are left off are listed in the order's sequence.

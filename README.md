@@ -3,6 +3,7 @@
 A library that tells a warehouse packer where each carton goes, so the stack stays supported,
 nothing gets crushed and deliveries come off in order. Give it a pallet's size and limits and a list
 of cartons. It returns a building sequence for each pallet, and a reason for any carton left off.
+Give it a fleet too, and it divides the route among the trucks.
 It's written in Stet, and called from Go. Lengths are in millimeters, and weights are in grams.
 
 ## Try it
@@ -16,7 +17,8 @@ go run ./cmd/packsheet < cmd/packsheet/testdata/order.json
 ```
 
 That prints [the packer's steps and diagrams](hosts/go/cmd/packsheet/testdata/sheet.txt) for a
-made-up order. `go test ./...` there runs the Go tests.
+made-up order. `go test ./...` there runs the Go tests. To get the sheet truck by truck, add
+`"Fleet": {"Trucks": 3, "Places": 8, "Payload": 3000000, "PalletWeight": 25000}` to the order.
 
 ## Call it
 
@@ -58,6 +60,16 @@ Lower stops are delivered first, and a crush limit of 0 means that nothing goes 
 limits leave out its own height and weight. The pallets are listed in loading order, for a truck
 that unloads from the back. [pallets.go](hosts/go/pallets.go) describes each field.
 
+To plan the same cartons onto the trucks that you have, call `Dispatch`.
+
+```go
+fleet := pallets.Fleet{Trucks: 3, Places: 8, Payload: 3_000_000, PalletWeight: 25_000}
+route, err := pallets.Dispatch(euro, fleet, cartons)
+```
+
+Each of `route.Trucks` has its own `Pallets`, and the first has the lowest stops. If the trucks run
+out, the highest stops are in `route.LeftOff`.
+
 ## What's proved
 
 Every order gets a plan, whatever its numbers, so long as the pallet is valid. The planner can't
@@ -81,34 +93,54 @@ panic or loop forever. These hold for every plan, and [rules.stet](rules.stet) s
 - The stop never rises from one pallet to the next either. So with the pallets loaded as listed,
   none that's nearer the door has freight for a later stop than any carton behind it.
 
+Every order gets a route too, so long as the pallet and the fleet are valid.
+
+- No more trucks are used than the fleet has. Each has at least one pallet and no more than its
+  places, and its cartons and their empty pallets weigh at most its payload.
+- Within each truck, all the rules above for stacking and loading order hold.
+- Each carton is on exactly one truck, or is left off with a true reason, in the order's sequence.
+  There's only "no room" for one if every truck is used, and none has a carton for a higher stop.
+- No carton is for a lower stop than one on an earlier truck.
+- A stop arrives whole or stays behind whole, unless the planner, loading an empty truck with just
+  that stop's cartons, has some left over. Cartons that no truck could take don't count. That it
+  loads such a truck well is only tested.
+
 When the search proposes a step, it's refused only if it would break one of those rules, and the
 reason for that is true.
 
 ## Where the proofs stop
 
-- **At the edge of Stet.** They cover `plan`, and not the C interface, the Go wrapper or packsheet.
-  A pallet's limits are checked on each call, and an invalid pallet gets `ErrBadPallet`.
+- **At the edge of Stet.** They cover `plan` and `plan_route`, and not the C interface, the Go
+  wrapper or packsheet. The limits are checked on each call. An invalid pallet gets `ErrBadPallet`,
+  and an invalid fleet `ErrBadFleet`.
 - **At memory and time.** They assume that neither runs out, and don't say how long a call takes.
-- **At the standard library,** about 65 of whose claims are assumed, such as that a sort only
+- **At the standard library,** some of whose claims are assumed, such as that a sort only
   compares the list's own items.
 - **At each carton's own steadiness.** Tall piles of steady cartons are allowed, and nothing says
   that they won't topple.
 - **At which steps get proposed.** The search only tries corners, and skips those that look
   unpromising, so it can miss a place where a carton would fit. A plan with one carton on each
-  pallet would keep every rule above.
+  pallet would keep every rule above, and so would a route with one stop on each truck.
 
 ## What's only tested
 
 - What Go receives. [An audit](hosts/go/audit_test.go) that shares no code with the library checks
   each rule in the list above, on about 150 made-up orders of real size and 500 odd ones, which have
   all sizes of pallet, bad measurements and extreme numbers. It only runs in the tests.
-- The packer's sheet. For 200 made-up orders, each step and diagram is
+- How stops are shared among trucks. [A second audit](hosts/go/route_audit_test.go) checks the
+  proved rules and these, on 400 odd routes and 2 of 120 cartons, and in slow/routes.sh on 18 of 1,000.
+  - A stop is only split if it needs several trucks as an order of its own. It starts on an empty
+    truck, and none of its trucks could take another pallet of it.
+  - A truck takes the next stop whenever `Stack`'s plan for them both is within its limits.
+  - An order whose plan fits one truck gets just those pallets.
+- That hiring more trucks never changes a load, on those 400 routes.
+- The packer's sheet. For 200 made-up orders and 100 routes, each heading, step and diagram is
   [read back](hosts/go/cmd/packsheet/sheet_test.go) and compared with the plan. A carton that's
   too small to hold its number is listed under the diagram.
-- Reading the order. packsheet refuses one that repeats a field, leaves out a stop or has more than
-  20,000 cartons.
-- That an order gets the same plan each time, even when several goroutines call at once. The
-  compiler does check that planning reads no clock, file or outside source of random numbers.
+- Reading the order. packsheet refuses one that repeats a field, leaves out a stop or a part of its
+  fleet, or has more than 20,000 cartons.
+- That an order gets the same plan or route each time, even when several goroutines call at once.
+  The compiler does check that planning reads no clock, file or outside source of random numbers.
 - That stops share a pallet where they fit.
 - How tightly it packs. Up to 343 strong cartons of one size that tile a pallet get just one, even
   if no two weigh the same, unless they have to be tipped to stand steady. The table has made-up
@@ -131,10 +163,25 @@ thin.
 It does worst when thousands of small, different cartons share a pallet: 20,000 of 1 to 5 cm take
 six minutes or more. A call can't be canceled.
 
+A route that needs several trucks takes about two to five times as long as the same order without a
+fleet. These have 1,000 cartons each, and `sh slow/routes.sh` times them.
+
+| Route | 2 places, 1,000 kg | 8 places, 3,000 kg | 33 places, 24,000 kg |
+|-|-|-|-|
+| 12 products, 1 stop | 6 s, 27 trucks | 6 s, 8 trucks | 8 s, 2 trucks |
+| 12 products, 30 stops | 12 s, 31 trucks | 11 s, 7 trucks | 10 s, 2 trucks |
+| 12 products, 200 stops | 10 s, 28 trucks | 12 s, 7 trucks | 12 s, 2 trucks |
+| All different, 15 to 60 cm, 200 stops | 10 s, 34 trucks | 11 s, 8 trucks | 13 s, 2 trucks |
+| All different, 15 to 35 cm, 200 stops | 12 s, 10 trucks | 17 s, 3 trucks | 4 s, 1 truck |
+
+Through packsheet, 20,000 different cartons for 200 stops took five minutes on trucks of 8 places.
+
 ## How it works
 
 [stack.stet](stack.stet) refuses just the steps that break a pallet's rules, so the rest can guess.
 [corners.stet](corners.stet) tracks where a carton might go, and [packing.stet](packing.stet) tries
 cartons there, following a [recipe](recipe.stet). [search.stet](search.stet) tries up to 1,000
 recipes for each pallet, and keeps the best. An attempt ends at the first stop that it can't finish,
-which keeps the pallets in delivery order. NOTES.md has the rules.
+which keeps the pallets in delivery order. [dispatch.stet](dispatch.stet) guesses how many stops a
+truck will take, and plans a few loads near that guess until it has one that fits, where one more
+stop doesn't. NOTES.md has the rules.

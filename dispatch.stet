@@ -173,7 +173,7 @@ fn load_next(
   truck
 }
 
-// Roughly how much of a pallet each carton needs, going by how many it shares one with here.
+// Roughly how much of a pallet each carton needs, going by how many are on its pallet in this plan.
 fn shares_in(pallets: [List<Step>], cartons: [Carton]) -> List<F64> {
   proved require every steps in pallets { rules.match_the_order(steps, cartons) }
   claim result.size == cartons.size
