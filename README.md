@@ -145,6 +145,7 @@ reason for that is true.
 - How tightly it packs. Up to 343 strong cartons of one size that tile a pallet get just one, even
   if no two weigh the same, unless they have to be tipped to stand steady. The table has made-up
   orders, with one product in ten fragile, on pallets of 1200 × 800 × 1500. Each call uses one core.
+  The orders of 10,000 cartons are only run by slow/orders.sh.
 
 | Order | Volume filled | Time |
 |-|-|-|

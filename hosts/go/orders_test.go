@@ -64,12 +64,15 @@ func planAndAudit(t *testing.T, m mix, orders int64) (pallets int) {
 }
 
 // Each count is what the search takes today, so that a change which packs worse is noticed.
+type pinnedCount struct {
+	mix
+	orders      int64
+	mostPallets int
+}
+
 func TestOrdersAreSoundAndTight(t *testing.T) {
-	for _, test := range []struct {
-		mix
-		orders      int64
-		mostPallets int
-	}{
+	t.Parallel()
+	expectSoundAndTight(t, []pinnedCount{
 		{mix{"one product", 200, 1, 1, 200, 500, 10}, 20, 266},
 		{mix{"a few products", 200, 6, 1, 200, 500, 10}, 20, 170},
 		{mix{"a delivery round", 200, 12, 5, 200, 500, 10}, 20, 159},
@@ -77,12 +80,14 @@ func TestOrdersAreSoundAndTight(t *testing.T) {
 		{mix{"modular cartons", 200, 20, 5, 200, 600, 200}, 20, 212},
 		{mix{"all different", 200, 200, 5, 150, 600, 1}, 20, 204},
 		{mix{"some thin cartons", 200, 12, 1, 30, 700, 10}, 20, 188},
-		{mix{"several trucks", 10_000, 100, 30, 200, 500, 10}, 1, 363},
-		{mix{"several trucks, all different", 10_000, 10_000, 30, 150, 600, 1}, 1, 462},
 		{mix{"parcels, all different", 1000, 1000, 5, 80, 250, 1}, 8, 49},
 		{mix{"small parcels", 5000, 20, 5, 40, 120, 5}, 1, 8},
 		{mix{"small parcels, all different", 5000, 5000, 5, 40, 120, 1}, 1, 6},
-	} {
+	})
+}
+
+func expectSoundAndTight(t *testing.T, tests []pinnedCount) {
+	for _, test := range tests {
 		t.Run(test.name, func(t *testing.T) {
 			t.Parallel()
 			if pallets := planAndAudit(t, test.mix, test.orders); pallets > test.mostPallets {

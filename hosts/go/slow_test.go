@@ -8,6 +8,13 @@ import (
 	"time"
 )
 
+func TestLargeOrdersAreSoundAndTight(t *testing.T) {
+	expectSoundAndTight(t, []pinnedCount{
+		{mix{"several trucks", 10_000, 100, 30, 200, 500, 10}, 1, 363},
+		{mix{"several trucks, all different", 10_000, 10_000, 30, 150, 600, 1}, 1, 462},
+	})
+}
+
 func TestLargeRoutes(t *testing.T) {
 	// Its first stops take many trucks, and its last ones are slow to plan.
 	lopsided := mix{"", 800, 800, 100, 80, 250, 1}.order(0)
