@@ -7,10 +7,13 @@ None.
 1. **Nothing goes missing.** Each carton is on exactly one pallet, or is left off with a true
    reason. It's only left off if it couldn't go on an empty pallet or, with a fleet, if it and one
    empty pallet are over the payload, or else every truck has been used. The first of those is given.
-2. **The load stays within the pallet's limits:** its edges, its height and its weight. Each carton
-   keeps its real size, and one that must stay upright does.
+2. **The load stays within the pallet's limits:** its overhang, its height and its weight. The
+   overhang is measured from each of the deck's four edges, at every height. A load that's no longer
+   than the deck stays within the deck's length, and the same goes for its width. Each carton keeps
+   its real size, and one that must stay upright does.
 3. **A carton never goes where another already is,** or under one that's already there.
-4. **No carton is poorly supported,** at the step when it goes on or at any later one.
+4. **No carton is poorly supported,** at the step when it goes on or at any later one. Only the deck
+   itself holds a load up, and the room past its edges holds nothing.
 5. **Nothing gets crushed.** No carton bears more than its limit, counting all the weight passed
    down from above. A carton that rests on several others is charged in full to each, and one crush
    limit serves for every side.
@@ -43,6 +46,14 @@ With a fleet, these hold too. They don't count a carton that couldn't go even on
     plenty would be, and the remaining cartons are left off as `no room on the trucks`.
 
 ## Other rules
+- With an overhang of 0, every plan, route and sheet is just what it was before pallets had one.
+- The overhang counts as room on an empty pallet, both for leaving a carton off and for rule 9. So a
+  panel that can only lie flat by sticking out does so.
+- Rule 4 may keep a carton from using all of the overhang. One on the deck needs three quarters of
+  its base there, and at any height the middle of each quarter of its base has to be over the deck.
+- A load that's longer or wider than the deck is centered on it, with any odd millimeter at the far
+  edge. The search uses the overhang freely, so a load may stick out where another layout wouldn't.
+- A pallet takes one place on a truck, however far it sticks out.
 - Cartons are lowered straight down, so the space under an overhang stays empty.
 - Only cartons whose tops are at exactly the same height share in supporting another.
 - Stops share a pallet where they fit, once all of the later stop's cartons have been placed.
@@ -55,7 +66,8 @@ With a fleet, these hold too. They don't count a carton that couldn't go even on
 - A carton with a size or weight of zero or less, or a negative crush limit, is left off as badly
   measured, and the rest of the order is still planned.
 - A pallet's length, width and height limit have to be from 1 mm to 1 km, and its weight limit can't
-  be negative. Otherwise the call is refused.
+  be negative. Its overhang has to be from 0 to a twentieth of the deck's shorter side, and can't
+  let a load be over 1 km long or wide. Otherwise the call is refused.
 - More cartons sometimes pack better than fewer, so a truck may take several further stops together
   where the next alone wouldn't fit. The planner doesn't promise the fewest trucks.
 - A fleet needs at least one truck and one place, and a pallet weight from zero up to the payload.
@@ -67,6 +79,10 @@ With a fleet, these hold too. They don't count a carton that couldn't go even on
   which counts the trucks used and includes the empty pallets' weight. Under it go the line about
   loading, if it has several pallets, and `Only part of stop 4 is on this truck.` for a split stop.
   Pallets are numbered within their truck, as in `TRUCK 2, PALLET 1 OF 8`.
+- The heading of a pallet that sticks out ends with the farthest that any carton is past an edge, as
+  in `, overhangs by 10`. Each of its diagrams takes in the deck and the whole finished load, and
+  doesn't mark the deck's edges. Positions are from the deck's corner, so x and y may be negative.
+- In packsheet's order, an overhang that's left out or null is 0.
 - A fleet in packsheet's order needs all four of its fields. `"Fleet": null` means no fleet.
 - The packer's sheet gives each carton's line in the order, as in "jam jars (line 2)", since names
   can look alike. Spacing in a name is evened out, and a control character counts as a space.
