@@ -8,11 +8,18 @@ export const longest_side = 1_000_000
 
 pub type Span = Int where 1 <= it <= longest_side
 pub type Offset = Int where 0 <= it <= longest_side
+pub type Position = Int where -longest_side <= it <= longest_side
 pub type Grams = Int where it >= 0
 pub type Count = Int where it >= 1
 
 // The limits are on the freight, and leave out the pallet's own height and weight.
-pub data Pallet { length: Span, width: Span, max_height: Span, max_weight: Grams }
+pub data Pallet {
+  length: Span,
+  width: Span,
+  max_height: Span,
+  max_weight: Grams,
+  overhang: Offset = 0,  // How far a carton may reach past each of the deck's edges.
+} where 20 * overhang <= min(length, width) and max(length, width) + 2 * overhang <= longest_side
 
 // Like trucks, each with this many places for pallets. The payload includes the empty pallets.
 pub data Fleet { trucks: Count, places: Count, payload: Grams, pallet_weight: Grams }
@@ -32,9 +39,9 @@ pub data Carton {
 // A carton's size once it's turned: along the pallet's length, along its width, and upward.
 pub data Shape { length: Span, width: Span, height: Span }
 
-// Where a carton goes. x, y and z locate its bottom corner that's nearest the origin, which is a
-// corner of the pallet's deck. x runs along the pallet's length, y along its width, and z upward.
-pub data Space { x: Offset, y: Offset, z: Offset, shape: Shape }
+// Where a carton goes. x, y and z locate the corner where each is lowest. x runs along the pallet's
+// length, y along its width, and z upward. In a plan, they're measured from a corner of the deck.
+pub data Space { x: Position, y: Position, z: Offset, shape: Shape }
 
 // One instruction for the packer. `index` is the carton's position in the order.
 pub data Step { index: Size, carton: Carton, space: Space, needs_bracing: Bool }
@@ -158,7 +165,3 @@ pub fn Space.shares_ground(self, other: Space) -> Bool {
 pub fn Space.covers(self, x: Int, y: Int) -> Bool { @x <= x < @end_x() and @y <= y < @end_y() }
 
 pub fn Space.rests_on(self, lower: Space) -> Bool { @z == lower.top() and @shares_ground(lower) }
-
-pub fn Pallet.contains(self, space: Space) -> Bool {
-  space.end_x() <= @length and space.end_y() <= @width and space.top() <= @max_height
-}

@@ -1,6 +1,7 @@
 // The rules that a plan keeps, stated for the claims. None of this runs, and it calls none of the
 // code that it judges.
 
+import ./deck { Deck }
 import ./dispatch { Truck }
 import ./freight { Carton, Fleet, Pallet, Reason, Shape, Space, Step, longest_side }
 
@@ -98,7 +99,13 @@ pub spec fn can_be_loaded(pallet: Pallet, cartons: [Carton], pallets: [List<Step
 
 // Everything that has to be true of one pallet's building sequence.
 pub spec fn is_sound(pallet: Pallet, steps: [Step]) -> Bool {
+  is_sound_on(pallet, Deck { x: 0, y: 0 }, steps)
+}
+
+// While a load is being planned, the deck's corner may be somewhere else.
+pub spec fn is_sound_on(pallet: Pallet, deck: Deck, steps: [Step]) -> Bool {
   keeps_limits(pallet, steps)
+    and suits_the_deck(pallet, deck, steps)
     and has_clear_paths(steps)
     and is_well_supported(steps)
     and topples_nothing(pallet, steps)
@@ -111,23 +118,20 @@ pub spec fn is_sound(pallet: Pallet, steps: [Step]) -> Bool {
 pub spec fn keeps_limits(pallet: Pallet, steps: [Step]) -> Bool {
   steps.sum(step => step.carton.weight) <= pallet.max_weight and every step in steps {
     step.carton.weight > 0
-      and is_inside(pallet, step.space)
+      and top(step.space) <= pallet.max_height
       and keeps_its_shape(step.carton, step.space.shape)
   }
 }
 
 // The carton may be turned to this shape, and then fits on an empty pallet.
 pub spec fn is_a_way_to_load(pallet: Pallet, carton: Carton, shape: Shape) -> Bool {
-  is_inside(pallet, Space { x: 0, y: 0, z: 0, shape }) and keeps_its_shape(carton, shape)
+  shape.length <= pallet.length
+    and shape.width <= pallet.width
+    and shape.height <= pallet.max_height
+    and keeps_its_shape(carton, shape)
 }
 
-spec fn top(space: Space) -> Int { space.z + space.shape.height }
-
-pub spec fn is_inside(pallet: Pallet, space: Space) -> Bool {
-  space.x + space.shape.length <= pallet.length
-    and space.y + space.shape.width <= pallet.width
-    and top(space) <= pallet.max_height
-}
+pub spec fn top(space: Space) -> Int { space.z + space.shape.height }
 
 pub spec fn keeps_its_shape(carton: Carton, shape: Shape) -> Bool {
   Carton { length, width, height, must_stay_upright, .. } = carton
@@ -139,6 +143,60 @@ pub spec fn keeps_its_shape(carton: Carton, shape: Shape) -> Bool {
     or sides == (height, width, length)
 
   is_upright or (is_tipped and not must_stay_upright)
+}
+
+// The deck
+
+pub spec fn suits_the_deck(pallet: Pallet, deck: Deck, steps: [Step]) -> Bool {
+  only_sticks_out_if_larger(pallet, deck, steps) and every step in steps {
+    is_within_overhang(pallet, deck, step.space) and is_over_the_deck(pallet, deck, step.space)
+  }
+}
+
+pub spec fn is_within_overhang(pallet: Pallet, deck: Deck, space: Space) -> Bool {
+  is_within(space.x - deck.x, space.shape.length, pallet.length, pallet.overhang)
+    and is_within(space.y - deck.y, space.shape.width, pallet.width, pallet.overhang)
+}
+
+// A range goes no more than this margin past either end of one side of the deck.
+spec fn is_within(start: Int, size: Int, side: Int, margin: Int) -> Bool {
+  -margin <= start and start + size <= side + margin
+}
+
+// A load that's no longer than the deck stays within its length, and likewise for its width.
+spec fn only_sticks_out_if_larger(pallet: Pallet, deck: Deck, steps: [Step]) -> Bool {
+  (is_longer_than(steps, pallet.length) or every step in steps {
+    is_within(step.space.x - deck.x, step.space.shape.length, pallet.length, 0)
+  })
+    and (is_wider_than(steps, pallet.width) or every step in steps {
+      is_within(step.space.y - deck.y, step.space.shape.width, pallet.width, 0)
+    })
+}
+
+spec fn is_longer_than(steps: [Step], length: Int) -> Bool {
+  any near in steps {
+    any far in steps { far.space.x + far.space.shape.length - near.space.x > length }
+  }
+}
+
+spec fn is_wider_than(steps: [Step], width: Int) -> Bool {
+  any near in steps {
+    any far in steps { far.space.y + far.space.shape.width - near.space.y > width }
+  }
+}
+
+// The room past the deck's edges holds nothing up. So the middle of each quarter of a carton's base
+// is over the deck, and a carton that stands on the deck has three quarters of its base there.
+pub spec fn is_over_the_deck(pallet: Pallet, deck: Deck, space: Space) -> Bool {
+  Shape { length, width, .. } = space.shape
+  (x, y) = (space.x - deck.x, space.y - deck.y)
+  contact = common(x, length, 0, pallet.length) * common(y, width, 0, pallet.width)
+
+  0 <= x + length / 4
+    and x + length - 1 - length / 4 < pallet.length
+    and 0 <= y + width / 4
+    and y + width - 1 - width / 4 < pallet.width
+    and (space.z > 0 or 4 * contact >= 3 * length * width)
 }
 
 // Room
@@ -166,7 +224,8 @@ pub spec fn has_clear_paths(steps: [Step]) -> Bool {
 
 // Support
 
-// Each carton is supported by the deck or by cartons that went on before it.
+// Each carton is supported by the deck or by cartons that went on before it. `is_over_the_deck`
+// says that the deck is really there.
 pub spec fn is_well_supported(steps: [Step]) -> Bool {
   every at, step in steps { is_supported(steps[..at], step.space) }
 }

@@ -3,6 +3,7 @@
 import ./freight { Carton, Fleet, Pallet }
 
 pub const euro = Pallet { length: 1200, width: 800, max_height: 1500, max_weight: 500_000 }
+pub const roomy = Pallet { ..euro, overhang: 40 }
 
 // A carton of 10 kg for the first stop, which can bear anything that the pallet can.
 pub fn carton(length: Int, width: Int, height: Int) -> Carton {

@@ -1,6 +1,7 @@
 // One pallet as it's being built. This is the only way to add a carton to a plan, and it refuses
 // just the steps that would break a pallet's rules, so the search can propose whatever it likes.
 
+import ./deck { Deck }
 import ./freight { Grams, Pallet, Space, Step }
 import ./rules
 import ./support { find_bearers, is_supported }
@@ -12,11 +13,12 @@ pub type Refusal =
   | out_of_order
   | blocked
   | poorly_supported
+  | off_the_deck
   | already_on
   | would_crush
 
 // Whether this really is wrong with taking a step after those before it.
-spec fn Refusal.is_true(self, pallet: Pallet, before: [Step], step: Step) -> Bool {
+spec fn Refusal.is_true(self, pallet: Pallet, deck: Deck, before: [Step], step: Step) -> Bool {
   after = before + [step]
   match self {
     :not_this_carton => {
@@ -26,12 +28,14 @@ spec fn Refusal.is_true(self, pallet: Pallet, before: [Step], step: Step) -> Boo
     }
     :over_a_limit => {
       after.sum(each => each.carton.weight) > pallet.max_weight
-        or not rules.is_inside(pallet, step.space)
+        or rules.top(step.space) > pallet.max_height
+        or not rules.is_within_overhang(pallet, deck, step.space)
     }
     :would_topple => not rules.stands_well(pallet, step.carton, step.space.shape)
     :out_of_order => not rules.is_in_delivery_order(after)
     :blocked => not rules.has_clear_paths(after)
     :poorly_supported => not rules.is_supported(before, step.space)
+    :off_the_deck => not rules.suits_the_deck(pallet, deck, after)
     :already_on => before.any(other => other.index == step.index)
     :would_crush => step.carton.weight > 0 and not rules.crushes_nothing(after)
   }
@@ -39,36 +43,48 @@ spec fn Refusal.is_true(self, pallet: Pallet, before: [Step], step: Step) -> Boo
 
 pub type Stack {
   pub readonly pallet: Pallet,
+  pub readonly deck: Deck,
   pub readonly steps: List<Step>,
   weight: Grams,
   loads: List<Grams>,  // What each carton bears.
 }
-  claim rules.is_sound(@pallet, @steps)
+  claim rules.is_sound_on(@pallet, @deck, @steps)
   claim every step in @steps { @steps.count(other => other.index == step.index) == 1 }
   claim @weight == @steps.sum(step => step.carton.weight)
   claim @loads.size == @steps.size
     and every at, load in @loads { load == rules.load_on(@steps, at) }
 
-pub fn Stack.new(pallet: Pallet) -> Stack { Stack { pallet, steps: [], weight: 0, loads: [] } }
+pub fn Stack.new(pallet: Pallet) -> Stack {
+  Stack { pallet, deck: Deck {}, steps: [], weight: 0, loads: [] }
+}
 
-// Takes the step, or else says why it can't be taken.
-pub fn Stack.add(edit self, step: Step) -> Refusal? {
+// Takes the step and moves the deck to this place, or else says why that can't be done.
+pub fn Stack.add(edit self, step: Step, deck: Deck = Deck {}) -> Refusal? {
   claim @pallet == old @pallet
+  claim @deck == if result is none { deck } else { old @deck }
   claim @steps == if result is none { old @steps + [step] } else { old @steps }
 
   // A good step is never refused, since that would cost pallets.
   claim (result is none)
-    == (rules.is_sound(@pallet, old @steps + [step])
+    == (rules.is_sound_on(@pallet, deck, old @steps + [step])
       and not (old @steps).any(other => other.index == step.index))
-  claim if result is some(refusal) { refusal.is_true(@pallet, @steps, step) }
+  claim if result is some(refusal) { refusal.is_true(@pallet, deck, @steps, step) }
 
   Step { carton, space, .. } = step
   if not carton.is_measured() or not carton.can_take(space.shape) { return :not_this_carton }
-  if carton.weight > @spare_weight() or not @pallet.contains(space) { return :over_a_limit }
+  if carton.weight > @spare_weight() or not deck.has_room_for(@pallet, space) {
+    return :over_a_limit
+  }
+
   if not @pallet.lets_stand(carton, space.shape) { return :would_topple }
   if @steps.last() is some(last) and last.carton.stop < carton.stop { return :out_of_order }
   if is_blocked(@steps, space) { return :blocked }
   if not is_supported(@steps, space) { return :poorly_supported }
+
+  // Most cartons are wholly over a deck that hasn't moved, and then the others needn't be looked
+  // at.
+  is_plain = deck == @deck and deck.is_within(@pallet, space, margin: 0)
+  if not is_plain and not deck.holds(@pallet, @steps, step) { return :off_the_deck }
   if @steps.any(other => other.index == step.index) { return :already_on }
 
   bearers = find_bearers(@steps, space)
@@ -80,6 +96,7 @@ pub fn Stack.add(edit self, step: Step) -> Refusal? {
     if bears { @loads[at] += carton.weight }
   }
 
+  @deck = deck
   @loads.push(0)
   @steps.push(step)
   @weight += carton.weight

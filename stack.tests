@@ -1,10 +1,10 @@
 import ./freight { Carton, Shape }
-import ./samples { carton, euro, upright }
+import ./samples { carton, euro, roomy, upright }
 
 // Puts a carton on as it stands, with its corner at x, y and z.
-fn Stack.put(edit self, carton: Carton, x: Int, y: Int, z: Int) -> Refusal? {
+fn Stack.put(edit self, carton: Carton, x: Int, y: Int, z: Int, deck: Deck = Deck {}) -> Refusal? {
   shape = Shape { length: carton.length, width: carton.width, height: carton.height }
-  @add(Step(@steps.size, carton, Space { x, y, z, shape }))
+  @add(Step(@steps.size, carton, Space { x, y, z, shape }), deck)
 }
 
 const cube = carton(400, 400, 400)
@@ -134,4 +134,51 @@ test "a carton can't go on twice" {
   expect stack.put(cube, 0, 0, 0) is none
   first = stack.steps[0]
   expect stack.add(Step { ..first, space: Space { ..first.space, x: 400 } }) == :already_on
+}
+
+test "a carton may reach just as far as the overhang past each edge, at any height" {
+  slab = carton(1250, 850, 100)
+  var stack = Stack(roomy)
+  expect stack.put(slab, -40, -40, 0) is none
+  (x, y) = each((-41, -40), (-40, -41), (-9, -10), (-10, -9))
+  expect stack.put(slab, x, y, 100) == :over_a_limit
+  expect stack.put(slab, -10, -10, 100) is none
+}
+
+test "a load only sticks out in a direction in which it's larger than the deck" {
+  var stack = Stack(roomy)
+  (x, y) = each((-1, 0), (0, -1), (801, 0), (0, 401))
+  expect stack.put(cube, x, y, 0) == :off_the_deck
+  expect stack.put(cube, 1, 0, 0) is none
+  expect stack.put(cube, 801, 0, 0) == :off_the_deck
+  expect stack.put(cube, 802, -1, 0) == :off_the_deck
+  expect stack.put(cube, 802, 0, 0) is none
+}
+
+test "the room past the deck's edges holds nothing up" {
+  small = carton(100, 100, 100)
+  var stack = Stack(roomy)
+  expect stack.put(cube, 800, 400, 0) is none
+  expect stack.put(small, -26, 0, 0) == :off_the_deck
+  expect stack.put(small, -14, -14, 0) == :off_the_deck
+  expect stack.put(small, -25, 0, 0) is none
+}
+
+test "a carton can't stand on the part of another that's past the deck" {
+  small = carton(100, 100, 100)
+  var stack = Stack(roomy)
+  expect stack.put(carton(1280, 880, 100), -40, -40, 0) is none
+  expect stack.put(small, -26, 0, 100) == :off_the_deck
+  expect stack.put(small, 0, 726, 100) == :off_the_deck
+  expect stack.put(small, -25, 725, 100) is none
+}
+
+test "the deck can't be moved out from under a carton" {
+  long = carton(1260, 400, 100)
+  var stack = Stack(roomy)
+  expect stack.put(carton(100, 100, 100), 0, 0, 0) is none
+  expect stack.put(long, 0, 100, 0, Deck { x: 26 }) == :off_the_deck
+  expect stack.deck == Deck {}
+  expect stack.put(long, 0, 100, 0, Deck { x: 25 }) is none
+  expect stack.deck == Deck { x: 25 }
 }
