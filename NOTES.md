@@ -52,7 +52,9 @@ With a fleet, these hold too. They don't count a carton that couldn't go even on
 - Rule 4 may keep a carton from using all of the overhang. One on the deck needs three quarters of
   its base there, and at any height the middle of each quarter of its base has to be over the deck.
 - A load that's longer or wider than the deck is centered on it, with any odd millimeter at the far
-  edge. The search uses the overhang freely, so a load may stick out where another layout wouldn't.
+  edge. It may be off center if it has a small carton near an edge, which needs the deck under it.
+- The search uses the overhang freely, so a load may stick out where another layout wouldn't. An
+  overhang usually saves pallets, but now and then an order takes more with one than without.
 - A pallet takes one place on a truck, however far it sticks out.
 - Cartons are lowered straight down, so the space under an overhang stays empty.
 - Only cartons whose tops are at exactly the same height share in supporting another.

@@ -1,26 +1,31 @@
 // The places where a carton is worth trying: the corners left by those already on the pallet.
 // These are only suggestions. The stack decides whether a carton can really go there.
 
-import ./freight { Grams, Offset, Pallet, Shape, Space, Step, longest_side }
+import ./freight { Grams, Offset, Pallet, Position, Shape, Space, Step, longest_side }
 import ./rules
+
+// How far it may be from a position to the far end of a carton.
+pub type Distance = Int where 0 <= it <= 3 * longest_side
 
 // A point that's open to the sky.
 pub data Corner {
-  x: Offset,
-  y: Offset,
+  x: Position,
+  y: Position,
   z: Offset,
 
-  // How far it is to a taller carton or the pallet's edge.
-  room_x: Offset,
-  room_y: Offset,
+  // How far it is to a taller carton or the end of the largest load.
+  room_x: Distance,
+  room_y: Distance,
 
   // How far it is to the last support at this height.
-  ledge_x: Offset,
-  ledge_y: Offset,
+  ledge_x: Distance,
+  ledge_y: Distance,
 
   // This comes down as the stack refuses cartons here that would crush something.
   max_weight: Int,
 }
+
+pub fn Corner.space_for(self, shape: Shape) -> Space { Space { x: @x, y: @y, z: @z, shape } }
 
 // The lowest corners come first.
 pub type Corners { pub readonly pallet: Pallet, pub readonly open: List<Corner> }
@@ -39,8 +44,8 @@ pub spec fn Corners.is_bare(self) -> Bool {
     and corner.x == 0
     and corner.y == 0
     and corner.z == 0
-    and corner.room_x == corner.ledge_x == @pallet.length
-    and corner.room_y == corner.ledge_y == @pallet.width
+    and corner.room_x == corner.ledge_x == @pallet.max_length()
+    and corner.room_y == corner.ledge_y == @pallet.max_width()
     and corner.max_weight == @pallet.max_weight
 }
 
@@ -85,14 +90,14 @@ pub fn Corners.update(edit self, steps: [Step]) {
 
 // Adds a corner on top of whatever is at this point.
 fn Corners.add(edit self, steps: [Step], x: Int, y: Int) {
-  proved require x >= 0 and y >= 0
+  proved require x >= -longest_side and y >= -longest_side
   proved require rules.keeps_limits(@pallet, steps) and rules.has_clear_paths(steps)
   claim @pallet == old @pallet
 
-  if x >= @pallet.length or y >= @pallet.width { return }
+  if x >= @pallet.max_length() or y >= @pallet.max_width() { return }
   if @open.any(corner => corner.x == x and corner.y == y) { return }
 
-  (room_x, room_y) = (@pallet.length - x, @pallet.width - y)
+  (room_x, room_y) = (@pallet.max_length() - x, @pallet.max_width() - y)
   var corner = Corner {
     x,
     y,
@@ -122,7 +127,6 @@ fn Corners.add(edit self, steps: [Step], x: Int, y: Int) {
 
 // A taller carton shortens the corner's room, and one that's level with it lengthens its ledge.
 fn Corner.allow_for(edit self, other: Space) {
-  proved require other.end_x() <= longest_side and other.end_y() <= longest_side
   proved require not (other.covers(@x, @y) and other.top() > @z)
 
   if other.top() < @z or other.end_x() <= @x or other.end_y() <= @y { return }

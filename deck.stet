@@ -59,3 +59,39 @@ fn Deck.supports(self, pallet: Pallet, space: Space) -> Bool {
   contact = (length - past_near_x - past_far_x) * (width - past_near_y - past_far_y)
   space.z > 0 or 4 * contact >= 3 * length * width
 }
+
+// The rest only makes suggestions, which the stack may refuse.
+
+// A quick test, which keeps small cartons from being tried all along the far edges. A quarter of a
+// carton may be past one, and centering the deck would at best halve how far it sticks out.
+pub fn Deck.may_reach(self, pallet: Pallet, space: Space) -> Bool {
+  (length, width) = (space.shape.length, space.shape.width)
+  space.end_x() - pallet.length <= max(length / 2, @x + length / 4)
+    and space.end_y() - pallet.width <= max(width / 2, @y + width / 4)
+}
+
+// Where the deck would be under the middle of the load, with one more carton in this space.
+pub fn Deck.centered_under(self, pallet: Pallet, steps: [Step], space: Space) -> Deck {
+  if @is_within(pallet, space, margin: 0) { return self }
+
+  // A load begins at 0, unless a carton has been lined up with the deck.
+  var near_x = 0, near_y = 0
+  for step in steps {
+    (near_x, near_y) = (min(near_x, step.space.x), min(near_y, step.space.y))
+  }
+
+  Deck {
+    x: max(@x, (near_x + space.end_x() - pallet.length) / 2),
+    y: max(@y, (near_y + space.end_y() - pallet.width) / 2),
+  }
+}
+
+// Moves a carton in to the deck's near edges, or centers it where it's larger than the deck.
+pub fn Deck.line_up(self, pallet: Pallet, space: Space) -> Space {
+  (extra_x, extra_y) = (space.shape.length - pallet.length, space.shape.width - pallet.width)
+  Space {
+    ..space,
+    x: if extra_x > 0 { @x - extra_x / 2 } else { max(@x, space.x) },
+    y: if extra_y > 0 { @y - extra_y / 2 } else { max(@y, space.y) },
+  }
+}

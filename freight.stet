@@ -21,6 +21,10 @@ pub data Pallet {
   overhang: Offset = 0,  // How far a carton may reach past each of the deck's edges.
 } where 20 * overhang <= min(length, width) and max(length, width) + 2 * overhang <= longest_side
 
+// How long and how wide a load may be.
+pub fn Pallet.max_length(self) -> Span { @length + 2 * @overhang }
+pub fn Pallet.max_width(self) -> Span { @width + 2 * @overhang }
+
 // Like trucks, each with this many places for pallets. The payload includes the empty pallets.
 pub data Fleet { trucks: Count, places: Count, payload: Grams, pallet_weight: Grams }
   where pallet_weight <= payload
@@ -132,11 +136,11 @@ fn Pallet.shapes_that_fit(self, carton: Carton) -> List<Shape> {
 // Adds the two ways to set down a base of a by b, if they fit.
 fn Pallet.add_turns(self, edit shapes: List<Shape>, a: Int, b: Int, height: Int) {
   if not (0 < height <= @max_height) { return }
-  if 0 < a <= @length and 0 < b <= @width {
+  if 0 < a <= @max_length() and 0 < b <= @max_width() {
     shapes.push_unique(Shape { length: a, width: b, height })
   }
 
-  if 0 < b <= @length and 0 < a <= @width {
+  if 0 < b <= @max_length() and 0 < a <= @max_width() {
     shapes.push_unique(Shape { length: b, width: a, height })
   }
 }

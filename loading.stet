@@ -75,7 +75,7 @@ pub fn fill_pallets(
     spec before = waiting
     remove_placed(edit waiting, stack)
     proof no_weight_is_lost(stack.steps, cartons, before, waiting)
-    pallets.push(stack.steps)
+    pallets.push(stack.sequence())
   }
 
   pallets

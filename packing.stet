@@ -1,10 +1,11 @@
 // Follows a recipe, to make one attempt at a pallet.
 
 import ./corners { Corner, Corners }
-import ./freight { Carton, Pallet, Shape, Space, Step }
+import ./deck { Deck }
+import ./freight { Carton, Pallet, Shape, Step }
 import ./recipe { Aim, Lot }
 import ./rules
-import ./stack { Stack }
+import ./stack { Refusal, Stack }
 
 pub type Packing {
   pub readonly stack: Stack,
@@ -93,7 +94,7 @@ fn Packing.place(edit self, index: Size, carton: Carton, lot: Lot, shapes: [Shap
   if carton.weight > @stack.spare_weight() { return false }
 
   @work = @work.saturating_add(@corners.open.size * shapes.size)
-  var choices = list_choices(@corners, lot, shapes)
+  var choices = list_choices(@corners, @stack.deck, lot, shapes)
   while choices.find_min_by(choice => choice.cost) is some(best) {
     invariant @stack.steps == old @stack.steps
     invariant if is_first { @corners.is_bare() and choices.size > 0 }
@@ -104,8 +105,7 @@ fn Packing.place(edit self, index: Size, carton: Carton, lot: Lot, shapes: [Shap
     if not @corners.may_take(corner, choice.shape, carton.weight) { continue }
 
     @work = @work.saturating_add(4 * @stack.steps.size + choices.size)
-    space = Space { x: corner.x, y: corner.y, z: corner.z, shape: choice.shape }
-    match @stack.add(Step(index, carton, space)) {
+    match @set_down(Step(index, carton, corner.space_for(choice.shape))) {
       none => {
         @corners.update(@stack.steps)
         return true
@@ -118,15 +118,28 @@ fn Packing.place(edit self, index: Size, carton: Carton, lot: Lot, shapes: [Shap
   false
 }
 
+// Tries a step with the deck moved to suit the carton, and then with the carton moved to suit the
+// deck. Near an edge, a small carton may have too little of the deck under it otherwise.
+fn Packing.set_down(edit self, step: Step) -> Refusal? {
+  (pallet, deck) = (@stack.pallet, @stack.deck)
+  refusal = @stack.add(step, deck.centered_under(pallet, @stack.steps, step.space))
+  if refusal is not some(:over_a_limit | :off_the_deck) { return refusal }
+
+  @work = @work.saturating_add(4 * @stack.steps.size)
+  @stack.add(Step { ..step, space: deck.line_up(pallet, step.space) }, deck)
+}
+
 // Among equal costs, the lower corner comes first, and then the lot's own turn.
-fn list_choices(corners: Corners, lot: Lot, shapes: [Shape]) -> List<Choice> {
+fn list_choices(corners: Corners, deck: Deck, lot: Lot, shapes: [Shape]) -> List<Choice> {
   claim every choice in result {
     choice.corner < corners.open.size and shapes.has(choice.shape)
   }
 
-  spec takes_all = corners.open.size > 0
-    and shapes.size > 0
-    and every shape in shapes { corners.may_take(corners.open[0], shape, lot.carton.weight) }
+  spec takes_all = corners.open.size > 0 and shapes.size > 0 and every shape in shapes {
+    corners.may_take(corners.open[0], shape, lot.carton.weight)
+      and deck.may_reach(corners.pallet, corners.open[0].space_for(shape))
+  }
+
   claim if takes_all { result.size > 0 }
 
   var choices = List<Choice>()
@@ -136,6 +149,7 @@ fn list_choices(corners: Corners, lot: Lot, shapes: [Shape]) -> List<Choice> {
 
     for rank, shape in turned {
       if not corners.may_take(corner, shape, lot.carton.weight) { continue }
+      if not deck.may_reach(corners.pallet, corner.space_for(shape)) { continue }
       cost = (lot.keeps_turn and rank > 0, cost_of(lot.aim, corner, shape))
       choices.push(Choice { corner: at, shape, cost })
     }

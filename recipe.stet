@@ -114,7 +114,7 @@ fn count_in_grid(pallet: Pallet, carton: Carton, shape: Shape) -> Int {
   proved require carton.is_measured()
 
   upper_layers = min(pallet.max_height / shape.height - 1, carton.crush_limit / carton.weight)
-  (pallet.length / shape.length) * (pallet.width / shape.width) * (1 + upper_layers)
+  (pallet.max_length() / shape.length) * (pallet.max_width() / shape.width) * (1 + upper_layers)
 }
 
 fn Priority.of(self, carton: Carton) -> Int {

@@ -5,9 +5,14 @@ import ./deck { Deck }
 import ./dispatch { Truck }
 import ./freight { Carton, Fleet, Pallet, Reason, Shape, Space, Step, longest_side }
 
+spec fn fits(pallet: Pallet, length: Int, width: Int, height: Int) -> Bool {
+  length <= pallet.length + 2 * pallet.overhang
+    and width <= pallet.width + 2 * pallet.overhang
+    and height <= pallet.max_height
+}
+
 spec fn fits_standing(pallet: Pallet, a: Int, b: Int, height: Int) -> Bool {
-  height <= pallet.max_height
-    and ((a <= pallet.length and b <= pallet.width) or (b <= pallet.length and a <= pallet.width))
+  fits(pallet, a, b, height) or fits(pallet, b, a, height)
 }
 
 // This is none for a carton that could go on an empty pallet.
@@ -125,10 +130,7 @@ pub spec fn keeps_limits(pallet: Pallet, steps: [Step]) -> Bool {
 
 // The carton may be turned to this shape, and then fits on an empty pallet.
 pub spec fn is_a_way_to_load(pallet: Pallet, carton: Carton, shape: Shape) -> Bool {
-  shape.length <= pallet.length
-    and shape.width <= pallet.width
-    and shape.height <= pallet.max_height
-    and keeps_its_shape(carton, shape)
+  fits(pallet, shape.length, shape.width, shape.height) and keeps_its_shape(carton, shape)
 }
 
 pub spec fn top(space: Space) -> Int { space.z + space.shape.height }

@@ -103,7 +103,7 @@ fn share_of(pallet: Pallet, carton: Carton) -> F64 {
 
   tallest = pallet.shapes_for(carton).max_by(shape => shape.height) else never
   pile_height = F64(tallest.height) * (1.0 + F64(carton.crush_limit / carton.weight))
-  room = F64(pallet.length * pallet.width) * min(pile_height, F64(pallet.max_height))
+  room = F64(pallet.max_length() * pallet.max_width()) * min(pile_height, F64(pallet.max_height))
   F64(carton.volume()) / room + F64(carton.weight) / F64(pallet.max_weight)
 }
 

@@ -44,7 +44,7 @@ spec fn Refusal.is_true(self, pallet: Pallet, deck: Deck, before: [Step], step: 
 pub type Stack {
   pub readonly pallet: Pallet,
   pub readonly deck: Deck,
-  pub readonly steps: List<Step>,
+  pub readonly steps: List<Step>,  // These stay put when the deck moves.
   weight: Grams,
   loads: List<Grams>,  // What each carton bears.
 }
@@ -101,6 +101,14 @@ pub fn Stack.add(edit self, step: Step, deck: Deck = Deck {}) -> Refusal? {
   @steps.push(step)
   @weight += carton.weight
   none
+}
+
+// The steps as the packer gets them, measured from the deck's corner.
+pub fn Stack.sequence(self) -> List<Step> {
+  @steps.map(step => {
+    space = Space { ..step.space, x: step.space.x - @deck.x, y: step.space.y - @deck.y }
+    Step { ..step, space }
+  })
 }
 
 pub fn Stack.spare_weight(self) -> Int { @pallet.max_weight - @weight }

@@ -58,7 +58,7 @@ fn build(pallet: Pallet, order: [Carton], steps: [Step]) -> Cells {
 
     var under = Set<Size>(), touching = 0
     for (x, y) in base_of(step) {
-      expect x < pallet.length and y < pallet.width
+      expect 0 <= x < pallet.length and 0 <= y < pallet.width
       for z in bottom..pallet.max_height { expect not cells.has((x, y, z)) }
       for z in bottom..bottom + shape.height { cells[(x, y, z)] = at }
       if cells.get((x, y, bottom - 1)) is some(lower) {
