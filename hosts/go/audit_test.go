@@ -47,10 +47,11 @@ func audit(pallet Pallet, cartons []Carton, plan Plan) error {
 // reasonFor returns "" for a carton that could go on an empty pallet.
 func reasonFor(pallet Pallet, carton Carton) Reason {
 	sides := sorted(carton.Length, carton.Width, carton.Height)
-	room := sorted(pallet.Length, pallet.Width, pallet.MaxHeight)
+	length, width := largestLoad(pallet)
+	room := sorted(length, width, pallet.MaxHeight)
 	fitsUpright := carton.Height <= pallet.MaxHeight &&
-		min(carton.Length, carton.Width) <= min(pallet.Length, pallet.Width) &&
-		max(carton.Length, carton.Width) <= max(pallet.Length, pallet.Width)
+		min(carton.Length, carton.Width) <= min(length, width) &&
+		max(carton.Length, carton.Width) <= max(length, width)
 	switch {
 	case !isMeasured(carton):
 		return BadMeasurements
@@ -62,6 +63,10 @@ func reasonFor(pallet Pallet, carton Carton) Reason {
 		return OnlyFitsTipped
 	}
 	return ""
+}
+
+func largestLoad(pallet Pallet) (length, width int64) {
+	return pallet.Length + 2*pallet.Overhang, pallet.Width + 2*pallet.Overhang
 }
 
 func isMeasured(carton Carton) bool {
@@ -81,6 +86,10 @@ func auditPallet(pallet Pallet, cartons []Carton, steps []Step) error {
 			return errors.New("too heavy")
 		}
 	}
+	if sticksOutNeedlessly(steps, pallet.Length, func(s Step) (int64, int64) { return s.X, s.Length }) ||
+		sticksOutNeedlessly(steps, pallet.Width, func(s Step) (int64, int64) { return s.Y, s.Width }) {
+		return errors.New("needn't stick out")
+	}
 	for at, load := range sharedLoads(cartons, steps) {
 		// The margin is a thousandth of a gram, for the rounding of floats.
 		if load > float64(cartons[steps[at].Index].CrushLimit)+0.001 {
@@ -95,6 +104,17 @@ func auditPallet(pallet Pallet, cartons []Carton, steps []Step) error {
 	return nil
 }
 
+// sticksOutNeedlessly says whether the load is past an end of this side of the deck, though it's no longer.
+func sticksOutNeedlessly(steps []Step, side int64, along func(Step) (start, size int64)) bool {
+	var ends []int64
+	for _, step := range steps {
+		start, size := along(step)
+		ends = append(ends, start, start+size)
+	}
+	near, far := slices.Min(ends), slices.Max(ends)
+	return far-near <= side && (near < 0 || far > side)
+}
+
 func auditStep(pallet Pallet, cartons []Carton, before []Step, step Step) string {
 	carton := cartons[step.Index]
 	if !isMeasured(carton) {
@@ -106,8 +126,8 @@ func auditStep(pallet Pallet, cartons []Carton, before []Step, step Step) string
 	if carton.MustStayUpright && step.Height != carton.Height {
 		return "tipped"
 	}
-	if min(step.X, step.Y, step.Z) < 0 || step.X+step.Length > pallet.Length ||
-		step.Y+step.Width > pallet.Width || step.Z+step.Height > pallet.MaxHeight {
+	if max(-step.X, -step.Y, step.X+step.Length-pallet.Length, step.Y+step.Width-pallet.Width) > pallet.Overhang ||
+		step.Z < 0 || step.Z+step.Height > pallet.MaxHeight {
 		return "outside"
 	}
 	for _, way := range waysToStand(pallet, carton) {
@@ -132,12 +152,13 @@ func auditStep(pallet Pallet, cartons []Carton, before []Step, step Step) string
 	if len(before) > 0 && cartons[before[len(before)-1].Index].Stop < carton.Stop {
 		return "follows an earlier stop"
 	}
-	if step.Z > 0 && 4*supportedArea(before, step) < 3*step.Length*step.Width {
+	deck := Step{Length: pallet.Length, Width: pallet.Width}
+	if 4*(contactArea(step, deck)+supportedArea(before, step)) < 3*step.Length*step.Width {
 		return "poorly supported"
 	}
 	for _, x := range quarterMiddles(step.X, step.Length) {
 		for _, y := range quarterMiddles(step.Y, step.Width) {
-			if !isSolid(before, x, y, step.Z) {
+			if x < 0 || x >= pallet.Length || y < 0 || y >= pallet.Width || !isSolid(before, x, y, step.Z) {
 				return "over a hollow"
 			}
 		}

@@ -42,15 +42,15 @@ func (m mix) order(seed int64) []Carton {
 }
 
 // planAndAudit returns how many pallets the orders took.
-func planAndAudit(t *testing.T, m mix, orders int64) (pallets int) {
+func planAndAudit(t *testing.T, pallet Pallet, m mix, orders int64) (pallets int) {
 	var volume int64
 	var spent time.Duration
 	for seed := range orders {
 		cartons := m.order(seed)
 		start := time.Now()
-		plan := mustStack(t, euro, cartons)
+		plan := mustStack(t, pallet, cartons)
 		spent += time.Since(start)
-		if err := audit(euro, cartons, plan); err != nil || len(plan.LeftOff) > 0 {
+		if err := audit(pallet, cartons, plan); err != nil || len(plan.LeftOff) > 0 {
 			t.Fatalf("order %d: %v, and left off %v", seed, err, plan.LeftOff)
 		}
 		pallets += len(plan.Pallets)
@@ -58,7 +58,7 @@ func planAndAudit(t *testing.T, m mix, orders int64) (pallets int) {
 			volume += carton.Length * carton.Width * carton.Height
 		}
 	}
-	fill := float64(volume) / float64(int64(pallets)*euro.Length*euro.Width*euro.MaxHeight)
+	fill := float64(volume) / float64(int64(pallets)*pallet.Length*pallet.Width*pallet.MaxHeight)
 	t.Logf("%d pallets, %.0f%% full, %v an order", pallets, 100*fill, spent/time.Duration(orders))
 	return pallets
 }
@@ -72,7 +72,7 @@ type pinnedCount struct {
 
 func TestOrdersAreSoundAndTight(t *testing.T) {
 	t.Parallel()
-	expectSoundAndTight(t, []pinnedCount{
+	expectSoundAndTight(t, euro, []pinnedCount{
 		{mix{"one product", 200, 1, 1, 200, 500, 10}, 20, 266},
 		{mix{"a few products", 200, 6, 1, 200, 500, 10}, 20, 170},
 		{mix{"a delivery round", 200, 12, 5, 200, 500, 10}, 20, 159},
@@ -86,11 +86,11 @@ func TestOrdersAreSoundAndTight(t *testing.T) {
 	})
 }
 
-func expectSoundAndTight(t *testing.T, tests []pinnedCount) {
+func expectSoundAndTight(t *testing.T, pallet Pallet, tests []pinnedCount) {
 	for _, test := range tests {
 		t.Run(test.name, func(t *testing.T) {
 			t.Parallel()
-			if pallets := planAndAudit(t, test.mix, test.orders); pallets > test.mostPallets {
+			if pallets := planAndAudit(t, pallet, test.mix, test.orders); pallets > test.mostPallets {
 				t.Errorf("took %d pallets, and used to take %d", pallets, test.mostPallets)
 			}
 		})
@@ -105,7 +105,7 @@ func oddOrder(seed int64) (Pallet, []Carton) {
 	millimeters, grams := oneOf(1, 7, 100_000), oneOf(1, 1<<32+1)
 	side := func(most int64) int64 { return millimeters * (1 + random.Int63n(most)) }
 
-	pallet := Pallet{side(10), side(10), side(10), grams * random.Int63n(60)}
+	pallet := Pallet{side(10), side(10), side(10), grams * random.Int63n(60), 0}
 	var cartons []Carton
 	for range random.Intn(12) {
 		carton := Carton{

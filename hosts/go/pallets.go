@@ -25,6 +25,7 @@ type Pallet struct {
 	Length, Width int64
 	MaxHeight     int64
 	MaxWeight     int64
+	Overhang      int64 // How far a carton may reach past each of the deck's four edges.
 }
 
 // Fleet describes trucks that are all alike.
@@ -48,8 +49,8 @@ type Carton struct {
 type Step struct {
 	Index int // The carton's position in the order.
 
-	// Its bottom corner that's nearest the origin, which is a corner of the deck. X runs along the
-	// pallet's length, Y along its width, and Z upward.
+	// Its corner where X, Y and Z are lowest, measured from a corner of the deck. X runs along the
+	// pallet's length, Y along its width, and Z upward. With an overhang, X and Y may be negative.
 	X, Y, Z int64
 
 	// Its size along X, Y and Z. If Height is the carton's own, the carton stands upright.
@@ -108,7 +109,9 @@ type Route struct {
 	LeftOff []LeftOff // In the order's sequence.
 }
 
-// ErrBadPallet means that a length isn't from 1 to 1,000,000, or that MaxWeight is negative.
+// ErrBadPallet means that a length isn't from 1 to 1,000,000, that MaxWeight is negative, or that
+// Overhang is negative, is over a twentieth of the deck's shorter side, or would let a load be over
+// 1,000,000 long or wide.
 var ErrBadPallet = errors.New("invalid pallet")
 
 // ErrBadFleet means that there are no trucks or no places, or that PalletWeight isn't from 0 to Payload.
@@ -185,7 +188,9 @@ func call(use func(*C.pallets_Heap) bool) error {
 func (p Pallet) isValid() bool {
 	return min(p.Length, p.Width, p.MaxHeight) >= 1 &&
 		max(p.Length, p.Width, p.MaxHeight) <= C.pallets_longest_side &&
-		p.MaxWeight >= 0
+		p.MaxWeight >= 0 &&
+		0 <= p.Overhang && p.Overhang <= min(p.Length, p.Width)/20 &&
+		max(p.Length, p.Width)+2*p.Overhang <= C.pallets_longest_side
 }
 
 func (p Pallet) toC() C.pallets_Pallet {
@@ -194,6 +199,7 @@ func (p Pallet) toC() C.pallets_Pallet {
 		width:      C.int64_t(p.Width),
 		max_height: C.int64_t(p.MaxHeight),
 		max_weight: C.int64_t(p.MaxWeight),
+		overhang:   C.int64_t(p.Overhang),
 	}
 }
 

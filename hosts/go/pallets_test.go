@@ -47,8 +47,14 @@ func TestEmptyOrder(t *testing.T) {
 
 // The wrapper tests a pallet's limits for itself, and has to agree with the library at each end.
 func TestSmallestAndLargestPalletsGetAPlan(t *testing.T) {
-	for _, pallet := range []Pallet{{1, 1, 1, 0}, {1, 1, 1, 1}, {1_000_000, 1_000_000, 1_000_000, math.MaxInt64}} {
-		full := Carton{Length: pallet.Length, Width: pallet.Width, Height: pallet.MaxHeight, Weight: pallet.MaxWeight}
+	for _, pallet := range []Pallet{
+		{1, 1, 1, 0, 0}, {1, 1, 1, 1, 0}, {1_000_000, 1_000_000, 1_000_000, math.MaxInt64, 0},
+		{20, 20, 1, 1, 1}, {1200, 800, 1500, 1, 40}, {999_998, 800, 1500, 1, 1}, {909_092, 909_092, 1_000_000, 1, 45_454},
+	} {
+		full := Carton{
+			Length: pallet.Length + 2*pallet.Overhang, Width: pallet.Width + 2*pallet.Overhang,
+			Height: pallet.MaxHeight, Weight: pallet.MaxWeight,
+		}
 		cartons := []Carton{full, full, {Length: 1, Width: 1, Height: 1, Weight: 1}}
 		if err := audit(pallet, cartons, mustStack(t, pallet, cartons)); err != nil {
 			t.Errorf("%+v: %v", pallet, err)
@@ -67,7 +73,16 @@ func TestBadPalletIsRefused(t *testing.T) {
 		{Length: 1200, Width: -800, MaxHeight: 1500, MaxWeight: 1},
 		{Length: 1200, Width: 800, MaxHeight: 1_000_001, MaxWeight: 1},
 		{Length: 1200, Width: 800, MaxHeight: 1500, MaxWeight: -1},
+		{Length: 1200, Width: 800, MaxHeight: 1500, Overhang: -1},
+		{Length: 1200, Width: 800, MaxHeight: 1500, Overhang: 41},
+		{Length: 799, Width: 1200, MaxHeight: 1500, Overhang: 40},
+		{Length: 1200, Width: 800, MaxHeight: 1500, Overhang: math.MaxInt64},
+		{Length: 1_000_000, Width: 800, MaxHeight: 1500, Overhang: 1},
+		{Length: 800, Width: 999_999, MaxHeight: 1500, Overhang: 1},
 	} {
+		if _, err := Dispatch(pallet, vans, nil); !errors.Is(err, ErrBadPallet) {
+			t.Errorf("%+v, with a fleet: got %v", pallet, err)
+		}
 		if _, err := Stack(pallet, nil); !errors.Is(err, ErrBadPallet) {
 			t.Errorf("%+v: got %v", pallet, err)
 		}
