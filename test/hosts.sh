@@ -11,7 +11,7 @@ go test -count=1 ./...
 go build -o built/packsheet ./cmd/packsheet
 packsheet_for() {
   built/packsheet <<END
-{"Pallet": {"Length": 1200, "Width": 800, "MaxHeight": 1500, "MaxWeight": 1000000}, $2
+{"Pallet": {"Length": 1200, "Width": 800, "MaxHeight": 1500, "MaxWeight": 1000000 $3}, $2
  "Lines": [{"Name": "tea", "Quantity": $1, "Stop": 1,
             "Length": 100, "Width": 100, "Height": 100, "Weight": 100, "CrushLimit": 100000}]}
 END
@@ -25,3 +25,7 @@ fleet_of() { echo '"Fleet": {"Trucks": '"$1"', "Places": 8, "Payload": 3000000, 
 
 [ "$(packsheet_for 20000 "$(fleet_of 2)" | grep -c '[0-9]\. tea')" = 20000 ]
 [ "$(packsheet_for 1 "$(fleet_of 0)" 2>/dev/null || echo "exit $?")" = "exit 1" ]
+
+# It does the same for an overhang.
+[ "$(packsheet_for 20000 '' ', "Overhang": 40' | grep -c '[0-9]\. tea')" = 20000 ]
+[ "$(packsheet_for 1 '' ', "Overhang": 41' 2>/dev/null || echo "exit $?")" = "exit 1" ]

@@ -2,9 +2,15 @@ package main
 
 import (
 	"crypto/sha256"
+	"errors"
 	"fmt"
 	"io"
+	"math"
+	"os"
+	"strings"
 	"testing"
+
+	"pallets"
 )
 
 // The digest was taken before pallets had an overhang. A sheet gives every step of its plan or route.
@@ -18,5 +24,107 @@ func TestSheetsWithNoOverhangAreUnchanged(t *testing.T) {
 	}
 	if got := fmt.Sprintf("%x", digest.Sum(nil)); got != "757a6244fd07c71af0331f0bfa61ffa41bb08189da11f6eee49dbc6a2b85093a" {
 		t.Errorf("got %s", got)
+	}
+}
+
+func TestSampleSheetWithAnOverhangOfZero(t *testing.T) {
+	want, err := os.ReadFile("testdata/sheet.txt")
+	if err != nil {
+		t.Fatal(err)
+	}
+	for _, overhang := range []any{0, nil} {
+		order, objects := sampleOrder(t)
+		objects[1]["Overhang"] = overhang
+		var got strings.Builder
+		if err := run(strings.NewReader(toJSON(t, order)), &got); err != nil || got.String() != string(want) {
+			t.Errorf("%v: got %v, and this sheet:\n%s", overhang, err, &got)
+		}
+	}
+}
+
+func withOverhang(pallet pallets.Pallet, overhang int64) pallets.Pallet {
+	pallet.Overhang = overhang
+	return pallet
+}
+
+func upright(count quantity, length, width, height int64) []orderLine {
+	return []orderLine{{"goods", count, pallets.Carton{
+		Length: length, Width: width, Height: height, Weight: 10_000, CrushLimit: 1_000_000, Stop: 1, MustStayUpright: true,
+	}}}
+}
+
+func expectOnSheet(t *testing.T, sheet string, parts ...string) {
+	t.Helper()
+	for _, part := range parts {
+		if !strings.Contains(sheet, part) {
+			t.Errorf("%q isn't on this sheet:\n%s", part, sheet)
+		}
+	}
+}
+
+func TestHeadingSaysHowFarAPalletSticksOut(t *testing.T) {
+	const heading = "PALLET 1 OF 1: 200.0 kg, 1500 high, overhangs by 10\n"
+	lines := upright(20, 610, 405, 300)
+	expectOnSheet(t, printSheet(t, withOverhang(euro, 10), lines), "\n"+heading, "at x  -10,", "at x  600,")
+	expectOnSheet(t, printSheet(t, withOverhang(euro, 40), lines), "\n"+heading)
+	expectOnSheet(t, printSheet(t, withOverhang(euro, 9), lines), "PALLET 2 OF 2")
+	expectOnSheet(t, printSheet(t, euro, lines), "PALLET 2 OF 2")
+
+	fleet := pallets.Fleet{Trucks: 9, Places: 1, Payload: 3_000_000, PalletWeight: 25_000}
+	expectOnSheet(t, printRoute(t, withOverhang(euro, 10), fleet, lines),
+		"\nTRUCK 1 OF 1: stop 1, 1 pallet, 225.0 kg\n\nTRUCK 1, "+heading)
+	expectOnSheet(t, printRoute(t, euro, fleet, lines), "TRUCK 2 OF 2")
+}
+
+func TestCartonThatSticksOutIsDrawnWhole(t *testing.T) {
+	lines := upright(1, 1240, 840, 100)
+	end := "     +" + strings.Repeat("-", 59) + "+\n"
+	row := func(label string) string { return fmt.Sprintf("     |%30s%29s|\n", label, "") }
+	expectOnSheet(t, printSheet(t, withOverhang(meterHigh, 20), lines),
+		"PALLET 1 OF 1: 10.0 kg, 100 high, overhangs by 20\n", "at x  -20, y  -20, z    0",
+		"\n\n"+end+strings.Repeat(row(""), 9)+row("1")+strings.Repeat(row(""), 9)+end)
+	expectOnSheet(t, printSheet(t, withOverhang(meterHigh, 19), lines), "too large for the pallet, however it's turned")
+}
+
+func TestOverhangThatIsNotUsedLeavesNoMark(t *testing.T) {
+	lines := upright(1, 1200, 800, 500)
+	if sheet := printSheet(t, withOverhang(euro, 20), lines); sheet != printSheet(t, euro, lines) {
+		t.Errorf("got this sheet:\n%s", sheet)
+	}
+}
+
+func TestBadOverhangsGetNoSheet(t *testing.T) {
+	long := euro
+	long.Length = 1_000_000
+	for _, pallet := range []pallets.Pallet{
+		withOverhang(euro, -1), withOverhang(euro, 41), withOverhang(euro, math.MaxInt64), withOverhang(long, 1),
+	} {
+		for _, fleet := range []*pallets.Fleet{nil, &vans} {
+			var sheet strings.Builder
+			err := run(strings.NewReader(toJSON(t, order{pallet, fleet, slabs(1)})), &sheet)
+			if !errors.Is(err, pallets.ErrBadPallet) || sheet.Len() > 0 {
+				t.Errorf("%+v: got %v, and a sheet of %d bytes", pallet, err, sheet.Len())
+			}
+		}
+	}
+}
+
+func TestSheetSaysWhatAPlanWithAnOverhangDoes(t *testing.T) {
+	t.Parallel()
+	stickingOut := 0
+	for seed := range int64(100) {
+		pallet, lines := madeUpOrder(seed)
+		pallet.Overhang = min(pallet.Length, pallet.Width) / 20
+		sheet := printSheet(t, pallet, lines)
+		r := newReader(t, pallet, lines, sheet)
+		plan, err := pallets.Stack(pallet, r.cartons)
+		if err != nil {
+			t.Fatal(err)
+		}
+		r.readSheet(plan)
+		stickingOut += strings.Count(sheet, "overhangs by")
+	}
+	if stickingOut < 50 {
+		t.Errorf("the orders are too tame: %d pallets stuck out", stickingOut)
 	}
 }

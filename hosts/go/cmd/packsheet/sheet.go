@@ -93,7 +93,12 @@ func (s *sheet) writePallets(prefix string, load [][]pallets.Step) {
 			weight += s.cartons[step.Index].Weight
 			height = max(height, step.Z+step.Height)
 		}
-		s.printf("\n%sPALLET %d OF %d: %.1f kg, %d high\n", prefix, number+1, len(load), float64(weight)/1000, height)
+		s.printf("\n%sPALLET %d OF %d: %.1f kg, %d high", prefix, number+1, len(load), float64(weight)/1000, height)
+		area := s.areaOf(steps)
+		if overhang := max(-area.left, -area.top, area.right-s.pallet.Length, area.bottom-s.pallet.Width); overhang > 0 {
+			s.printf(", overhangs by %d", overhang)
+		}
+		s.printf("\n")
 
 		for first := 0; first < len(steps); {
 			end := endOfView(steps, first)
@@ -101,10 +106,23 @@ func (s *sheet) writePallets(prefix string, load [][]pallets.Step) {
 			for at := first; at < end; at++ {
 				s.writeStep(at+1, steps[at])
 			}
-			s.writeView(steps, first, end)
+			s.writeView(area, steps, first, end)
 			first = end
 		}
 	}
+}
+
+// An area is a rectangle seen from above, in millimeters from the deck's corner.
+type area struct{ left, right, top, bottom int64 }
+
+// areaOf returns the smallest area that takes in the deck and all of its load.
+func (s *sheet) areaOf(steps []pallets.Step) area {
+	a := area{right: s.pallet.Length, bottom: s.pallet.Width}
+	for _, step := range steps {
+		a.left, a.right = min(a.left, step.X), max(a.right, step.X+step.Length)
+		a.top, a.bottom = min(a.top, step.Y), max(a.bottom, step.Y+step.Width)
+	}
+	return a
 }
 
 func (s *sheet) writeLeftOff(leftOff []pallets.LeftOff) {
@@ -144,15 +162,15 @@ func endOfView(steps []pallets.Step, first int) int {
 
 // writeView outlines and numbers the steps from first to end, and lists any that have no room for a
 // number. Earlier cartons are shaded.
-func (s *sheet) writeView(steps []pallets.Step, first, end int) {
+func (s *sheet) writeView(area area, steps []pallets.Step, first, end int) {
 	// A character is about twice as tall as it's wide.
-	longest := max(s.pallet.Length, s.pallet.Width)
-	column := func(x int64) int { return int((x*60 + longest/2) / longest) }
-	row := func(y int64) int { return int((y*30 + longest/2) / longest) }
+	longest := max(area.right-area.left, area.bottom-area.top)
+	column := func(x int64) int { return int(((x-area.left)*60 + longest/2) / longest) }
+	row := func(y int64) int { return int(((y-area.top)*30 + longest/2) / longest) }
 
-	grid := make([][]byte, row(s.pallet.Width)+1)
+	grid := make([][]byte, row(area.bottom)+1)
 	for r := range grid {
-		grid[r] = bytes.Repeat([]byte{'.'}, column(s.pallet.Length)+1)
+		grid[r] = bytes.Repeat([]byte{'.'}, column(area.right)+1)
 	}
 	var unnumbered []string
 	for at, step := range steps[:end] {

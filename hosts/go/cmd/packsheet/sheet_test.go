@@ -199,6 +199,7 @@ type reader struct {
 	cartons    []pallets.Carton
 	names      []string
 	paragraphs []string
+	drawn      pallets.Step // What the current pallet's diagrams take in.
 }
 
 func newReader(t *testing.T, pallet pallets.Pallet, lines []orderLine, text string) reader {
@@ -244,12 +245,21 @@ func (r *reader) readSheet(plan pallets.Plan) {
 
 func (r *reader) readPallets(prefix string, load [][]pallets.Step) {
 	for number, steps := range load {
-		var grams, height int64
+		var grams, height, past int64
+		xs, ys := []int64{0, r.pallet.Length}, []int64{0, r.pallet.Width}
 		for _, step := range steps {
 			grams, height = grams+r.cartons[step.Index].Weight, max(height, step.Z+step.Height)
+			past = max(past, -step.X, -step.Y, step.X+step.Length-r.pallet.Length, step.Y+step.Width-r.pallet.Width)
+			xs, ys = append(xs, step.X, step.X+step.Length), append(ys, step.Y, step.Y+step.Width)
 		}
-		r.expect(strings.Join(r.next(), " "), "%sPALLET %d OF %d: %.1f kg, %d high",
-			prefix, number+1, len(load), float64(grams)/1000, height)
+		x, y := slices.Min(xs), slices.Min(ys)
+		r.drawn = pallets.Step{X: x, Y: y, Length: slices.Max(xs) - x, Width: slices.Max(ys) - y}
+		ending := ""
+		if past > 0 {
+			ending = fmt.Sprint(", overhangs by ", past)
+		}
+		r.expect(strings.Join(r.next(), " "), "%sPALLET %d OF %d: %.1f kg, %d high%s",
+			prefix, number+1, len(load), float64(grams)/1000, height, ending)
 
 		for done := 0; done < len(steps); {
 			lines := r.next()
@@ -295,12 +305,13 @@ func (f frame) has(column, row int) bool {
 	return f.left <= column && column <= f.right && f.top <= row && row <= f.bottom
 }
 
-// The pallet's longer side is 60 columns or 30 rows, and each edge is drawn at the nearest one.
+// The diagram's longer side is 60 columns or 30 rows, and each edge is drawn at the nearest one.
 func (r *reader) frameOf(step pallets.Step) frame {
 	nearest := func(millimeters, scale int64) int {
-		return int(math.Round(float64(millimeters*scale) / float64(max(r.pallet.Length, r.pallet.Width))))
+		return int(math.Round(float64(millimeters*scale) / float64(max(r.drawn.Length, r.drawn.Width))))
 	}
-	return frame{nearest(step.X, 60), nearest(step.X+step.Length, 60), nearest(step.Y, 30), nearest(step.Y+step.Width, 30)}
+	x, y := step.X-r.drawn.X, step.Y-r.drawn.Y
+	return frame{nearest(x, 60), nearest(x+step.Length, 60), nearest(y, 30), nearest(y+step.Width, 30)}
 }
 
 var digits = regexp.MustCompile(`\d+`)
@@ -310,7 +321,7 @@ func (r *reader) readDiagram(lines []string, earlier, shown []pallets.Step) {
 		r.t.Fatalf("%s, in this diagram:\n%s", fmt.Sprintf(format, args...), strings.Join(lines, "\n"))
 	}
 
-	deck := r.frameOf(pallets.Step{Length: r.pallet.Length, Width: r.pallet.Width})
+	deck := r.frameOf(r.drawn)
 	if len(lines) <= deck.bottom {
 		fail("the deck has %d rows", len(lines))
 	}
