@@ -20,25 +20,43 @@ pub fn Deck.is_within(self, pallet: Pallet, space: Space, margin: Offset) -> Boo
     and space.end_y() <= @y + pallet.width + margin
 }
 
-// Whether the deck may be here, under these cartons and the next.
-pub fn Deck.holds(self, pallet: Pallet, steps: [Step], next: Step) -> Bool {
-  claim result == rules.suits_the_deck(pallet, self, steps + [next])
+// Whether the deck may be at `to`, once the next carton has joined those that it holds now.
+pub fn Deck.can_move(self, to: Deck, pallet: Pallet, steps: [Step], next: Step) -> Bool {
+  proved require rules.suits_the_deck(pallet, self, steps)
+  claim result == rules.suits_the_deck(pallet, to, steps + [next])
 
-  space = next.space
-  var near_x = space.x, far_x = space.end_x(), near_y = space.y, far_y = space.end_y()
-  for step in steps {
-    if not @supports(pallet, step.space) { return false }
-    (near_x, far_x) = (min(near_x, step.space.x), max(far_x, step.space.end_x()))
-    (near_y, far_y) = (min(near_y, step.space.y), max(far_y, step.space.end_y()))
-  }
+  if not to.supports(pallet, next.space) { return false }
 
-  @supports(pallet, space)
-    and not sticks_out_needlessly(near_x - @x, far_x - @x, pallet.length)
-    and not sticks_out_needlessly(near_y - @y, far_y - @y, pallet.width)
+  // Most cartons are wholly over a deck that stays put, and then the others needn't be looked at.
+  if to == self and @is_within(pallet, next.space, margin: 0) { return true }
+  to.holds(pallet, steps + [next])
 }
 
-fn sticks_out_needlessly(near: Int, far: Int, side: Int) -> Bool {
-  far - near <= side and (near < 0 or far > side)
+fn Deck.holds(self, pallet: Pallet, steps: [Step]) -> Bool {
+  proved require steps.size > 0
+  claim result == rules.suits_the_deck(pallet, self, steps)
+
+  steps.all(step => @supports(pallet, step.space))
+    and not @overhangs_ends_needlessly(pallet, steps)
+    and not @overhangs_sides_needlessly(pallet, steps)
+}
+
+fn Deck.overhangs_ends_needlessly(self, pallet: Pallet, steps: [Step]) -> Bool {
+  proved require steps.size > 0
+  claim result != rules.is_longer_or_within(pallet, self, steps)
+
+  near = (steps.min_by(step => step.space.x) else never).space.x
+  far = (steps.max_by(step => step.space.end_x()) else never).space.end_x()
+  far - near <= pallet.length and (near < @x or far > @x + pallet.length)
+}
+
+fn Deck.overhangs_sides_needlessly(self, pallet: Pallet, steps: [Step]) -> Bool {
+  proved require steps.size > 0
+  claim result != rules.is_wider_or_within(pallet, self, steps)
+
+  near = (steps.min_by(step => step.space.y) else never).space.y
+  far = (steps.max_by(step => step.space.end_y()) else never).space.end_y()
+  far - near <= pallet.width and (near < @y or far > @y + pallet.width)
 }
 
 // Whether a carton is within the overhang, and has enough of the deck under it.
@@ -56,8 +74,10 @@ fn Deck.supports(self, pallet: Pallet, space: Space) -> Bool {
     return false
   }
 
-  contact = (length - past_near_x - past_far_x) * (width - past_near_y - past_far_y)
-  space.z > 0 or 4 * contact >= 3 * length * width
+  (along, across) = (length - past_near_x - past_far_x, width - past_near_y - past_far_y)
+  prove along == rules.common(space.x - @x, length, 0, pallet.length)
+  prove across == rules.common(space.y - @y, width, 0, pallet.width)
+  space.z > 0 or 4 * (along * across) >= 3 * length * width
 }
 
 // The rest only makes suggestions, which the stack may refuse.
@@ -72,6 +92,12 @@ pub fn Deck.may_reach(self, pallet: Pallet, space: Space) -> Bool {
 
 // Where the deck would be under the middle of the load, with one more carton in this space.
 pub fn Deck.centered_under(self, pallet: Pallet, steps: [Step], space: Space) -> Deck {
+  // So any carton that fits the overhang can go on an empty pallet.
+  claim if steps.is_empty() and @x == @y == 0 and space.x == space.y == 0 {
+    result.x == max(0, space.shape.length - pallet.length) / 2
+      and result.y == max(0, space.shape.width - pallet.width) / 2
+  }
+
   if @is_within(pallet, space, margin: 0) { return self }
 
   // A load begins at 0, unless a carton has been lined up with the deck.
@@ -94,4 +120,24 @@ pub fn Deck.line_up(self, pallet: Pallet, space: Space) -> Space {
     x: if extra_x > 0 { @x - extra_x / 2 } else { max(@x, space.x) },
     y: if extra_y > 0 { @y - extra_y / 2 } else { max(@y, space.y) },
   }
+}
+
+// With an overhang of at most a twentieth, ten elevenths of each side is over the deck, and that's
+// more than three quarters of the base.
+pub proof fn holds_a_lone_carton(pallet: Pallet, deck: Deck, step: Step) {
+  spec length = step.space.shape.length
+  spec width = step.space.shape.width
+
+  require rules.is_a_way_to_load(pallet, step.carton, step.space.shape)
+  require step.space.x == 0, deck.x == max(0, length - pallet.length) / 2
+  require step.space.y == 0, deck.y == max(0, width - pallet.width) / 2
+
+  claim rules.suits_the_deck(pallet, deck, [step])
+
+  spec along = rules.common(step.space.x - deck.x, length, 0, pallet.length)
+  spec across = rules.common(step.space.y - deck.y, width, 0, pallet.width)
+  prove 11 * along >= 10 * length
+  prove 11 * across >= 10 * width
+  prove 121 * (along * across) >= 100 * (length * width)
+  prove rules.is_over_the_deck(pallet, deck, step.space)
 }

@@ -2,6 +2,7 @@
 
 part proofs/dispatch
 
+import ./deck { Deck }
 import ./freight { Carton, Fleet, Pallet, Step }
 import ./loading
 import ./rules
@@ -300,6 +301,7 @@ fn fill(pallet: Pallet, fleet: Fleet, cartons: [Carton], waiting: [Size]) -> Tru
 
     lighter = Pallet { ..pallet, max_weight }
     steps = loading.fill_pallets(lighter, cartons, edit left, most: 1)[0]
+    proof a_lighter_load_is_sound(pallet, lighter, steps)
     prove rules.keeps_limits(lighter, steps)
     prove every step in steps { step.carton.weight > 0 }
     prove steps.sum(step => step.carton.weight) <= max_weight

@@ -62,6 +62,7 @@ pub fn fill_pallets(
     }
 
     stack = search.fill_pallet(pallet, cartons, waiting)
+    prove stack.steps.all_distinct(step => step.index)
     prove every at in 0..stack.steps.size {
       every place in 0..waiting.size {
         if cartons[waiting[place]].stop > stack.steps[at].carton.stop {

@@ -1,7 +1,7 @@
 // Follows a recipe, to make one attempt at a pallet.
 
 import ./corners { Corner, Corners }
-import ./deck { Deck }
+import ./deck { Deck, holds_a_lone_carton }
 import ./freight { Carton, Pallet, Shape, Step }
 import ./recipe { Aim, Lot }
 import ./rules
@@ -26,7 +26,9 @@ pub fn Packing.new(pallet: Pallet) -> Packing {
   Packing { stack: Stack(pallet), corners: Corners(pallet), work: 0 }
 }
 
-pub spec fn Packing.is_new(self) -> Bool { @stack.steps.is_empty() and @corners.is_bare() }
+pub spec fn Packing.is_new(self) -> Bool {
+  @stack.steps.is_empty() and @stack.deck == Deck {} and @corners.is_bare()
+}
 
 // The stop that the next carton has to be for, or none if they're all on. The waiting cartons are
 // sorted by stop, so this only moves on once every one of a stop's cartons has been placed.
@@ -97,7 +99,7 @@ fn Packing.place(edit self, index: Size, carton: Carton, lot: Lot, shapes: [Shap
   var choices = list_choices(@corners, @stack.deck, lot, shapes)
   while choices.find_min_by(choice => choice.cost) is some(best) {
     invariant @stack.steps == old @stack.steps
-    invariant if is_first { @corners.is_bare() and choices.size > 0 }
+    invariant if is_first { @is_new() and choices.size > 0 }
     invariant every choice in choices { shapes.has(choice.shape) }
 
     choice = choices.remove(best)
@@ -121,8 +123,32 @@ fn Packing.place(edit self, index: Size, carton: Carton, lot: Lot, shapes: [Shap
 // Tries a step with the deck moved to suit the carton, and then with the carton moved to suit the
 // deck. Near an edge, a small carton may have too little of the deck under it otherwise.
 fn Packing.set_down(edit self, step: Step) -> Refusal? {
+  claim @stack.pallet == old @stack.pallet and identical(@corners, old @corners)
+  claim if result is none {
+    @stack.steps.last() is some(last)
+      and last.index == step.index
+      and last.carton == step.carton
+      and @stack.steps == old @stack.steps + [last]
+  } else {
+    @stack.steps == old @stack.steps
+  }
+
+  spec is_first = (old self).is_new()
+    and step.space.x == step.space.y == step.space.z == 0
+    and rules.can_go((old self).stack.pallet, step.carton)
+    and rules.may_be_placed((old self).stack.pallet, step.carton, step.space.shape)
+
+  claim if is_first { result is none }
+  claim if result == :would_crush { step.carton.weight > 0 }
+
   (pallet, deck) = (@stack.pallet, @stack.deck)
-  refusal = @stack.add(step, deck.centered_under(pallet, @stack.steps, step.space))
+  centered = deck.centered_under(pallet, @stack.steps, step.space)
+  prove if is_first { rules.is_sound_on(pallet, centered, @stack.steps + [step]) } by {
+    holds_a_lone_carton(pallet, centered, step)
+    prove @stack.steps + [step] == [step]
+  }
+
+  refusal = @stack.add(step, centered)
   if refusal is not some(:over_a_limit | :off_the_deck) { return refusal }
 
   @work = @work.saturating_add(4 * @stack.steps.size)

@@ -104,6 +104,7 @@ pub spec fn can_be_loaded(pallet: Pallet, cartons: [Carton], pallets: [List<Step
 
 // Everything that has to be true of one pallet's building sequence.
 pub spec fn is_sound(pallet: Pallet, steps: [Step]) -> Bool {
+  opaque
   is_sound_on(pallet, Deck { x: 0, y: 0 }, steps)
 }
 
@@ -150,9 +151,12 @@ pub spec fn keeps_its_shape(carton: Carton, shape: Shape) -> Bool {
 // The deck
 
 pub spec fn suits_the_deck(pallet: Pallet, deck: Deck, steps: [Step]) -> Bool {
-  only_sticks_out_if_larger(pallet, deck, steps) and every step in steps {
-    is_within_overhang(pallet, deck, step.space) and is_over_the_deck(pallet, deck, step.space)
-  }
+  opaque
+  is_longer_or_within(pallet, deck, steps)
+    and is_wider_or_within(pallet, deck, steps)
+    and every step in steps {
+      is_within_overhang(pallet, deck, step.space) and is_over_the_deck(pallet, deck, step.space)
+    }
 }
 
 pub spec fn is_within_overhang(pallet: Pallet, deck: Deck, space: Space) -> Bool {
@@ -165,14 +169,17 @@ spec fn is_within(start: Int, size: Int, side: Int, margin: Int) -> Bool {
   -margin <= start and start + size <= side + margin
 }
 
-// A load that's no longer than the deck stays within its length, and likewise for its width.
-spec fn only_sticks_out_if_larger(pallet: Pallet, deck: Deck, steps: [Step]) -> Bool {
-  (is_longer_than(steps, pallet.length) or every step in steps {
+// A load that's no longer than the deck stays within its length.
+pub spec fn is_longer_or_within(pallet: Pallet, deck: Deck, steps: [Step]) -> Bool {
+  is_longer_than(steps, pallet.length) or every step in steps {
     is_within(step.space.x - deck.x, step.space.shape.length, pallet.length, 0)
-  })
-    and (is_wider_than(steps, pallet.width) or every step in steps {
-      is_within(step.space.y - deck.y, step.space.shape.width, pallet.width, 0)
-    })
+  }
+}
+
+pub spec fn is_wider_or_within(pallet: Pallet, deck: Deck, steps: [Step]) -> Bool {
+  is_wider_than(steps, pallet.width) or every step in steps {
+    is_within(step.space.y - deck.y, step.space.shape.width, pallet.width, 0)
+  }
 }
 
 spec fn is_longer_than(steps: [Step], length: Int) -> Bool {
@@ -204,7 +211,7 @@ pub spec fn is_over_the_deck(pallet: Pallet, deck: Deck, space: Space) -> Bool {
 // Room
 
 // How much of their length two ranges share.
-spec fn common(a: Int, a_size: Int, b: Int, b_size: Int) -> Int {
+pub spec fn common(a: Int, a_size: Int, b: Int, b_size: Int) -> Int {
   max(0, min(a + a_size, b + b_size) - max(a, b))
 }
 
@@ -426,6 +433,20 @@ pub proof fn no_two_cartons_collide(pallet: Pallet, steps: [Step], i: Size, j: S
   spec b = steps[j].space
 
   claim not (overlap_from_above(a, b) and common(a.z, a.shape.height, b.z, b.shape.height) > 0)
+}
+
+// However high a carton is, it's within the overhang, and its middle is over the deck.
+pub proof fn no_carton_tips_off_the_edge(pallet: Pallet, steps: [Step], step: Step) {
+  require is_sound(pallet, steps), steps.has(step)
+
+  spec x = step.space.x
+  spec y = step.space.y
+  spec end_x = x + step.space.shape.length
+  spec end_y = y + step.space.shape.width
+
+  claim max(-x, end_x - pallet.length) <= pallet.overhang
+  claim max(-y, end_y - pallet.width) <= pallet.overhang
+  claim 0 < x + end_x < 2 * pallet.length and 0 < y + end_y < 2 * pallet.width
 }
 
 pub proof fn no_later_stop_is_in_the_way(pallet: Pallet, steps: [Step], wanted: Step, other: Step) {

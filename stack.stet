@@ -1,6 +1,8 @@
 // One pallet as it's being built. This is the only way to add a carton to a plan, and it refuses
 // just the steps that would break a pallet's rules, so the search can propose whatever it likes.
 
+part proofs/stack
+
 import ./deck { Deck }
 import ./freight { Grams, Pallet, Space, Step }
 import ./rules
@@ -70,6 +72,10 @@ pub fn Stack.add(edit self, step: Step, deck: Deck = Deck {}) -> Refusal? {
       and not (old @steps).any(other => other.index == step.index))
   claim if result is some(refusal) { refusal.is_true(@pallet, deck, @steps, step) }
 
+  spec after = @steps + [step]
+  prove after[@steps.size] == step and after[..@steps.size] == @steps
+  prove if rules.is_well_supported(after) { rules.is_supported(@steps, step.space) }
+
   Step { carton, space, .. } = step
   if not carton.is_measured() or not carton.can_take(space.shape) { return :not_this_carton }
   if carton.weight > @spare_weight() or not deck.has_room_for(@pallet, space) {
@@ -80,16 +86,16 @@ pub fn Stack.add(edit self, step: Step, deck: Deck = Deck {}) -> Refusal? {
   if @steps.last() is some(last) and last.carton.stop < carton.stop { return :out_of_order }
   if is_blocked(@steps, space) { return :blocked }
   if not is_supported(@steps, space) { return :poorly_supported }
-
-  // Most cartons are wholly over a deck that hasn't moved, and then the others needn't be looked
-  // at.
-  is_plain = deck == @deck and deck.is_within(@pallet, space, margin: 0)
-  if not is_plain and not deck.holds(@pallet, @steps, step) { return :off_the_deck }
+  if not @deck.can_move(deck, @pallet, @steps, step) { return :off_the_deck }
   if @steps.any(other => other.index == step.index) { return :already_on }
 
   bearers = find_bearers(@steps, space)
   for at, bears in bearers {
-    if bears and carton.weight > @steps[at].carton.crush_limit - @loads[at] { return :would_crush }
+    if bears and carton.weight > @steps[at].carton.crush_limit - @loads[at] {
+      prove rules.load_on(after[..after.size], at) > after[at].carton.crush_limit
+      prove not rules.crushes_nothing(after)
+      return :would_crush
+    }
   }
 
   for at, bears in bearers {
@@ -105,10 +111,24 @@ pub fn Stack.add(edit self, step: Step, deck: Deck = Deck {}) -> Refusal? {
 
 // The steps as the packer gets them, measured from the deck's corner.
 pub fn Stack.sequence(self) -> List<Step> {
-  @steps.map(step => {
+  claim rules.is_sound(@pallet, result)
+  claim result.size == @steps.size and every at, step in result {
+    step.index == @steps[at].index and step.carton == @steps[at].carton
+  }
+
+  claim result.sum(step => step.carton.weight) == @steps.sum(step => step.carton.weight)
+  claim every i: Int {
+    result.count(step => step.index == i) == @steps.count(step => step.index == i)
+  }
+
+  prove every step in @steps { rules.is_within_overhang(@pallet, @deck, step.space) }
+  moved = @steps.map(step => {
     space = Space { ..step.space, x: step.space.x - @deck.x, y: step.space.y - @deck.y }
     Step { ..step, space }
   })
+
+  proof moving_keeps_the_rules(@pallet, @deck, @steps, moved)
+  moved
 }
 
 pub fn Stack.spare_weight(self) -> Int { @pallet.max_weight - @weight }

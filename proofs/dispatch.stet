@@ -1,4 +1,4 @@
-// Why a stop that fits one truck is never split.
+// Why a stop that fits one truck is never split, and why a pallet may be built lighter.
 
 part of dispatch
 
@@ -121,4 +121,14 @@ proof fn what_is_left_of_a_stop(cartons: [Carton], waiting: [Size], loaded: Set<
 
   claim if before.all(index => loaded.has(index)) { after.is_empty() }
   claim if before.all(index => not loaded.has(index)) { identical(after, before) }
+}
+
+proof fn a_lighter_load_is_sound(pallet: Pallet, lighter: Pallet, steps: [Step]) {
+  require lighter == Pallet { ..pallet, max_weight: lighter.max_weight }
+  require lighter.max_weight <= pallet.max_weight, rules.is_sound(lighter, steps)
+  claim rules.is_sound(pallet, steps)
+
+  prove rules.suits_the_deck(lighter, Deck {}, steps)
+  prove rules.suits_the_deck(pallet, Deck {}, steps)
+  prove rules.topples_nothing(pallet, steps)
 }
