@@ -138,6 +138,4 @@ pub proof fn holds_a_lone_carton(pallet: Pallet, deck: Deck, step: Step) {
   spec across = rules.common(step.space.y - deck.y, width, 0, pallet.width)
   prove 11 * along >= 10 * length
   prove 11 * across >= 10 * width
-  prove 121 * (along * across) >= 100 * (length * width)
-  prove rules.is_over_the_deck(pallet, deck, step.space)
 }

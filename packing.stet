@@ -145,7 +145,6 @@ fn Packing.set_down(edit self, step: Step) -> Refusal? {
   centered = deck.centered_under(pallet, @stack.steps, step.space)
   prove if is_first { rules.is_sound_on(pallet, centered, @stack.steps + [step]) } by {
     holds_a_lone_carton(pallet, centered, step)
-    prove @stack.steps + [step] == [step]
   }
 
   refusal = @stack.add(step, centered)

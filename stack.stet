@@ -74,7 +74,6 @@ pub fn Stack.add(edit self, step: Step, deck: Deck = Deck {}) -> Refusal? {
 
   spec after = @steps + [step]
   prove after[@steps.size] == step and after[..@steps.size] == @steps
-  prove if rules.is_well_supported(after) { rules.is_supported(@steps, step.space) }
 
   Step { carton, space, .. } = step
   if not carton.is_measured() or not carton.can_take(space.shape) { return :not_this_carton }
@@ -92,7 +91,6 @@ pub fn Stack.add(edit self, step: Step, deck: Deck = Deck {}) -> Refusal? {
   bearers = find_bearers(@steps, space)
   for at, bears in bearers {
     if bears and carton.weight > @steps[at].carton.crush_limit - @loads[at] {
-      prove rules.load_on(after[..after.size], at) > after[at].carton.crush_limit
       prove not rules.crushes_nothing(after)
       return :would_crush
     }

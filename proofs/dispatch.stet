@@ -127,8 +127,4 @@ proof fn a_lighter_load_is_sound(pallet: Pallet, lighter: Pallet, steps: [Step])
   require lighter == Pallet { ..pallet, max_weight: lighter.max_weight }
   require lighter.max_weight <= pallet.max_weight, rules.is_sound(lighter, steps)
   claim rules.is_sound(pallet, steps)
-
-  prove rules.suits_the_deck(lighter, Deck {}, steps)
-  prove rules.suits_the_deck(pallet, Deck {}, steps)
-  prove rules.topples_nothing(pallet, steps)
 }

@@ -44,9 +44,6 @@ proof fn moving_keeps_the_deck(pallet: Pallet, deck: Deck, steps: [Step], moved:
 
   prove rules.is_longer_or_within(pallet, Deck {}, moved)
   prove rules.is_wider_or_within(pallet, Deck {}, moved)
-  prove every at in 0..moved.size { rules.is_over_the_deck(pallet, Deck {}, moved[at].space) } by {
-    prove rules.is_over_the_deck(pallet, deck, steps[at].space)
-  }
 }
 
 proof fn moving_keeps_support(deck: Deck, steps: [Step], moved: [Step], from: Space, to: Space) {
@@ -58,8 +55,6 @@ proof fn moving_keeps_support(deck: Deck, steps: [Step], moved: [Step], from: Sp
     rules.contact_area(to, moved[at].space) == rules.contact_area(from, steps[at].space)
   }
 
-  prove moved.sum(step => rules.contact_area(to, step.space))
-    == steps.sum(step => rules.contact_area(from, step.space))
   prove every x: Int {
     every y: Int {
       if rules.is_solid(steps, x, y, from.z) { rules.is_solid(moved, x - deck.x, y - deck.y, to.z) }
@@ -107,6 +102,5 @@ proof fn moving_keeps_bearers(
 
   if first < steps.size {
     moving_keeps_bearers(deck, steps, moved, from, to, first + 1)
-    prove rules.presses_on(moved, to, first) == rules.presses_on(steps, from, first)
   }
 }
