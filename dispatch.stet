@@ -2,7 +2,6 @@
 
 part proofs/dispatch
 
-import ./deck { Deck }
 import ./freight { Carton, Fleet, Pallet, Step }
 import ./loading
 import ./rules
