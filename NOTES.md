@@ -56,7 +56,7 @@ With a fleet, these hold too. They don't count a carton that couldn't go even on
 - The search uses the overhang freely, so a load may stick out where another layout wouldn't. An
   overhang usually saves pallets, but now and then an order takes more with one than without.
 - A pallet takes one place on a truck, however far it sticks out.
-- Cartons are lowered straight down, so the space under an overhang stays empty.
+- Cartons are lowered straight down, so the space under one that juts out stays empty.
 - Only cartons whose tops are at exactly the same height share in supporting another.
 - Stops share a pallet where they fit, once all of the later stop's cartons have been placed.
 - The search stops as soon as all the remaining cartons fit, and otherwise after a fixed amount of

@@ -19,6 +19,7 @@ go run ./cmd/packsheet < cmd/packsheet/testdata/order.json
 That prints [the packer's steps and diagrams](hosts/go/cmd/packsheet/testdata/sheet.txt) for a
 made-up order. `go test ./...` there runs the Go tests. To get the sheet truck by truck, add
 `"Fleet": {"Trucks": 3, "Places": 8, "Payload": 3000000, "PalletWeight": 25000}` to the order.
+To let cartons reach 10 mm past each of the deck's edges, add `"Overhang": 10` to its pallet.
 
 ## Call it
 
@@ -60,6 +61,9 @@ Lower stops are delivered first, and a crush limit of 0 means that nothing goes 
 limits leave out its own height and weight. The pallets are listed in loading order, for a truck
 that unloads from the back. [pallets.go](hosts/go/pallets.go) describes each field.
 
+A pallet's `Overhang` is how far a carton may reach past each edge, up to a twentieth of the deck's
+shorter side. Positions are measured from the deck's corner, so X and Y may then be negative.
+
 To plan the same cartons onto the trucks that you have, call `Dispatch`.
 
 ```go
@@ -76,13 +80,16 @@ Every order gets a plan, whatever its numbers, so long as the pallet is valid. T
 panic or loop forever. These hold for every plan, and [rules.stet](rules.stet) states them exactly.
 
 - Each carton is listed exactly once, and no pallet is empty. A carton is left off only if it's
-  badly measured, or too heavy or large for an empty pallet, and the reason given is true.
-- Each pallet's load is within its edges, height and weight limit. Cartons keep their sizes, and
-  those that must stay upright do.
+  badly measured, or too heavy or large for an empty pallet, and the reason given is true. An empty
+  pallet's room includes its overhang.
+- Each pallet's load is within its height and weight limits. Cartons keep their sizes, and those
+  that must stay upright do.
+- No carton, at any height, is farther past an edge of the deck than the overhang allows. A load
+  that's no longer than the deck stays within its length, and the same goes for its width.
 - No two cartons overlap, and each can be lowered straight into place.
-- A carton that's off the deck has at least three quarters of its base on cartons placed before it.
-  There's also unbroken freight down to the deck under the middle of each quarter of its base, so
-  overhangs can't add up to a staircase.
+- A carton has at least three quarters of its base on the deck, or on cartons placed before it.
+  The middle of each quarter of its base is over the deck, with unbroken freight down to it. So
+  cartons can't form a staircase, or stand on the part of a load that sticks out.
 - A carton stands steady, at most three times as high as the shorter side of its base, if it has
   such a way to stand that's allowed and fits an empty pallet. Otherwise it stands in the lowest way
   that's allowed and fits. A step is marked as needing bracing exactly when its carton isn't steady.
@@ -105,8 +112,8 @@ Every order gets a route too, so long as the pallet and the fleet are valid.
   that stop's cartons, has some left over. Cartons that no truck could take don't count. That it
   loads such a truck well is only tested.
 
-When the search proposes a step, it's refused only if it would break one of those rules, and the
-reason for that is true.
+When the search proposes a step, and a place for the deck under the load, it's refused only if that
+would break one of those rules, and the reason for that is true.
 
 ## Where the proofs stop
 
@@ -126,17 +133,22 @@ reason for that is true.
 
 - What Go receives. [An audit](hosts/go/audit_test.go) that shares no code with the library checks
   each rule in the list above, on about 150 made-up orders of real size and 500 odd ones, which have
-  all sizes of pallet, bad measurements and extreme numbers. It only runs in the tests.
+  all sizes of pallet, bad measurements and extreme numbers. Another 500 have an overhang, and
+  cartons that are tiny or just miss the deck. It only runs in the tests.
 - How stops are shared among trucks. [A second audit](hosts/go/route_audit_test.go) checks the
-  proved rules and these, on 400 odd routes and 2 of 120 cartons, and in slow/routes.sh on 18 of 1,000.
+  proved rules and these, on 400 odd routes, 100 with an overhang and 2 of 120 cartons, and in
+  slow/routes.sh on 18 of 1,000.
   - A stop is only split if it needs several trucks as an order of its own. It starts on an empty
     truck, and none of its trucks could take another pallet of it.
   - A truck takes the next stop whenever `Stack`'s plan for them both is within its limits.
   - An order whose plan fits one truck gets just those pallets.
 - That hiring more trucks never changes a load, on those 400 routes.
-- The packer's sheet. For 200 made-up orders and 100 routes, each heading, step and diagram is
+- The packer's sheet. For 300 made-up orders and 100 routes, each heading, step and diagram is
   [read back](hosts/go/cmd/packsheet/sheet_test.go) and compared with the plan. A carton that's
-  too small to hold its number is listed under the diagram.
+  too small to hold its number is listed under the diagram. Of those orders, 100 have an overhang.
+- That an overhang of 0 changes nothing. The sample's sheet, and those of 60 orders and 60 routes,
+  are compared with what was printed before pallets had one.
+- That a load which sticks out is centered on the deck, on a few examples.
 - Reading the order. packsheet refuses one that repeats a field, leaves out a stop or a part of its
   fleet, or has more than 20,000 cartons.
 - That an order gets the same plan or route each time, even when several goroutines call at once.
@@ -145,7 +157,7 @@ reason for that is true.
 - How tightly it packs. Up to 343 strong cartons of one size that tile a pallet get just one, even
   if no two weigh the same, unless they have to be tipped to stand steady. The table has made-up
   orders, with one product in ten fragile, on pallets of 1200 × 800 × 1500. Each call uses one core.
-  The orders of 10,000 cartons are only run by slow/orders.sh.
+  The orders of 10,000 cartons are only run by slow/orders.sh. All of this is with no overhang.
 
 | Order | Volume filled | Time |
 |-|-|-|
@@ -159,7 +171,8 @@ reason for that is true.
 Keeping the pallets in delivery order costs about 1% more of them, or less, for 200 cartons and 5
 stops. It costs more where a stop has under a pallet's worth: 5% for 200 cartons and 20 stops, and
 16% for 1,000 different parcels and 100 stops. Standing cartons steady costs 4 to 5% where many are
-thin.
+thin. For 200 cartons, 12 products and 5 stops, an overhang of 10 saves about 3%, and one of 40
+about 14%.
 
 It does worst when thousands of small, different cartons share a pallet: 20,000 of 1 to 5 cm take
 six minutes or more. A call can't be canceled.
@@ -176,6 +189,7 @@ fleet. These have 1,000 cartons each, and `sh slow/routes.sh` times them.
 | All different, 15 to 35 cm, 200 stops | 12 s, 10 trucks | 17 s, 3 trucks | 4 s, 1 truck |
 
 Through packsheet, 20,000 different cartons for 200 stops took five minutes on trucks of 8 places.
+With an overhang of 40, such an order took a little over four.
 
 ## How it works
 
@@ -185,4 +199,8 @@ cartons there, following a [recipe](recipe.stet). [search.stet](search.stet) tri
 recipes for each pallet, and keeps the best. An attempt ends at the first stop that it can't finish,
 which keeps the pallets in delivery order. [dispatch.stet](dispatch.stet) guesses how many stops a
 truck will take, and plans a few loads near that guess until it has one that fits, where one more
-stop doesn't. NOTES.md has the rules.
+stop doesn't.
+
+A load is built from its own corner. Once it outgrows the deck, [deck.stet](deck.stet) moves the deck
+under its middle, or else lines the next carton up with the deck. The finished steps are then
+measured from the deck's corner. NOTES.md has the rules.
