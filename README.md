@@ -84,15 +84,16 @@ panic or loop forever. These hold for every plan, and [rules.stet](rules.stet) s
   pallet's room includes its overhang.
 - Each pallet's load is within its height and weight limits. Cartons keep their sizes, and those
   that must stay upright do.
-- No carton, at any height, is farther past an edge of the deck than the overhang allows. A load
-  that's no longer than the deck stays within its length, and the same goes for its width.
+- No carton, at any height, is farther past an edge of the deck than the overhang allows. If the
+  finished load is no longer than the deck, from end to end, it stays within the deck's length. The
+  same goes for its width.
 - No two cartons overlap, and each can be lowered straight into place.
 - A carton has at least three quarters of its base on the deck, or on cartons placed before it.
   The middle of each quarter of its base is over the deck, with unbroken freight down to it. So
-  cartons can't form a staircase, or stand on the part of a load that sticks out.
-- A carton stands steady, at most three times as high as the shorter side of its base, if it has
-  such a way to stand that's allowed and fits an empty pallet. Otherwise it stands in the lowest way
-  that's allowed and fits. A step is marked as needing bracing exactly when its carton isn't steady.
+  cartons can't form a staircase, or stand only on the part of a load that sticks out.
+- A carton is steady if it's at most three times as high as the shorter side of its base. Of the
+  ways to stand that it's allowed and that fit an empty pallet, it gets a steady one, or the lowest
+  if there's none. A step is marked as needing bracing exactly when its carton isn't steady.
 - After every step, each carton is within its crush limit, counting the whole weight of every
   carton that rests on it, directly or through others.
 - On each pallet the last stop's cartons go on first, and no later stop's carton is anywhere above
@@ -106,14 +107,14 @@ Every order gets a route too, so long as the pallet and the fleet are valid.
   places, and its cartons and their empty pallets weigh at most its payload.
 - Within each truck, all the rules above for stacking and loading order hold.
 - Each carton is on exactly one truck, or is left off with a true reason, in the order's sequence.
-  There's only "no room" for one if every truck is used, and none has a carton for a higher stop.
+  The reason is "no room" only if every truck is used, and none has a carton for a higher stop.
 - No carton is for a lower stop than one on an earlier truck.
 - A stop arrives whole or stays behind whole, unless the planner, loading an empty truck with just
   that stop's cartons, has some left over. Cartons that no truck could take don't count. That it
   loads such a truck well is only tested.
 
-When the search proposes a step, and a place for the deck under the load, it's refused only if that
-would break one of those rules, and the reason for that is true.
+Each place that the search tries for a carton is checked against the rules for a pallet. That check
+turns a place down only if it would break one of them.
 
 ## Where the proofs stop
 
@@ -124,10 +125,13 @@ would break one of those rules, and the reason for that is true.
 - **At the standard library,** some of whose claims are assumed, such as that a sort only
   compares the list's own items.
 - **At each carton's own steadiness.** Tall piles of steady cartons are allowed, and nothing says
-  that they won't topple.
+  that they won't topple, even at an edge.
+- **At the crush limit that you give.** A carton is taken to bear all of it, even when it's tipped or
+  hangs over an edge.
 - **At which steps get proposed.** The search only tries corners, and skips those that look
   unpromising, so it can miss a place where a carton would fit. A plan with one carton on each
-  pallet would keep every rule above, and so would a route with one stop on each truck.
+  pallet would keep every rule above, and so would a route with one stop on each truck. With an
+  overhang, a load may stick out even though its cartons would fit the deck in another layout.
 
 ## What's only tested
 
