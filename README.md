@@ -24,7 +24,8 @@ To let cartons reach 10 mm past each of the deck's edges, add `"Overhang": 10` t
 ## Call it
 
 Build the library as above. Then add `require pallets v0.0.0` and
-`replace pallets => PATH/hosts/go` to your go.mod, where PATH is this folder.
+`replace pallets => PATH/hosts/go` to your go.mod, where PATH is this folder. If you vendor your
+modules, `go mod vendor` copies the built library too, so run it again after each build.
 
 ```go
 package main

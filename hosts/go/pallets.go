@@ -8,17 +8,18 @@ package pallets
 import "C"
 
 import (
-	_ "embed"
+	"embed"
 	"errors"
 	"fmt"
 	"runtime"
 	"unsafe"
 )
 
-// Embedding the archive makes Go's build cache notice when it changes.
+// Go only knows of the files in built/ that are embedded. Without this, `go mod vendor` would leave
+// them behind, and the build cache wouldn't notice when they change.
 //
-//go:embed built/libpallets.a
-var _ string
+//go:embed built/*.a built/*.c built/*.h
+var _ embed.FS
 
 // Pallet gives the deck's size, and the limits on the freight that goes on it.
 type Pallet struct {
