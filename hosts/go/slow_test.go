@@ -47,3 +47,22 @@ func TestLargeRoutes(t *testing.T) {
 		}
 	}
 }
+
+func TestLargeOrdersForSeveralStops(t *testing.T) {
+	for _, test := range []struct {
+		stops, each int64
+		products    []Carton
+		mostPallets int
+		mostTime    time.Duration
+	}{
+		{3, 3000, threeSmallProducts, 1, 8 * time.Second},
+		{3, 6000, threeSmallProducts, 1, time.Minute},
+		{10, 10_000, []Carton{strong(65, 45, 20, 20), strong(75, 35, 25, 25)}, 2, 35 * time.Second},
+	} {
+		spent := timeToStack(t, tonne, forStops(test.stops, test.each, test.products...), test.mostPallets)
+		expectAboutAsQuick(t, spent, timeToStack(t, tonne, forStops(1, test.each, test.products...), test.mostPallets))
+		if spent > test.mostTime {
+			t.Errorf("%d of each product took %v", test.each, spent)
+		}
+	}
+}
