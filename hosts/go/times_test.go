@@ -1,6 +1,8 @@
 package pallets
 
 import (
+	"fmt"
+	"math/rand"
 	"slices"
 	"syscall"
 	"testing"
@@ -61,4 +63,27 @@ func TestThreeStopsAreAboutAsQuickAsOne(t *testing.T) {
 	expectAboutAsQuick(t,
 		timeToStack(t, tonne, forStops(3, 3000, threeSmallProducts...), 1),
 		timeToStack(t, tonne, forStops(1, 3000, threeSmallProducts...), 1))
+}
+
+// smallProduct makes up a carton of which a pallet holds many thousands.
+func smallProduct(random *rand.Rand) Carton {
+	carton := strong(25+random.Int63n(50), 20+random.Int63n(30), 10+random.Int63n(25), 5+random.Int63n(25))
+	carton.MustStayUpright = random.Intn(4) == 0
+	return carton
+}
+
+func TestStopsNeverMakeSmallProductsMuchSlower(t *testing.T) {
+	for seed := range int64(4) {
+		random := rand.New(rand.NewSource(seed))
+		products := make([]Carton, 2+random.Intn(4))
+		for i := range products {
+			products[i] = smallProduct(random)
+		}
+		stops, each := 2+random.Int63n(9), 6000/int64(len(products))
+		t.Run(fmt.Sprintf("%d products for %d stops", len(products), stops), func(t *testing.T) {
+			expectAboutAsQuick(t,
+				timeToStack(t, tonne, forStops(stops, each, products...), 1),
+				timeToStack(t, tonne, forStops(1, each, products...), 1))
+		})
+	}
 }
