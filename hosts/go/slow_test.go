@@ -66,3 +66,15 @@ func TestLargeOrdersForSeveralStops(t *testing.T) {
 		}
 	}
 }
+
+func TestLargeOrdersOnTrays(t *testing.T) {
+	for boxes, mostTime := range map[int64]time.Duration{4000: 3 * time.Second, 10_000: 10 * time.Second} {
+		for _, overhang := range []int64{39, 40} {
+			spent := timeToStack(t, tonne.withOverhang(overhang), boxesOnTrays(boxes), 1)
+			t.Logf("%d boxes took %v with an overhang of %d", boxes, spent, overhang)
+			if spent > mostTime {
+				t.Errorf("that's over %v", mostTime)
+			}
+		}
+	}
+}

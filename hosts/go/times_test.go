@@ -87,3 +87,20 @@ func TestStopsNeverMakeSmallProductsMuchSlower(t *testing.T) {
 		})
 	}
 }
+
+// boxesOnTrays has four trays, which go side by side with an overhang of 40, and not with 39.
+func boxesOnTrays(boxes int64) []Carton {
+	tray := Carton{640, 440, 100, 5000, 1_000_000, 2, true}
+	return append(forStops(1, boxes, strong(40, 30, 20, 20)), tray, tray, tray, tray)
+}
+
+func (p Pallet) withOverhang(overhang int64) Pallet {
+	p.Overhang = overhang
+	return p
+}
+
+func TestBoxesAreAboutAsQuickOnTraysThatStickOut(t *testing.T) {
+	expectAboutAsQuick(t,
+		timeToStack(t, tonne.withOverhang(40), boxesOnTrays(4000), 1),
+		timeToStack(t, tonne.withOverhang(39), boxesOnTrays(4000), 1))
+}
