@@ -104,3 +104,24 @@ func TestBoxesAreAboutAsQuickOnTraysThatStickOut(t *testing.T) {
 		timeToStack(t, tonne.withOverhang(40), boxesOnTrays(4000), 1),
 		timeToStack(t, tonne.withOverhang(39), boxesOnTrays(4000), 1))
 }
+
+// A load that sticks out is compared with the same one on a deck that's large enough for it.
+func TestStickingOutNeverMakesSmallProductsMuchSlower(t *testing.T) {
+	for seed := range int64(4) {
+		random := rand.New(rand.NewSource(seed))
+		overhang, along, across := 25+random.Int63n(16), 1+random.Int63n(4), 1+random.Int63n(2)
+		larger := tonne
+		larger.Length, larger.Width = largestLoad(tonne.withOverhang(overhang))
+
+		tray := Carton{larger.Length / along, larger.Width / across, 100, 5000, 1_000_000, 9, true}
+		cartons := forStops(1+random.Int63n(3), 1500, smallProduct(random), smallProduct(random))
+		for range along * across {
+			cartons = append(cartons, tray)
+		}
+		t.Run(fmt.Sprintf("%d trays that stick out by %d", along*across, overhang), func(t *testing.T) {
+			expectAboutAsQuick(t,
+				timeToStack(t, tonne.withOverhang(overhang), cartons, 1),
+				timeToStack(t, larger, cartons, 1))
+		})
+	}
+}
