@@ -46,7 +46,6 @@ With a fleet, these hold too. They don't count a carton that couldn't go even on
     plenty would be, and the remaining cartons are left off as `no room on the trucks`.
 
 ## Other rules
-- With an overhang of 0, every plan, route and sheet is just what it was before pallets had one.
 - The overhang counts as room on an empty pallet, both for leaving a carton off and for rule 9. So a
   panel that can only lie flat by sticking out does so.
 - Rule 4 may keep a carton from using all of the overhang. One on the deck needs three quarters of

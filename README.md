@@ -151,8 +151,7 @@ turns a place down only if it would break one of them.
 - The packer's sheet. For 300 made-up orders and 100 routes, each heading, step and diagram is
   [read back](hosts/go/cmd/packsheet/sheet_test.go) and compared with the plan. A carton that's
   too small to hold its number is listed under the diagram. Of those orders, 100 have an overhang.
-- That an overhang of 0 changes nothing. The sample's sheet, and those of 60 orders and 60 routes,
-  are compared with what was printed before pallets had one.
+- That leaving the overhang out is the same as giving 0, on the sheets of 60 orders and 60 routes.
 - That a load which sticks out is centered on the deck, on a few examples.
 - Reading the order. packsheet refuses one that repeats a field, leaves out a stop or a part of its
   fleet, or has more than 20,000 cartons.

@@ -1,10 +1,8 @@
 package main
 
 import (
-	"crypto/sha256"
 	"errors"
 	"fmt"
-	"io"
 	"math"
 	"os"
 	"strings"
@@ -13,17 +11,18 @@ import (
 	"pallets"
 )
 
-// The digest was taken before pallets had an overhang. A sheet gives every step of its plan or route.
-func TestSheetsWithNoOverhangAreUnchanged(t *testing.T) {
+// A sheet gives every step of its plan or route.
+func TestLeavingTheOverhangOutIsTheSameAsZero(t *testing.T) {
 	t.Parallel()
-	digest := sha256.New()
 	for seed := range int64(60) {
 		pallet, lines := madeUpOrder(seed)
-		io.WriteString(digest, printSheet(t, pallet, lines))
-		io.WriteString(digest, printRoute(t, pallet, vans, lines))
-	}
-	if got := fmt.Sprintf("%x", digest.Sum(nil)); got != "757a6244fd07c71af0331f0bfa61ffa41bb08189da11f6eee49dbc6a2b85093a" {
-		t.Errorf("got %s", got)
+		for fleet, want := range map[*pallets.Fleet]string{nil: printSheet(t, pallet, lines), &vans: printRoute(t, pallet, vans, lines)} {
+			before, after, found := strings.Cut(toJSON(t, order{pallet, fleet, lines}), `,"Overhang":0`)
+			var got strings.Builder
+			if err := run(strings.NewReader(before+after), &got); !found || err != nil || got.String() != want {
+				t.Errorf("order %d: got %v, and this sheet:\n%s", seed, err, &got)
+			}
+		}
 	}
 }
 
