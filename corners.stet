@@ -23,7 +23,15 @@ pub data Corner {
 
   // This comes down as the stack refuses cartons here that would crush something.
   max_weight: Int,
+
+  // The latest shapes that the stack has refused here, whatever they weighed. Thousands of corners
+  // can look promising but be no good, and trying one means looking at the whole load.
+  refused: List<Shape> = [],
 }
+
+// Enough for each way to turn several products. A longer list would cost more to read than it saved
+// when the cartons are all different.
+const most_refused = 48
 
 pub fn Corner.space_for(self, shape: Shape) -> Space { Space { x: @x, y: @y, z: @z, shape } }
 
@@ -47,6 +55,7 @@ pub spec fn Corners.is_bare(self) -> Bool {
     and corner.room_x == corner.ledge_x == @pallet.max_length()
     and corner.room_y == corner.ledge_y == @pallet.max_width()
     and corner.max_weight == @pallet.max_weight
+    and corner.refused.is_empty()
 }
 
 // A quick test, which rules out most corners before the stack has to look at its cartons.
@@ -57,6 +66,7 @@ pub fn Corners.may_take(self, corner: Corner, shape: Shape, weight: Int) -> Bool
     and 3 * shape.width <= 4 * corner.ledge_y
     and corner.z + shape.height <= @pallet.max_height
     and weight <= corner.max_weight
+    and not corner.refused.has(shape)
 }
 
 pub fn Corners.note_too_heavy(edit self, at: Size, weight: Grams) {
@@ -64,6 +74,15 @@ pub fn Corners.note_too_heavy(edit self, at: Size, weight: Grams) {
   claim @pallet == old @pallet and @open.size == (old @open).size
 
   @open[at].max_weight = weight - 1
+}
+
+pub fn Corners.note_refused(edit self, at: Size, shape: Shape) {
+  require at < @open.size
+  claim @pallet == old @pallet and @open.size == (old @open).size
+
+  edit refused = @open[at].refused
+  if refused.size == most_refused { _ = refused.remove(0) }
+  refused.push(shape)
 }
 
 // Brings the corners up to date, once the last of these steps has been taken.
@@ -75,7 +94,10 @@ pub fn Corners.update(edit self, steps: [Step]) {
   placed = steps[steps.size - 1].space
   covered = @open.filter(corner => placed.covers(corner.x, corner.y))
   @open.retain(corner => not placed.covers(corner.x, corner.y))
-  for edit corner in @open { corner.allow_for(placed) }
+  for edit corner in @open {
+    corner.allow_for(placed)
+    corner.reconsider(placed)
+  }
 
   @add(steps, placed.x, placed.y)
   for corner in covered {
@@ -138,6 +160,14 @@ fn Corner.allow_for(edit self, other: Space) {
 
   if other.x <= @x and other.y < @y + @room_y {
     if is_level { @ledge_y = max(@ledge_y, other.end_y() - @y) } else { @room_y = other.y - @y }
+  }
+}
+
+// A shape that was refused gets another try, once there's a new carton that it would rest on.
+fn Corner.reconsider(edit self, placed: Space) {
+  (x, y, z) = (@x, @y, @z)
+  if z == placed.top() {
+    @refused.retain(shape => not Space { x, y, z, shape }.rests_on(placed))
   }
 }
 

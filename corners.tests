@@ -55,3 +55,20 @@ test "a corner isn't tried again with a weight that it couldn't bear" {
   expect not corners.may_take(corners.open[0], shape, 5000)
   expect corners.may_take(corners.open[0], shape, 4999)
 }
+
+test "a shape that's refused isn't tried again, until there's more for it to rest on" {
+  var corners = Corners(euro), steps = List<Step>()
+  (long, short) = (block(0, 0, 0, 500, 400).shape, block(0, 0, 0, 400, 400).shape)
+  var is_tried = List<Bool>()
+  for space in [block(0, 0, 0, 400, 400), block(0, 400, 0, 400, 400), block(400, 0, 0, 400, 400)] {
+    steps.push(Step(steps.size, carton(1, 1, 1), space))
+    corners.update(steps)
+    at = corners.points().find((0, 0, 100)) else panic("the first carton has a corner on top")
+    if steps.size == 1 { corners.note_refused(at, long) }
+
+    expect corners.may_take(corners.open[at], short, 1)
+    is_tried.push(corners.may_take(corners.open[at], long, 1))
+  }
+
+  expect is_tried == [false, false, true]
+}

@@ -113,7 +113,7 @@ fn Packing.place(edit self, index: Size, carton: Carton, lot: Lot, shapes: [Shap
         return true
       }
       some(:would_crush) => @corners.note_too_heavy(choice.corner, carton.weight)
-      some(_) => {}
+      some(_) => @corners.note_refused(choice.corner, choice.shape)
     }
   }
 
