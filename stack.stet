@@ -6,7 +6,7 @@ part proofs/stack
 import ./deck { Deck }
 import ./freight { Grams, Pallet, Space, Step }
 import ./rules
-import ./support { find_bearers, is_supported }
+import ./support { are_footings, find_bearers, find_footing, is_supported }
 
 pub type Refusal =
   | not_this_carton
@@ -48,16 +48,18 @@ pub type Stack {
   pub readonly deck: Deck,
   pub readonly steps: List<Step>,  // These stay put when the deck moves.
   weight: Grams,
-  loads: List<Grams>,  // What each carton bears.
+  loads: List<Grams>,          // What each carton bears.
+  footings: List<List<Size>>,  // What each rests on, so that its weight is quick to follow down.
 }
   claim rules.is_sound_on(@pallet, @deck, @steps)
   claim every step in @steps { @steps.count(other => other.index == step.index) == 1 }
   claim @weight == @steps.sum(step => step.carton.weight)
   claim @loads.size == @steps.size
     and every at, load in @loads { load == rules.load_on(@steps, at) }
+  claim are_footings(@footings, @steps)
 
 pub fn Stack.new(pallet: Pallet) -> Stack {
-  Stack { pallet, deck: Deck {}, steps: [], weight: 0, loads: [] }
+  Stack { pallet, deck: Deck {}, steps: [], weight: 0, loads: [], footings: [] }
 }
 
 // Takes the step and moves the deck to this place, or else says why that can't be done.
@@ -88,7 +90,7 @@ pub fn Stack.add(edit self, step: Step, deck: Deck = Deck {}) -> Refusal? {
   if not @deck.can_move(deck, @pallet, @steps, step) { return :off_the_deck }
   if @steps.any(other => other.index == step.index) { return :already_on }
 
-  bearers = find_bearers(@steps, space)
+  bearers = find_bearers(@steps, @footings, space)
   for at, bears in bearers {
     if bears and carton.weight > @steps[at].carton.crush_limit - @loads[at] {
       prove not rules.crushes_nothing(after)
@@ -102,6 +104,7 @@ pub fn Stack.add(edit self, step: Step, deck: Deck = Deck {}) -> Refusal? {
 
   @deck = deck
   @loads.push(0)
+  @footings.push(find_footing(@steps, space))
   @steps.push(step)
   @weight += carton.weight
   none

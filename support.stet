@@ -54,25 +54,54 @@ fn solid_height(steps: [Step], x: Int, y: Int) -> Int {
   height
 }
 
+// The positions of just those steps that a carton in this space would rest on directly.
+pub spec fn is_footing(footing: [Size], below: [Step], space: Space) -> Bool {
+  (every at in footing { at < below.size })
+    and every at, step in below { footing.has(at) == rules.rests_on(space, step.space) }
+}
+
+pub spec fn are_footings(footings: [List<Size>], steps: [Step]) -> Bool {
+  footings.size == steps.size
+    and every at, step in steps { is_footing(footings[at], steps[..at], step.space) }
+}
+
+pub fn find_footing(below: [Step], space: Space) -> List<Size> {
+  claim is_footing(result, below, space)
+
+  var footing = List<Size>()
+  for at, step in below {
+    invariant is_footing(footing, below[..at], space)
+
+    if space.rests_on(step.space) { footing.push(at) }
+  }
+
+  footing
+}
+
 // Says for each carton whether it would bear one in this space, directly or through others.
-pub fn find_bearers(below: [Step], space: Space) -> List<Bool> {
+pub fn find_bearers(below: [Step], footings: [List<Size>], space: Space) -> List<Bool> {
+  proved require are_footings(footings, below)
   claim result.size == below.size
   claim every at, bears in result { bears == rules.presses_on(below, space, at) }
 
   // A carton only rests on earlier ones, so one pass backward follows the weight all the way down.
-  var bearers = List.filled(below.size, false), found = List<Size>()
-  for at, step in reverse below {
-    // The answer is final for each carton that the pass has reached.
-    invariant every i, bears in bearers { bears == (i >= at and rules.presses_on(below, space, i)) }
-    invariant every i, bears in bearers {
-      if bears { found.has(i) }
+  var bearers = below.map(step => space.rests_on(step.space))
+  for at, footing in reverse footings {
+    // The weight has been passed down from each carton that the pass has reached.
+    invariant bearers.size == below.size and every i, bears in bearers {
+      bears
+        == (rules.rests_on(space, below[i].space) or any upper in at..below.size {
+          footings[upper].has(i) and rules.presses_on(below, space, upper)
+        })
     }
 
-    invariant every i in found { i < below.size and bearers[i] }
+    if not bearers[at] { continue }
+    spec before = bearers
+    for done, lower in footing {
+      invariant bearers.size == before.size
+        and every i, bears in bearers { bears == (before[i] or footing[..done].has(i)) }
 
-    if space.rests_on(step.space) or found.any(i => below[i].space.rests_on(step.space)) {
-      bearers[at] = true
-      found.push(at)
+      bearers[lower] = true
     }
   }
 
