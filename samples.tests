@@ -14,6 +14,19 @@ pub fn upright(length: Int, width: Int, height: Int) -> Carton {
   Carton { ..carton(length, width, height), must_stay_upright: true }
 }
 
+pub const tonne = Pallet { ..euro, max_weight: 1_000_000 }
+pub const wide = Pallet { ..tonne, width: 1000 }
+
+// So many cartons that each bear a tonne.
+pub fn strong(count: Size, like: Carton, weight: Int) -> List<Carton> {
+  List.filled(count, Carton { ..like, weight, crush_limit: 1_000_000 })
+}
+
+// The same cartons, each a gram heavier than the one before.
+pub fn weighed(cartons: [Carton]) -> List<Carton> {
+  List.filled_by(cartons.size, i => Carton { ..cartons[i], weight: cartons[i].weight + i })
+}
+
 pub const meter_high = Pallet { ..euro, max_height: 1000, max_weight: 1_000_000 }
 pub const vans = Fleet { trucks: 9, places: 2, payload: 5_000_000, pallet_weight: 25_000 }
 

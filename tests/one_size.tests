@@ -1,0 +1,28 @@
+// Plans orders whose cartons are all of one size, and whose best plans can be worked out by hand.
+
+import ../freight { Carton, Fleet }
+import ../pallets { plan, plan_route }
+import ../samples { carton, strong, tonne, upright, weighed, wide }
+
+test "crates that may be tipped get one pallet, as six layers of three one way and two the other" {
+  crates = strong(30, carton(600, 400, 250), 10_000)
+  expect plan(wide, crates).pallets.size == 1
+
+  van = Fleet { trucks: 1, places: 1, payload: 3_000_000, pallet_weight: 25_000 }
+  expect plan_route(wide, van, crates).left_off == []
+}
+
+test "a layer can be a row of eight and four rows of three" {
+  expect plan(wide, strong(100, upright(400, 150, 300), 5000)).pallets.size == 1
+}
+
+test "a layer has cartons turned both ways, even if no two weigh the same" {
+  expect plan(wide, weighed(strong(50, upright(400, 300, 300), 10_000))).pallets.size == 1
+}
+
+test "it doesn't matter which way round each carton's length and width are given" {
+  var order = weighed(strong(120, upright(300, 400, 100), 1000))
+  for i in 1..order.size by 2 { order[i] = Carton { ..order[i], length: 400, width: 300 } }
+
+  expect plan(tonne, order).pallets.size == 1
+}
