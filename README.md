@@ -158,10 +158,13 @@ turns a place down only if it would break one of them.
 - That an order gets the same plan or route each time, even when several goroutines call at once.
   The compiler does check that planning reads no clock, file or outside source of random numbers.
 - That stops share a pallet where they fit.
-- How tightly it packs. Up to 343 strong cartons of one size that tile a pallet get just one, even
-  if no two weigh the same, unless they have to be tipped to stand steady. The table has made-up
-  orders, with one product in ten fragile, on pallets of 1200 × 800 × 1500. Each call uses one core.
-  The orders of 10,000 cartons are only run by slow/orders.sh. All of this is with no overhang.
+- That up to 343 strong cartons of one size that tile a pallet get just one, unless they have to be
+  tipped to stand steady. They may be turned both ways, be tipped, all weigh differently, and have
+  their sides given in any order. The tiling has to come apart into flat layers or upright walls, as
+  that of a single layer always can.
+- How tightly it packs. The table has made-up orders, with one product in ten fragile, on pallets of
+  1200 × 800 × 1500. Each call uses one core. The orders of 10,000 cartons are only run by
+  slow/orders.sh. All of this is with no overhang.
 
 | Order | Volume filled | Time |
 |-|-|-|

@@ -6,6 +6,7 @@ import ./packing { Packing }
 import ./recipe { Lot }
 import ./rules
 import ./stack { Stack }
+import ./tiling
 
 // The search for each pallet stops at either of these. It counts work and not time, so that an
 // order gets the same plan on any machine.
@@ -17,6 +18,25 @@ const most_lots = 100
 
 // Fills one pallet from the cartons whose indexes are waiting, which are in loading order.
 pub fn fill_pallet(pallet: Pallet, cartons: [Carton], waiting: [Size]) -> Stack {
+  proved require waiting.size > 0 and rules.can_all_go(pallet, cartons, waiting)
+  proved require rules.is_in_loading_order(cartons, waiting)
+  claim result.pallet == pallet and rules.draws_from(result.steps, cartons, waiting)
+  claim result.steps.size > 0
+
+  var best = try_recipes(pallet, cartons, waiting)
+  if best.steps.size == waiting.size { return best }
+
+  for spaces in tiling.layouts(pallet, cartons, waiting) {
+    if spaces.size <= best.steps.size { continue }
+
+    tiled = tiling.fill(pallet, spaces, cartons, waiting)
+    if tiled.steps.size > 0 and worth_of(tiled) > worth_of(best) { best = tiled }
+  }
+
+  best
+}
+
+fn try_recipes(pallet: Pallet, cartons: [Carton], waiting: [Size]) -> Stack {
   proved require waiting.size > 0 and rules.can_all_go(pallet, cartons, waiting)
   proved require rules.is_in_loading_order(cartons, waiting)
   claim result.pallet == pallet and rules.draws_from(result.steps, cartons, waiting)
