@@ -2,6 +2,7 @@ package pallets
 
 import (
 	"fmt"
+	"math/rand"
 	"slices"
 	"testing"
 )
@@ -37,4 +38,41 @@ func TestFragileCartonsAreNotLeftOffATruckWithRoom(t *testing.T) {
 func TestFragileCartonsOfAnotherSizeRideOnTop(t *testing.T) {
 	t.Parallel()
 	expectAtMost(t, 22, tonne, slices.Concat(upright(640, 400, 300, 300, 5000, 1_000_000), upright(80, 600, 400, 300, 3000, 0)))
+}
+
+func ceilDiv(a, b int64) int64 { return (a + b - 1) / b }
+
+// gridCell makes up an upright carton that covers the deck exactly, and says how many that takes.
+func gridCell(random *rand.Rand, pallet Pallet) (cell Carton, perLayer int64) {
+	along, across := 1+random.Int63n(6), []int64{1, 2, 4, 5}[random.Intn(4)]
+	cell = Carton{Length: pallet.Length / along, Width: pallet.Width / across, Height: 10 * (15 + random.Int63n(50)), MustStayUpright: true}
+	if random.Intn(2) == 0 {
+		cell.Length, cell.Width = cell.Width, cell.Length
+	}
+	return cell, along * across
+}
+
+func TestFragileCartonsNeverCostMoreThanPlainPiles(t *testing.T) {
+	t.Parallel()
+	for seed := range int64(40) {
+		random := rand.New(rand.NewSource(seed))
+		pallet := tonne.withOverhang([]int64{0, 0, 40}[random.Intn(3)])
+		cell, perLayer := gridCell(random, pallet)
+		perPile := pallet.MaxHeight / cell.Height
+
+		// Half of the orders fill their piles exactly, so that no place can be wasted.
+		piles := perLayer * (2 + random.Int63n(3))
+		fragile := 1 + random.Int63n(piles+perLayer)
+		total := max(fragile, piles*perPile-random.Int63n(2)*random.Int63n(piles*perPile))
+		cartons := asGiven(random, cell, total, 1)
+		fullPile := (perPile - 1) * cartons[total-1].Weight
+		for at, index := range random.Perm(len(cartons)) {
+			cartons[index].CrushLimit = fullPile << (seed % 2 * 10)
+			if int64(at) < fragile {
+				cartons[index].CrushLimit = 0
+			}
+		}
+
+		expectAtMost(t, ceilDiv(max(fragile, ceilDiv(total, perPile)), perLayer), pallet, cartons)
+	}
 }
