@@ -162,6 +162,10 @@ turns a place down only if it would break one of them.
   tipped to stand steady. They may be turned both ways, be tipped, all weigh differently, and have
   their sides given in any order. The tiling has to come apart into flat layers or upright walls, as
   that of a single layer always can.
+- That fragile cartons cost no more pallets than plain piles would, with each on top of its own
+  pile. This rule is only for an order with one stop, of upright cartons of one size that cover the
+  deck exactly in a plain grid. Each has to bear either a full pile or nothing, and a full pallet of
+  the heaviest has to be within the weight limit.
 - How tightly it packs. The table has made-up orders, with one product in ten fragile, on pallets of
   1200 × 800 × 1500. Each call uses one core. The orders of 10,000 cartons are only run by
   slow/orders.sh. All of this is with no overhang.

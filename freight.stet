@@ -69,6 +69,9 @@ pub fn Carton.is_measured(self) -> Bool {
   @length > 0 and @width > 0 and @height > 0 and @weight > 0 and @crush_limit >= 0
 }
 
+// It can't bear even one of its own kind.
+pub fn Carton.is_fragile(self) -> Bool { @crush_limit < @weight }
+
 pub fn Carton.volume(self) -> Int {
   // A carton that's too large for any pallet could overflow.
   require 0 < @length <= longest_side, 0 < @width <= longest_side, 0 < @height <= longest_side

@@ -26,15 +26,35 @@ pub fn fill_pallet(pallet: Pallet, cartons: [Carton], waiting: [Size]) -> Stack 
   var best = try_recipes(pallet, cartons, waiting)
   if best.steps.size == waiting.size { return best }
 
+  has_fragile = waiting.any(index => cartons[index].is_fragile())
   for spaces in tiling.layouts(pallet, cartons, waiting) {
-    if spaces.size <= best.steps.size { continue }
+    if spaces.size <= best.steps.size and not has_fragile { continue }
 
+    // In plain piles, what's left needs a place for each carton and a pile for each fragile one. So
+    // a pallet that leaves more of either could cost another, whatever it's worth.
     tiled = tiling.fill(pallet, spaces, cartons, waiting)
-    if tiled.steps.size > 0 and worth_of(tiled) > worth_of(best) { best = tiled }
+    is_better = if suits_plain_piles(pallet, spaces.size, cartons, waiting) {
+      tiled.steps.size > best.steps.size or count_fragile(tiled) > count_fragile(best)
+    } else {
+      tiled.steps.size > 0 and worth_of(tiled) > worth_of(best)
+    }
+
+    if is_better { best = tiled }
   }
 
   best
 }
+
+// Whether the cartons must stay upright, and any that filled these places would be light enough.
+fn suits_plain_piles(pallet: Pallet, places: Size, cartons: [Carton], waiting: [Size]) -> Bool {
+  proved require every index in waiting { index < cartons.size }
+
+  heaviest = waiting.map(index => cartons[index].weight).sorted().last_items(places)
+  heaviest.sum(weight => i128(weight)) <= pallet.max_weight
+    and waiting.all(index => cartons[index].must_stay_upright)
+}
+
+fn count_fragile(stack: Stack) -> Int { stack.steps.count(step => step.carton.is_fragile()) }
 
 fn try_recipes(pallet: Pallet, cartons: [Carton], waiting: [Size]) -> Stack {
   proved require waiting.size > 0 and rules.can_all_go(pallet, cartons, waiting)

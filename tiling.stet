@@ -148,9 +148,17 @@ pub fn fill(pallet: Pallet, spaces: [Space], cartons: [Carton], waiting: [Size])
   proved require rules.is_in_loading_order(cartons, waiting)
   claim result.pallet == pallet and rules.draws_from(result.steps, cartons, waiting)
 
+  // A stop's weakest cartons are at the end of its line, and they're the ones to go on top.
+  var line = copy waiting
+  lower = spaces.count(space => space.top() + space.shape.height <= pallet.max_height)
+  if waiting.get(lower) is some(next) {
+    same_stop = waiting[lower..].partition_point(index => cartons[index].stop == cartons[next].stop)
+    line[lower..lower + same_stop].reverse()
+  }
+
   var stack = Stack(pallet)
   for space in spaces {
-    index = waiting.get(stack.steps.size) else break
+    index = line.get(stack.steps.size) else break
     _ = stack.add(Step(index, cartons[index], space))
   }
 

@@ -20,6 +20,13 @@ test "a layer has cartons turned both ways, even if no two weigh the same" {
   expect plan(wide, weighed(strong(50, upright(400, 300, 300), 10_000))).pallets.size == 1
 }
 
+test "each fragile carton tops a pile, even if the strong ones are far heavier" {
+  tile = upright(600, 800, 750)
+  fragile = Carton { ..tile, weight: 1, crush_limit: 0 }
+  order = strong(2, tile, 499_999) + strong(4, tile, 1) + List.filled(6, fragile)
+  expect plan(tonne, order).pallets.size == 3
+}
+
 test "it doesn't matter which way round each carton's length and width are given" {
   var order = weighed(strong(120, upright(300, 400, 100), 1000))
   for i in 1..order.size by 2 { order[i] = Carton { ..order[i], length: 400, width: 300 } }
