@@ -76,3 +76,19 @@ func TestFragileCartonsNeverCostMoreThanPlainPiles(t *testing.T) {
 		expectAtMost(t, ceilDiv(max(fragile, ceilDiv(total, perPile)), perLayer), pallet, cartons)
 	}
 }
+
+// Each order fits five pallets, as layers of one size under a fragile layer of another.
+func TestFragileCartonsOfAnySizeRideOnTop(t *testing.T) {
+	t.Parallel()
+	for seed := range int64(20) {
+		random := rand.New(rand.NewSource(seed))
+		base, perLayer := gridCell(random, tonne)
+		top, onTop := gridCell(random, tonne)
+		layers := (tonne.MaxHeight - top.Height) / base.Height
+		fragile := asGiven(random, top, 5*onTop, 1)
+		for i := range fragile {
+			fragile[i].CrushLimit = 0
+		}
+		expectAtMost(t, 5, tonne, append(asGiven(random, base, 5*layers*perLayer, 1), fragile...))
+	}
+}
