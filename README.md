@@ -165,7 +165,8 @@ turns a place down only if it would break one of them.
 - That fragile cartons cost no more pallets than plain piles would, with each on top of its own
   pile. This rule is only for an order with one stop, of upright cartons of one size that cover the
   deck exactly in a plain grid. Each has to bear either a full pile or nothing, and a full pallet of
-  the heaviest has to be within the weight limit.
+  the heaviest has to be within the weight limit. In any other order, the search tries leaving room
+  on top for a layer of fragile cartons, whatever their size, but no count is promised.
 - How tightly it packs. The table has made-up orders, with one product in ten fragile, on pallets of
   1200 × 800 × 1500. Each call uses one core. The orders of 10,000 cartons are only run by
   slow/orders.sh. All of this is with no overhang.

@@ -38,8 +38,9 @@ pub fn Packing.stop_due(self, cartons: [Carton], waiting: [Size]) -> Int? {
   cartons[try waiting.get(@stack.steps.size)].stop
 }
 
-// Adds as many of each lot's cartons as there's a place for. If one has to wait for the next
-// pallet, so do all those for earlier stops, or that pallet would block them in the truck.
+// Adds as many of each lot's cartons as there's a place for, and aren't on yet. If one has to wait
+// for the next pallet, so do all those for earlier stops, or that pallet would block them in the
+// truck.
 pub fn Packing.add_lots(edit self, lots: [Lot], cartons: [Carton], waiting: [Size]) {
   proved require rules.is_in_loading_order(cartons, waiting)
   proved require every lot in lots { lot.describes(cartons, waiting) }
@@ -60,9 +61,11 @@ pub fn Packing.add_lots(edit self, lots: [Lot], cartons: [Carton], waiting: [Siz
     shapes = @stack.pallet.shapes_for(lot.carton)
     spec before = self
     for done, index in waiting[lot.first..lot.end] {
-      invariant @stack.steps.size == before.stack.steps.size + done
+      invariant @stack.steps.size >= before.stack.steps.size
+      invariant if done > 0 { @stack.steps.size > 0 }
       invariant if done == 0 { identical(self, before) }
 
+      if @stack.has(index) { continue }
       if @stop_due(cartons, waiting) != lot.carton.stop { return }
 
       // If one doesn't fit, nor will the next, since they're identical.
@@ -160,19 +163,24 @@ fn list_choices(corners: Corners, deck: Deck, lot: Lot, shapes: [Shape]) -> List
     choice.corner < corners.open.size and shapes.has(choice.shape)
   }
 
-  spec takes_all = corners.open.size > 0 and shapes.size > 0 and every shape in shapes {
-    corners.may_take(corners.open[0], shape, lot.carton.weight)
-      and deck.may_reach(corners.pallet, corners.open[0].space_for(shape))
-  }
+  spec takes_all = corners.open.size > 0
+    and corners.open[0].z == 0
+    and shapes.size > 0
+    and every shape in shapes {
+      corners.may_take(corners.open[0], shape, lot.carton.weight)
+        and deck.may_reach(corners.pallet, corners.open[0].space_for(shape))
+    }
 
   claim if takes_all { result.size > 0 }
 
   var choices = List<Choice>()
   turned = List.filled_by(shapes.size, i => shapes[(lot.turn + i) % shapes.size])
+  ceiling = corners.pallet.max_height - lot.headroom
   for at, corner in corners.open {
     invariant if takes_all and at > 0 { choices.size > 0 }
 
     for rank, shape in turned {
+      if corner.z > 0 and corner.z + shape.height > ceiling { continue }
       if not corners.may_take(corner, shape, lot.carton.weight) { continue }
       if not deck.may_reach(corners.pallet, corner.space_for(shape)) { continue }
       cost = (lot.keeps_turn and rank > 0, cost_of(lot.aim, corner, shape))

@@ -133,6 +133,12 @@ test "fragile cartons are shared out, to top off each pallet" {
   expect plan(euro, List.filled(12, slab) + List.filled(3, fragile)).counts() == [5, 5, 5]
 }
 
+test "strong cartons leave room for fragile ones of another size, and take what those don't" {
+  fragile = Carton { ..upright(600, 800, 300), crush_limit: 0 }
+  result = plan(euro, List.filled(76, upright(300, 400, 300)) + [fragile])
+  expect result.counts() == [37, 40]
+}
+
 test "a pallet takes more kinds of carton than take part in the search" {
   order = List.filled_by(150, i => Carton { ..carton(200, 200, 200), weight: 1000 + i })
   expect plan(euro, order).counts() == [150]

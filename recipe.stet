@@ -2,7 +2,7 @@
 // search tries a few obvious recipes, and then small changes to the best so far.
 
 import random { Rng }
-import ./freight { Carton, Pallet, Shape }
+import ./freight { Carton, Offset, Pallet, Shape }
 import ./rules
 
 // Identical cartons, at first..end in the list of those that are waiting.
@@ -13,6 +13,7 @@ pub data Lot {
   turn: Size = 0,  // Which of its shapes to try first, counting around if it has fewer than six.
   keeps_turn: Bool = false,  // Whether to try that shape at every corner, before any other shape.
   aim: Aim = :lowest,
+  headroom: Offset = 0,  // How much height its piles leave, for fragile cartons to go on top.
 }
 
 // Which corner to prefer.
@@ -84,9 +85,11 @@ pub fn obvious(pallet: Pallet, lots: [Lot]) -> List<List<Lot>> {
   proved require every lot in lots { lot.first < lot.end and rules.can_go(pallet, lot.carton) }
   claim result.size > 0 and every recipe in result { is_made_from(recipe, lots) }
 
-  tiled = lots.map(lot => Lot { ..lot, turn: best_turn(pallet, lot.carton), keeps_turn: true })
+  tiled = in_grids(pallet, lots)
   var recipes = List<List<Lot>>()
   for priority in Priority.all {
+    invariant every recipe in recipes { is_made_from(recipe, lots) }
+
     for aim in Aim.all { recipes.push(arrange(lots, priority, aim)) }
     recipes.push(arrange(tiled, priority, :lowest))
   }
@@ -103,17 +106,59 @@ fn arrange(lots: [Lot], priority: Priority, aim: Aim) -> List<Lot> {
   lots.sorted_by(lot => (~lot.carton.stop, -priority.of(lot.carton))).map(lot => Lot { ..lot, aim })
 }
 
-// The turn that would fit the most of this carton on a pallet, in a plain grid.
-fn best_turn(pallet: Pallet, carton: Carton) -> Size {
-  proved require rules.can_go(pallet, carton)
+// Each stop's strong cartons go first, and leave room on top for a layer of its fragile ones.
+pub fn topped(pallet: Pallet, lots: [Lot]) -> List<Lot> {
+  proved require lots.size > 0 and is_by_stop(lots)
+  proved require every lot in lots { lot.first < lot.end and rules.can_go(pallet, lot.carton) }
+  claim is_made_from(result, lots)
 
-  pallet.shapes_for(carton).find_max_by(shape => count_in_grid(pallet, carton, shape)) else never
+  var headrooms = Map<Int, Offset>()
+  for lot in lots {
+    if lot.carton.is_fragile() and not headrooms.has(lot.carton.stop) {
+      headrooms[lot.carton.stop] = best_turn(pallet, lot.carton).shape.height
+    }
+  }
+
+  lowered = lots.map(lot => {
+    headroom = if lot.carton.is_fragile() { 0 } else { headrooms.get(lot.carton.stop) else 0 }
+    Lot { ..lot, headroom }
+  })
+
+  in_grids(pallet, lowered).sorted_by(lot => (~lot.carton.stop, lot.carton.is_fragile()))
 }
 
-fn count_in_grid(pallet: Pallet, carton: Carton, shape: Shape) -> Int {
+pub fn leaves_headroom(lots: [Lot]) -> Bool { lots.any(lot => lot.headroom > 0) }
+
+// Has each lot keep to its best turn.
+fn in_grids(pallet: Pallet, lots: [Lot]) -> List<Lot> {
+  proved require every lot in lots { rules.can_go(pallet, lot.carton) }
+  claim result.size == lots.size and every at, lot in result {
+    lot.carton == lots[at].carton and lot.first == lots[at].first and lot.end == lots[at].end
+  }
+
+  lots.map(lot => Lot {
+    ..lot,
+    turn: best_turn(pallet, lot.carton, lot.headroom).turn,
+    keeps_turn: true,
+  })
+}
+
+type Turned { turn: Size, shape: Shape }
+
+// The turn that would fit the most of this carton on a pallet, in a plain grid.
+fn best_turn(pallet: Pallet, carton: Carton, headroom: Offset = 0) -> Turned {
+  proved require rules.can_go(pallet, carton)
+
+  shapes = pallet.shapes_for(carton)
+  turn = shapes.find_max_by(shape => count_in_grid(pallet, carton, shape, headroom)) else never
+  Turned { turn, shape: shapes[turn] }
+}
+
+fn count_in_grid(pallet: Pallet, carton: Carton, shape: Shape, headroom: Offset) -> Int {
   proved require carton.is_measured()
 
-  upper_layers = min(pallet.max_height / shape.height - 1, carton.crush_limit / carton.weight)
+  layers = max(1, (pallet.max_height - headroom) / shape.height)
+  upper_layers = min(layers - 1, carton.crush_limit / carton.weight)
   (pallet.max_length() / shape.length) * (pallet.max_width() / shape.width) * (1 + upper_layers)
 }
 

@@ -47,19 +47,23 @@ pub type Stack {
   pub readonly pallet: Pallet,
   pub readonly deck: Deck,
   pub readonly steps: List<Step>,  // These stay put when the deck moves.
+  indexes: Set<Size>,
   weight: Grams,
   loads: List<Grams>,          // What each carton bears.
   footings: List<List<Size>>,  // What each rests on, so that its weight is quick to follow down.
 }
   claim rules.is_sound_on(@pallet, @deck, @steps)
   claim every step in @steps { @steps.count(other => other.index == step.index) == 1 }
+  claim every index: Size {
+    @indexes.has(index) == @steps.any(step => step.index == index)
+  }
   claim @weight == @steps.sum(step => step.carton.weight)
   claim @loads.size == @steps.size
     and every at, load in @loads { load == rules.load_on(@steps, at) }
   claim are_footings(@footings, @steps)
 
 pub fn Stack.new(pallet: Pallet) -> Stack {
-  Stack { pallet, deck: Deck {}, steps: [], weight: 0, loads: [], footings: [] }
+  Stack { pallet, deck: Deck {}, steps: [], indexes: Set(), weight: 0, loads: [], footings: [] }
 }
 
 // Takes the step and moves the deck to this place, or else says why that can't be done.
@@ -88,7 +92,7 @@ pub fn Stack.add(edit self, step: Step, deck: Deck = Deck {}) -> Refusal? {
   if is_blocked(@steps, space) { return :blocked }
   if not is_supported(@steps, space) { return :poorly_supported }
   if not @deck.can_move(deck, @pallet, @steps, step) { return :off_the_deck }
-  if @steps.any(other => other.index == step.index) { return :already_on }
+  if @has(step.index) { return :already_on }
 
   bearers = find_bearers(@steps, @footings, space)
   for at, bears in bearers {
@@ -106,6 +110,7 @@ pub fn Stack.add(edit self, step: Step, deck: Deck = Deck {}) -> Refusal? {
   @loads.push(0)
   @footings.push(find_footing(@steps, space))
   @steps.push(step)
+  _ = @indexes.add(step.index)
   @weight += carton.weight
   none
 }
@@ -131,6 +136,8 @@ pub fn Stack.sequence(self) -> List<Step> {
   proof moving_keeps_the_rules(@pallet, @deck, @steps, moved)
   moved
 }
+
+pub fn Stack.has(self, index: Size) -> Bool { @indexes.has(index) }
 
 pub fn Stack.spare_weight(self) -> Int { @pallet.max_weight - @weight }
 
