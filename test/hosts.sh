@@ -5,7 +5,7 @@ set -e
 stet build --lib c pallets.stet -o hosts/go/built
 cd hosts/go
 go vet ./...
-go test -count=1 ./...
+go test -count=1 -skip 'Quick|Slower|Tile|Fragile' ./...  # test/packing.sh runs those.
 
 # The built command plans the largest order that it takes, and refuses one more carton.
 go build -o built/packsheet ./cmd/packsheet
