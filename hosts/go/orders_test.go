@@ -74,13 +74,13 @@ func TestOrdersAreSoundAndTight(t *testing.T) {
 	t.Parallel()
 	expectSoundAndTight(t, euro, []pinnedCount{
 		{mix{"one product", 200, 1, 1, 200, 500, 10}, 20, 266},
-		{mix{"a few products", 200, 6, 1, 200, 500, 10}, 20, 170},
-		{mix{"a delivery round", 200, 12, 5, 200, 500, 10}, 20, 159},
-		{mix{"many stops", 200, 12, 20, 200, 500, 10}, 20, 175},
-		{mix{"modular cartons", 200, 20, 5, 200, 600, 200}, 20, 212},
-		{mix{"all different", 200, 200, 5, 150, 600, 1}, 20, 204},
+		{mix{"a few products", 200, 6, 1, 200, 500, 10}, 20, 163},
+		{mix{"a delivery round", 200, 12, 5, 200, 500, 10}, 20, 158},
+		{mix{"many stops", 200, 12, 20, 200, 500, 10}, 20, 173},
+		{mix{"modular cartons", 200, 20, 5, 200, 600, 200}, 20, 210},
+		{mix{"all different", 200, 200, 5, 150, 600, 1}, 20, 201},
 		{mix{"some thin cartons", 200, 12, 1, 30, 700, 10}, 20, 188},
-		{mix{"parcels, all different", 1000, 1000, 5, 80, 250, 1}, 8, 49},
+		{mix{"parcels, all different", 1000, 1000, 5, 80, 250, 1}, 8, 48},
 		{mix{"small parcels", 5000, 20, 5, 40, 120, 5}, 1, 8},
 		{mix{"small parcels, all different", 5000, 5000, 5, 40, 120, 1}, 1, 6},
 	})

@@ -10,7 +10,7 @@ import (
 
 func TestLargeOrdersAreSoundAndTight(t *testing.T) {
 	expectSoundAndTight(t, euro, []pinnedCount{
-		{mix{"several trucks", 10_000, 100, 30, 200, 500, 10}, 1, 363},
+		{mix{"several trucks", 10_000, 100, 30, 200, 500, 10}, 1, 358},
 		{mix{"several trucks, all different", 10_000, 10_000, 30, 150, 600, 1}, 1, 462},
 	})
 }
