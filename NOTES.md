@@ -59,7 +59,8 @@ With a fleet, these hold too. They don't count a carton that couldn't go even on
 - Only cartons whose tops are at exactly the same height share in supporting another.
 - Stops share a pallet where they fit, once all of the later stop's cartons have been placed.
 - The search stops as soon as all the remaining cartons fit, and otherwise after a fixed amount of
-  work for each pallet. It doesn't promise the fewest pallets.
+  work for each pallet. It doesn't promise the fewest pallets, apart from README.md's two rules for
+  cartons of one size. So one small parcel may cost a pallet.
 - Support is for a pallet that's standing still, with each carton's weight near its middle. Tall,
   narrow piles are allowed, and the load isn't balanced across the deck, so it needs wrapping.
 - Reaching a carton means lifting it straight up, whatever stands beside it on its pallet. That may
@@ -83,7 +84,7 @@ With a fleet, these hold too. They don't count a carton that couldn't go even on
 - The heading of a pallet that sticks out ends with the farthest that any carton is past an edge, as
   in `, overhangs by 10`. Each of its diagrams takes in the deck and the whole finished load, and
   doesn't mark the deck's edges. Positions are from the deck's corner, so x and y may be negative.
-- In packsheet's order, an overhang that's left out or null is 0.
+- In packsheet's order, an overhang or a weight limit that's left out or null is 0.
 - A fleet in packsheet's order needs all four of its fields. `"Fleet": null` means no fleet.
 - The packer's sheet gives each carton's line in the order, as in "jam jars (line 2)", since names
   can look alike. Spacing in a name is evened out, and a control character counts as a space.

@@ -75,6 +75,9 @@ route, err := pallets.Dispatch(euro, fleet, cartons)
 Each of `route.Trucks` has its own `Pallets`, and the first has the lowest stops. If the trucks run
 out, the highest stops are in `route.LeftOff`.
 
+A stop that's too large for one truck always starts on an empty one. So the truck before it may leave
+almost empty, even if it's your last, and the whole of that stop then stays behind.
+
 ## What's proved
 
 Every order gets a plan, whatever its numbers, so long as the pallet is valid. The planner can't
@@ -167,18 +170,20 @@ turns a place down only if it would break one of them.
   deck exactly in a plain grid. Each has to bear either a full pile or nothing, and a full pallet of
   the heaviest has to be within the weight limit. In any other order, the search tries leaving room
   on top for a layer of fragile cartons, whatever their size, but no count is promised.
+- That thousands of cartons of a few small products take at most five times as long for a few stops
+  as for one, or on a load that sticks out as on one that doesn't.
 - How tightly it packs. The table has made-up orders, with one product in ten fragile, on pallets of
   1200 × 800 × 1500. Each call uses one core. The orders of 10,000 cartons are only run by
   slow/orders.sh. All of this is with no overhang.
 
 | Order | Volume filled | Time |
 |-|-|-|
-| 200 cartons, 12 products, 5 stops | 74% | 0.5 s |
-| 200 cartons, 12 products, 20 stops | 67% | 0.6 s |
+| 200 cartons, 12 products, 5 stops | 74% | 0.6 s |
+| 200 cartons, 12 products, 20 stops | 68% | 0.6 s |
 | 200 cartons, 12 products with sides of 3 to 70 cm, 1 stop | 70% | 0.5 s |
-| 200 cartons, all different, 5 stops | 73% | 0.7 s |
-| 10,000 cartons, 100 products, 30 stops | 84% | 29 s |
-| 5,000 parcels of 4 to 12 cm, 5 stops | 22 to 29% | 0.4 to 1.2 s |
+| 200 cartons, all different, 5 stops | 74% | 0.8 s |
+| 10,000 cartons, 100 products, 30 stops | 84% | 35 s |
+| 5,000 parcels of 4 to 12 cm, 5 stops | 22 to 29% | 0.5 to 1.4 s |
 
 Keeping the pallets in delivery order costs about 1% more of them, or less, for 200 cartons and 5
 stops. It costs more where a stop has under a pallet's worth: 5% for 200 cartons and 20 stops, and
@@ -186,6 +191,7 @@ stops. It costs more where a stop has under a pallet's worth: 5% for 200 cartons
 thin. For 200 cartons, 12 products and 5 stops, an overhang of 10 saves about 3%, and one of 40
 about 14%.
 
+A few small products take seconds: about 8 s for 18,000 cartons on one pallet, for one stop or three.
 It does worst when thousands of small, different cartons share a pallet: 20,000 of 1 to 5 cm take
 six minutes or more. A call can't be canceled.
 
@@ -194,11 +200,11 @@ fleet. These have 1,000 cartons each, and `sh slow/routes.sh` times them.
 
 | Route | 2 places, 1,000 kg | 8 places, 3,000 kg | 33 places, 24,000 kg |
 |-|-|-|-|
-| 12 products, 1 stop | 6 s, 27 trucks | 6 s, 8 trucks | 8 s, 2 trucks |
-| 12 products, 30 stops | 12 s, 31 trucks | 11 s, 7 trucks | 10 s, 2 trucks |
-| 12 products, 200 stops | 10 s, 28 trucks | 12 s, 7 trucks | 12 s, 2 trucks |
-| All different, 15 to 60 cm, 200 stops | 10 s, 34 trucks | 11 s, 8 trucks | 13 s, 2 trucks |
-| All different, 15 to 35 cm, 200 stops | 12 s, 10 trucks | 17 s, 3 trucks | 4 s, 1 truck |
+| 12 products, 1 stop | 6 s, 26 trucks | 4 s, 7 trucks | 7 s, 2 trucks |
+| 12 products, 30 stops | 9 s, 31 trucks | 10 s, 7 trucks | 8 s, 2 trucks |
+| 12 products, 200 stops | 8 s, 28 trucks | 9 s, 7 trucks | 10 s, 2 trucks |
+| All different, 15 to 60 cm, 200 stops | 9 s, 34 trucks | 11 s, 8 trucks | 11 s, 2 trucks |
+| All different, 15 to 35 cm, 200 stops | 14 s, 10 trucks | 21 s, 3 trucks | 5 s, 1 truck |
 
 Through packsheet, 20,000 different cartons for 200 stops took five minutes on trucks of 8 places.
 With an overhang of 40, such an order took a little over four.
@@ -209,9 +215,10 @@ With an overhang of 40, such an order took a little over four.
 [corners.stet](corners.stet) tracks where a carton might go, and [packing.stet](packing.stet) tries
 cartons there, following a [recipe](recipe.stet). [search.stet](search.stet) tries up to 1,000
 recipes for each pallet, and keeps the best. An attempt ends at the first stop that it can't finish,
-which keeps the pallets in delivery order. [dispatch.stet](dispatch.stet) guesses how many stops a
-truck will take, and plans a few loads near that guess until it has one that fits, where one more
-stop doesn't.
+which keeps the pallets in delivery order. If cartons are left over and they're all of one size,
+[tiling.stet](tiling.stet) works out a layout for them too, with the weakest on top.
+[dispatch.stet](dispatch.stet) guesses how many stops a truck will take, and plans a few loads near
+that guess until it has one that fits, where one more stop doesn't.
 
 A load is built from its own corner. Once it outgrows the deck, [deck.stet](deck.stet) moves the deck
 under its middle, or else lines the next carton up with the deck. The finished steps are then
