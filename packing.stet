@@ -103,7 +103,9 @@ fn Packing.place(edit self, index: Size, carton: Carton, lot: Lot, shapes: [Shap
   while choices.find_min_by(choice => choice.cost) is some(best) {
     invariant @stack.steps == old @stack.steps
     invariant if is_first { @is_new() and choices.size > 0 }
-    invariant every choice in choices { shapes.has(choice.shape) }
+    invariant every choice in choices {
+      choice.corner < @corners.open.size and shapes.has(choice.shape)
+    }
 
     choice = choices.remove(best)
     corner = @corners.open[choice.corner]

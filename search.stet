@@ -31,7 +31,7 @@ pub fn fill_pallet(pallet: Pallet, cartons: [Carton], waiting: [Size]) -> Stack 
   var best = try_recipes(pallet, cartons, waiting)
   if best.steps.size == waiting.size { return best }
 
-  has_fragile = waiting.any(index => cartons[index].is_fragile())
+  has_fragile = is_any_fragile(cartons, waiting)
   for spaces in tiling.layouts(pallet, cartons, waiting) {
     if spaces.size <= best.steps.size and not has_fragile { continue }
 
@@ -57,6 +57,12 @@ fn suits_plain_piles(pallet: Pallet, places: Size, cartons: [Carton], waiting: [
   heaviest = waiting.map(index => cartons[index].weight).sorted().last_items(places)
   heaviest.sum(weight => i128(weight)) <= pallet.max_weight
     and waiting.all(index => cartons[index].must_stay_upright)
+}
+
+fn is_any_fragile(cartons: [Carton], waiting: [Size]) -> Bool {
+  proved require every index in waiting { index < cartons.size }
+
+  waiting.any(index => cartons[index].is_fragile())
 }
 
 fn count_fragile(stack: Stack) -> Int { stack.steps.count(step => step.carton.is_fragile()) }
@@ -197,7 +203,11 @@ fn carry_on(
 }
 
 // How much of the remaining work this pallet gets done.
-fn worth_of(stack: Stack) -> F64 { stack.steps.sum(step => share_of(stack.pallet, step.carton)) }
+fn worth_of(stack: Stack) -> F64 {
+  proved require every step in stack.steps { rules.can_go(stack.pallet, step.carton) }
+
+  stack.steps.sum(step => share_of(stack.pallet, step.carton))
+}
 
 // Its share of a pallet's volume and weight limits, as either may be what runs out. A fragile
 // carton also counts the air that it would leave above a pile of its own kind. Otherwise all the
