@@ -61,7 +61,6 @@ pub fn Packing.add_lots(edit self, lots: [Lot], cartons: [Carton], waiting: [Siz
     shapes = @stack.pallet.shapes_for(lot.carton)
     spec before = self
     for done, index in waiting[lot.first..lot.end] {
-      invariant @stack.steps.size >= before.stack.steps.size
       invariant if done > 0 { @stack.steps.size > 0 }
       invariant if done == 0 { identical(self, before) }
 

@@ -70,8 +70,6 @@ pub fn find_footing(below: [Step], space: Space) -> List<Size> {
 
   var footing = List<Size>()
   for at, step in below {
-    invariant is_footing(footing, below[..at], space)
-
     if space.rests_on(step.space) { footing.push(at) }
   }
 

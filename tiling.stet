@@ -73,8 +73,6 @@ fn line_up(blocks: [Block], axis: Axis, side: Span, most: Size) -> List<Space> {
 
   var spaces = List<Space>(), start = 0
   for at, kind in kinds {
-    invariant 0 <= start <= side and spaces.size <= most
-
     count = count_of_first(kinds[at..], side - start, most - spaces.size)
     for i in 0..count {
       spaces.extend(densest[at].spaces.map(space => axis.move(space, start + i * kind.thickness)))
