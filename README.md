@@ -178,12 +178,12 @@ turns a place down only if it would break one of them.
 
 | Order | Volume filled | Time |
 |-|-|-|
-| 200 cartons, 12 products, 5 stops | 74% | 0.6 s |
-| 200 cartons, 12 products, 20 stops | 68% | 0.6 s |
+| 200 cartons, 12 products, 5 stops | 74% | 0.8 s |
+| 200 cartons, 12 products, 20 stops | 68% | 0.8 s |
 | 200 cartons, 12 products with sides of 3 to 70 cm, 1 stop | 70% | 0.5 s |
-| 200 cartons, all different, 5 stops | 74% | 0.8 s |
-| 10,000 cartons, 100 products, 30 stops | 84% | 35 s |
-| 5,000 parcels of 4 to 12 cm, 5 stops | 22 to 29% | 0.5 to 1.4 s |
+| 200 cartons, all different, 5 stops | 74% | 1.0 s |
+| 10,000 cartons, 100 products, 30 stops | 84% | 37 s |
+| 5,000 parcels of 4 to 12 cm, 5 stops | 22 to 29% | 0.5 to 1.3 s |
 
 Keeping the pallets in delivery order costs about 1% more of them, or less, for 200 cartons and 5
 stops. It costs more where a stop has under a pallet's worth: 5% for 200 cartons and 20 stops, and
