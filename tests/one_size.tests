@@ -1,6 +1,6 @@
 // Plans orders whose cartons are all of one size, and whose best plans can be worked out by hand.
 
-import ../freight { Carton, Fleet }
+import ../freight { Carton, Fleet, Pallet }
 import ../pallets { plan, plan_route }
 import ../samples { carton, strong, tonne, upright, weighed, wide }
 
@@ -32,4 +32,33 @@ test "it doesn't matter which way round each carton's length and width are given
   for i in 1..order.size by 2 { order[i] = Carton { ..order[i], length: 400, width: 300 } }
 
   expect plan(tonne, order).pallets.size == 1
+}
+
+test "layers of different heights fill a pallet, and one more carton starts another" {
+  pallet = Pallet { ..tonne, max_height: 1300 }
+  (count, counts): (Size, List<Int>) = each((26, [26]), (27, [26, 1]))
+  result = plan(pallet, strong(count, carton(400, 400, 300), 5000))
+  expect result.pallets.map(steps => steps.size) == counts
+}
+
+// So many sets of 16 strong cartons of 5 kg and 4 fragile ones of 3 kg.
+fn topped_sets(sets: Size, like: Carton, fragile_bears: Int = 0) -> List<Carton> {
+  fragile = Carton { ..like, weight: 3000, crush_limit: fragile_bears }
+  strong(16 * sets, like, 5000) + List.filled(4 * sets, fragile)
+}
+
+test "each stop's fragile cartons top that stop's own pallet" {
+  order = [1, 2, 3].flat_map(stop => topped_sets(1, Carton { ..upright(600, 400, 300), stop }))
+  stops = plan(tonne, order).pallets.map(steps => steps.map(step => step.carton.stop))
+  expect stops == [List.filled(20, 3), List.filled(20, 2), List.filled(20, 1)]
+}
+
+test "fragile cartons top a load that sticks out" {
+  result = plan(Pallet { ..tonne, overhang: 10 }, topped_sets(3, upright(610, 405, 300)))
+  expect result.pallets.map(steps => steps.size) == [20, 20, 20]
+}
+
+test "cartons that bear a gram less than their own weight go on top too" {
+  result = plan(tonne, topped_sets(10, upright(600, 400, 300), fragile_bears: 2999))
+  expect result.pallets.map(steps => steps.size) == List.filled(10, 20)
 }

@@ -81,6 +81,16 @@ func TestSplitStopIsNotedEvenIfTheRestStaysBehind(t *testing.T) {
 	}
 }
 
+func TestLastTruckLeavesAlmostEmptyRatherThanStartASplitStop(t *testing.T) {
+	fleet, lines := vans, slabs(1, 2)
+	fleet.Trucks, lines[1].Quantity = 1, 5
+	sheet := expectHeadings(t, fleet, lines, "TRUCK 1 OF 1: stop 1, 1 pallet, 125.0 kg")
+	leftOff := "\nLEFT OFF\n" + strings.Repeat("     slab (line 2): no room on the trucks\n", 5)
+	if !strings.HasSuffix(sheet, leftOff) || strings.Contains(sheet, "Only part of") {
+		t.Errorf("got this sheet:\n%s", sheet)
+	}
+}
+
 func TestCartonsThatCannotGoDoNotSplitAStop(t *testing.T) {
 	fleet, lines := vans, slabs(1, 1, 1, 1)
 	fleet.Payload = 125_000

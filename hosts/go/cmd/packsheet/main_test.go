@@ -138,3 +138,30 @@ func TestNothingIsLoadedOnAGuess(t *testing.T) {
 		}
 	}
 }
+
+const firstLine = "Lengths are in mm. Diagrams are from above: x runs right and y down, from the top left.\n"
+
+func TestPalletWithNoWeightLimitTakesNothing(t *testing.T) {
+	const order = `{
+		"Pallet": {"Length": 1200, "Width": 800, "MaxHeight": 1500},
+		"Lines": [{"Name": "tea", "Quantity": 2, "Stop": 1,
+			"Length": 400, "Width": 300, "Height": 200, "Weight": 1, "CrushLimit": 1000000}]
+	}`
+	want := firstLine + "\nLEFT OFF\n" + strings.Repeat("     tea (line 1): heavier than the pallet's limit\n", 2)
+	var sheet strings.Builder
+	if err := run(strings.NewReader(order), &sheet); err != nil || sheet.String() != want {
+		t.Errorf("got %v, and this sheet:\n%s", err, &sheet)
+	}
+}
+
+func TestOrderWithNoLinesGetsJustTheKey(t *testing.T) {
+	for _, fleet := range []string{"", `, "Fleet": ` + toJSON(t, vans)} {
+		for _, lines := range []string{"", `, "Lines": []`} {
+			order := `{"Pallet": ` + toJSON(t, euro) + fleet + lines + `}`
+			var sheet strings.Builder
+			if err := run(strings.NewReader(order), &sheet); err != nil || sheet.String() != firstLine {
+				t.Errorf("%s: got %v, and this sheet:\n%s", order, err, &sheet)
+			}
+		}
+	}
+}
