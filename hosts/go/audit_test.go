@@ -171,9 +171,10 @@ func isSteady(step Step) bool { return step.Height <= 3*min(step.Length, step.Wi
 // waysToStand returns each way that the carton may be set down on an empty pallet.
 func waysToStand(pallet Pallet, carton Carton) (ways []Step) {
 	l, w, h := carton.Length, carton.Width, carton.Height
+	length, width := largestLoad(pallet)
 	for _, sides := range [][3]int64{{l, w, h}, {w, l, h}, {l, h, w}, {h, l, w}, {w, h, l}, {h, w, l}} {
 		way := Step{Length: sides[0], Width: sides[1], Height: sides[2]}
-		fits := way.Length <= pallet.Length && way.Width <= pallet.Width && way.Height <= pallet.MaxHeight
+		fits := way.Length <= length && way.Width <= width && way.Height <= pallet.MaxHeight
 		if fits && (way.Height == h || !carton.MustStayUpright) {
 			ways = append(ways, way)
 		}

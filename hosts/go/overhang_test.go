@@ -2,6 +2,7 @@ package pallets
 
 import (
 	"math/rand"
+	"reflect"
 	"slices"
 	"strings"
 	"testing"
@@ -99,5 +100,23 @@ func TestAuditFindsFaultsAtTheEdges(t *testing.T) {
 		if err == nil || !strings.Contains(err.Error(), test.fault) {
 			t.Errorf("%s: got %v", test.fault, err)
 		}
+	}
+}
+
+func TestAuditKnowsThatAPanelCouldLieFlatByStickingOut(t *testing.T) {
+	pallet := tonne.withOverhang(15)
+	panel := []Carton{{Length: 1100, Width: 830, Height: 30, Weight: 10_000, CrushLimit: 1_000_000, Stop: 1}}
+	flat := Plan{Pallets: [][]Step{{{Y: -15, Length: 1100, Width: 830, Height: 30}}}}
+	onEdge := Plan{Pallets: [][]Step{{{Length: 1100, Width: 30, Height: 830, NeedsBracing: true}}}}
+
+	plan := mustStack(t, pallet, panel)
+	if err := audit(pallet, panel, plan); err != nil || !reflect.DeepEqual(plan, flat) {
+		t.Errorf("got %v and %+v", err, plan)
+	}
+	if err := audit(pallet, panel, onEdge); err == nil || !strings.Contains(err.Error(), "could stand steady") {
+		t.Errorf("on its edge: got %v", err)
+	}
+	if err := audit(tonne.withOverhang(14), panel, onEdge); err != nil {
+		t.Errorf("with too little overhang to lie flat: got %v", err)
 	}
 }
