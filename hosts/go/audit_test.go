@@ -282,7 +282,7 @@ func TestAuditFindsEachFault(t *testing.T) {
 		"listed":           func(_ *Pallet, _ *Carton, top *Step) { top.Index = 0 },
 	} {
 		carton := Carton{Length: 400, Width: 300, Height: 200, Weight: 10, CrushLimit: 10, MustStayUpright: true}
-		pallet, cartons := euro, []Carton{carton, carton}
+		pallet, cartons := everyday, []Carton{carton, carton}
 		steps := []Step{{0, 0, 0, 0, 400, 300, 200, false}, {1, 0, 0, 200, 400, 300, 200, false}}
 		spoil(&pallet, &cartons[0], &steps[1])
 		err := audit(pallet, cartons, Plan{Pallets: [][]Step{steps}})
@@ -317,7 +317,7 @@ func TestAuditFindsFaultsInWholePlans(t *testing.T) {
 		"could have":    {[]Carton{slab}, Plan{LeftOff: []LeftOff{{0, TooLarge}}}},
 		"wrong reason":  {[]Carton{long}, Plan{LeftOff: []LeftOff{{0, OnlyFitsTipped}}}},
 	} {
-		if err := audit(euro, test.cartons, test.plan); err == nil || !strings.Contains(err.Error(), fault) {
+		if err := audit(everyday, test.cartons, test.plan); err == nil || !strings.Contains(err.Error(), fault) {
 			t.Errorf("%s: got %v", fault, err)
 		}
 	}

@@ -44,7 +44,7 @@ func ceilDiv(a, b int64) int64 { return (a + b - 1) / b }
 
 // gridCell makes up an upright carton that covers the deck exactly, and says how many that takes.
 func gridCell(random *rand.Rand, pallet Pallet) (cell Carton, perLayer int64) {
-	along, across := 1+random.Int63n(6), []int64{1, 2, 4, 5}[random.Intn(4)]
+	along, across := 1+random.Int63n(6), oneOf(random, 1, 2, 4, 5)
 	cell = Carton{Length: pallet.Length / along, Width: pallet.Width / across, Height: 10 * (15 + random.Int63n(50)), MustStayUpright: true}
 	if random.Intn(2) == 0 {
 		cell.Length, cell.Width = cell.Width, cell.Length
@@ -56,7 +56,7 @@ func TestFragileCartonsNeverCostMoreThanPlainPiles(t *testing.T) {
 	t.Parallel()
 	for seed := range int64(40) {
 		random := rand.New(rand.NewSource(seed))
-		pallet := tonne.withOverhang([]int64{0, 0, 40}[random.Intn(3)])
+		pallet := tonne.withOverhang(oneOf(random, 0, 0, 40))
 		cell, perLayer := gridCell(random, pallet)
 		perPile := pallet.MaxHeight / cell.Height
 

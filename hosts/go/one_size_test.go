@@ -46,11 +46,12 @@ func isGrid(room block, shapes []block) bool {
 
 // tilingOrder makes up a pallet, and up to 343 strong cartons that fill it, but not in a plain grid.
 func tilingOrder(random *rand.Rand) (Pallet, []Carton) {
-	oneOf := func(choices ...int64) int64 { return choices[random.Intn(len(choices))] }
 	side := func() int64 { return 10 * (8 + random.Int63n(70)) }
 	size := Carton{MustStayUpright: random.Intn(2) == 0}
 	for {
-		pallet := Pallet{oneOf(1000, 1100, 1200), oneOf(800, 1000, 1200), 50 * (16 + random.Int63n(25)), 1_000_000, 0}
+		pallet := tonne
+		pallet.Length, pallet.Width = oneOf(random, 1000, 1100, 1200), oneOf(random, 800, 1000, 1200)
+		pallet.MaxHeight = 50 * (16 + random.Int63n(25))
 		size.Length, size.Width, size.Height = side(), side(), side()
 		var shapes []block
 		for _, way := range waysToStand(pallet, size) {
@@ -65,35 +66,8 @@ func tilingOrder(random *rand.Rand) (Pallet, []Carton) {
 		}
 
 		// There may be headroom that's no use.
-		pallet.MaxHeight += oneOf(0, 5)
-		return pallet, asGiven(random, size, count, oneOf(1, 1, 20))
-	}
-}
-
-// asGiven makes strong cartons of one size. They may all weigh the same or none may, and each may
-// have its sides given in another order.
-func asGiven(random *rand.Rand, size Carton, count, stops int64) (cartons []Carton) {
-	extraWeight, isJumbled := random.Int63n(2), random.Intn(2) == 0
-	for i := range count {
-		carton := size
-		carton.Weight, carton.CrushLimit, carton.Stop = 1000+extraWeight*i, 1_000_000, i%stops
-		if isJumbled && random.Intn(2) == 0 {
-			carton.Length, carton.Width = carton.Width, carton.Length
-		}
-		if isJumbled && random.Intn(2) == 0 && !carton.MustStayUpright {
-			carton.Height, carton.Width = carton.Width, carton.Height
-		}
-		cartons = append(cartons, carton)
-	}
-	return cartons
-}
-
-func expectAtMost(t *testing.T, mostPallets int64, pallet Pallet, cartons []Carton) {
-	t.Helper()
-	plan := mustStack(t, pallet, cartons)
-	if err := audit(pallet, cartons, plan); err != nil || len(plan.LeftOff) > 0 || int64(len(plan.Pallets)) > mostPallets {
-		t.Errorf("%d cartons like %+v took %d pallets of %+v, where %d would do: %v, and left off %v",
-			len(cartons), cartons[0], len(plan.Pallets), pallet, mostPallets, err, plan.LeftOff)
+		pallet.MaxHeight += oneOf(random, 0, 5)
+		return pallet, asGiven(random, size, count, oneOf(random, 1, 1, 20))
 	}
 }
 

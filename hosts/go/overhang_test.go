@@ -13,21 +13,20 @@ import (
 func edgyOrder(seed int64) (Pallet, []Carton) {
 	random := rand.New(rand.NewSource(seed))
 	between := func(low, high int64) int64 { return low + random.Int63n(high-low+1) }
-	oneOf := func(choices ...int64) int64 { return choices[random.Intn(len(choices))] }
-	unit := oneOf(1, 15, 11_000)
+	unit := oneOf(random, 1, 15, 11_000)
 
 	pallet := Pallet{unit * between(20, 80), unit * between(20, 80), unit * between(20, 80), 100, 0}
 	most := min(pallet.Length, pallet.Width) / 20
-	pallet.Overhang = oneOf(most, between(1, most))
+	pallet.Overhang = oneOf(random, most, between(1, most))
 	side := func(deck int64) int64 {
-		nearMiss := (deck + between(-1, 2*pallet.Overhang+1)) / oneOf(1, 1, 2, 3)
-		return oneOf(nearMiss, nearMiss, between(1, 5*pallet.Overhang))
+		nearMiss := (deck + between(-1, 2*pallet.Overhang+1)) / oneOf(random, 1, 1, 2, 3)
+		return oneOf(random, nearMiss, nearMiss, between(1, 5*pallet.Overhang))
 	}
 
 	var cartons []Carton
 	for range between(1, 6) {
 		carton := Carton{
-			Length: side(pallet.Length), Width: side(pallet.Width), Height: side(pallet.MaxHeight / oneOf(1, 4)),
+			Length: side(pallet.Length), Width: side(pallet.Width), Height: side(pallet.MaxHeight / oneOf(random, 1, 4)),
 			Weight: between(1, 5), CrushLimit: between(0, 60), Stop: between(1, 3), MustStayUpright: random.Intn(2) == 0,
 		}
 		for range between(1, 6) {
@@ -68,11 +67,9 @@ func TestRoutesWithAnOverhangAreSound(t *testing.T) {
 	}
 }
 
-var roomy = Pallet{euro.Length, euro.Width, euro.MaxHeight, euro.MaxWeight, 40}
-
 func TestOrdersWithAnOverhangAreTight(t *testing.T) {
 	t.Parallel()
-	expectSoundAndTight(t, roomy, []pinnedCount{
+	expectSoundAndTight(t, everyday.withOverhang(40), []pinnedCount{
 		{mix{"a delivery round", 200, 12, 5, 200, 500, 10}, 6, 40},
 		{mix{"small parcels", 5000, 20, 5, 40, 120, 5}, 1, 7},
 	})
@@ -96,7 +93,7 @@ func TestAuditFindsFaultsAtTheEdges(t *testing.T) {
 			test.steps[index].Index = index
 			cartons = append(cartons, Carton{step.Length, step.Width, step.Height, 10, 100, 1, true})
 		}
-		err := audit(roomy, cartons, Plan{Pallets: [][]Step{test.steps}})
+		err := audit(everyday.withOverhang(40), cartons, Plan{Pallets: [][]Step{test.steps}})
 		if err == nil || !strings.Contains(err.Error(), test.fault) {
 			t.Errorf("%s: got %v", test.fault, err)
 		}

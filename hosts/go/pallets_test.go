@@ -7,19 +7,8 @@ import (
 	"testing"
 )
 
-var euro = Pallet{Length: 1200, Width: 800, MaxHeight: 1500, MaxWeight: 750_000}
-
-func mustStack(t *testing.T, pallet Pallet, cartons []Carton) Plan {
-	t.Helper()
-	plan, err := Stack(pallet, cartons)
-	if err != nil {
-		t.Fatal(err)
-	}
-	return plan
-}
-
 func TestStepsAndReasonsReachGo(t *testing.T) {
-	plan := mustStack(t, euro, []Carton{
+	plan := mustStack(t, everyday, []Carton{
 		{Length: 800, Width: 1200, Height: 200, Weight: 5000, Stop: 1, MustStayUpright: true},
 		{Length: 1200, Width: 800, Height: 300, Weight: 9000, CrushLimit: 5000, Stop: 2, MustStayUpright: true},
 		{Length: 100, Width: 100, Height: 100},
@@ -40,7 +29,7 @@ func TestStepsAndReasonsReachGo(t *testing.T) {
 }
 
 func TestEmptyOrder(t *testing.T) {
-	if plan := mustStack(t, euro, nil); !reflect.DeepEqual(plan, Plan{}) {
+	if plan := mustStack(t, everyday, nil); !reflect.DeepEqual(plan, Plan{}) {
 		t.Errorf("got %+v", plan)
 	}
 }
@@ -80,7 +69,7 @@ func TestBadPalletIsRefused(t *testing.T) {
 		{Length: 1_000_000, Width: 800, MaxHeight: 1500, Overhang: 1},
 		{Length: 800, Width: 999_999, MaxHeight: 1500, Overhang: 1},
 	} {
-		if _, err := Dispatch(pallet, vans, nil); !errors.Is(err, ErrBadPallet) {
+		if _, err := Dispatch(pallet, smallVans, nil); !errors.Is(err, ErrBadPallet) {
 			t.Errorf("%+v, with a fleet: got %v", pallet, err)
 		}
 		if _, err := Stack(pallet, nil); !errors.Is(err, ErrBadPallet) {
@@ -94,22 +83,9 @@ func TestLibraryTakesMoreCartonsThanPacksheet(t *testing.T) {
 	for i := range cartons {
 		cartons[i] = Carton{Length: 2400, Width: 200, Height: 200, Weight: 8000, CrushLimit: 100_000, Stop: 1}
 	}
-	if plan := mustStack(t, euro, cartons); len(plan.LeftOff) != len(cartons) {
+	if plan := mustStack(t, everyday, cartons); len(plan.LeftOff) != len(cartons) {
 		t.Errorf("%d were left off", len(plan.LeftOff))
 	}
-}
-
-var (
-	meterHigh = Pallet{Length: 1200, Width: 800, MaxHeight: 1000, MaxWeight: 1_000_000}
-	vans      = Fleet{Trucks: 3, Places: 2, Payload: 449_999, PalletWeight: 25_000}
-)
-
-// slabs has a carton for each of these stops. Two fill a pallet, and a van can carry three.
-func slabs(stops ...int64) (cartons []Carton) {
-	for _, stop := range stops {
-		cartons = append(cartons, Carton{1200, 800, 500, 100_000, 1_000_000, stop, true})
-	}
-	return cartons
 }
 
 func TestTrucksAndReasonsReachGo(t *testing.T) {
@@ -147,7 +123,7 @@ func TestBadFleetIsRefused(t *testing.T) {
 		func(f *Fleet) { f.Payload = 24_999 },
 		func(f *Fleet) { f.Payload = math.MinInt64 },
 	} {
-		fleet := vans
+		fleet := smallVans
 		spoil(&fleet)
 		if _, err := Dispatch(meterHigh, fleet, nil); !errors.Is(err, ErrBadFleet) || errors.Is(err, ErrBadPallet) {
 			t.Errorf("%+v: got %v", fleet, err)

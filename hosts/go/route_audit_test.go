@@ -228,7 +228,7 @@ func TestAuditFindsFaultsInRoutes(t *testing.T) {
 			}
 			route.Trucks = append(route.Trucks, truck)
 		}
-		err := job{t, meterHigh, vans, test.cartons}.audit(route)
+		err := job{t, meterHigh, smallVans, test.cartons}.audit(route)
 		if err == nil || !strings.Contains(err.Error(), test.fault) {
 			t.Errorf("%s: got %v", test.fault, err)
 		}

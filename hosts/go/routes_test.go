@@ -11,14 +11,17 @@ import (
 // oddJob gives an odd order a fleet whose limits are near its own weights.
 func oddJob(t *testing.T, seed int64) job {
 	random := rand.New(rand.NewSource(^seed))
-	oneOf := func(choices ...int64) int64 { return choices[random.Intn(len(choices))] }
 	pallet, cartons := oddOrder(seed)
 	var grams int64 = 1
 	if pallet.MaxWeight > 1<<32 {
 		grams = 1<<32 + 1
 	}
-	fleet := Fleet{Trucks: oneOf(1, 3, math.MaxInt64), Places: oneOf(1, 2, 3, 1<<32), PalletWeight: grams * random.Int63n(4)}
-	fleet.Payload = oneOf(fleet.PalletWeight+grams*random.Int63n(12), fleet.PalletWeight+grams*random.Int63n(60), math.MaxInt64)
+	fleet := Fleet{
+		Trucks:       oneOf(random, 1, 3, math.MaxInt64),
+		Places:       oneOf(random, 1, 2, 3, 1<<32),
+		PalletWeight: grams * random.Int63n(4),
+	}
+	fleet.Payload = oneOf(random, fleet.PalletWeight+grams*random.Int63n(12), fleet.PalletWeight+grams*random.Int63n(60), math.MaxInt64)
 	return job{t, pallet, fleet, cartons}
 }
 
@@ -53,7 +56,7 @@ func TestOddRoutesAreSound(t *testing.T) {
 func TestDeliveryRoundsAreSound(t *testing.T) {
 	t.Parallel()
 	for _, stops := range []int{2, 30} {
-		j := job{t, euro, Fleet{9, 2, 550_000, 25_000}, mix{"", 120, 12, stops, 200, 500, 10}.order(0)}
+		j := job{t, everyday, Fleet{9, 2, 550_000, 25_000}, mix{"", 120, 12, stops, 200, 500, 10}.order(0)}
 		if err := j.audit(j.dispatch()); err != nil {
 			t.Errorf("%d stops: %v", stops, err)
 		}

@@ -9,7 +9,7 @@ import (
 )
 
 func TestLargeOrdersAreSoundAndTight(t *testing.T) {
-	expectSoundAndTight(t, euro, []pinnedCount{
+	expectSoundAndTight(t, everyday, []pinnedCount{
 		{mix{"several trucks", 10_000, 100, 30, 200, 500, 10}, 1, 358},
 		{mix{"several trucks, all different", 10_000, 10_000, 30, 150, 600, 1}, 1, 462},
 	})
@@ -35,7 +35,7 @@ func TestLargeRoutes(t *testing.T) {
 	} {
 		for _, fleet := range []Fleet{{1000, 2, 1_000_000, 25_000}, {1000, 8, 3_000_000, 25_000}, {1000, 33, 24_000_000, 25_000}} {
 			t.Run(fmt.Sprintf("%s, %d places", test.name, fleet.Places), func(t *testing.T) {
-				j := job{t, euro, fleet, test.cartons}
+				j := job{t, everyday, fleet, test.cartons}
 				start := time.Now()
 				route := j.dispatch()
 				spent := time.Since(start)
