@@ -12,34 +12,10 @@ import (
 	"pallets"
 )
 
-var (
-	meterHigh = pallets.Pallet{Length: 1200, Width: 800, MaxHeight: 1000, MaxWeight: 1_000_000}
-	vans      = pallets.Fleet{Trucks: 9, Places: 2, Payload: 5_000_000, PalletWeight: 25_000}
-)
-
-// slabs has a line for each of these stops. Two slabs fill a pallet.
-func slabs(stops ...int64) (lines []orderLine) {
-	for _, stop := range stops {
-		lines = append(lines, orderLine{"slab", 1, pallets.Carton{
-			Length: 1200, Width: 800, Height: 500, Weight: 100_000, CrushLimit: 1_000_000, Stop: stop, MustStayUpright: true,
-		}})
-	}
-	return lines
-}
-
-func printRoute(t *testing.T, pallet pallets.Pallet, fleet pallets.Fleet, lines []orderLine) string {
-	t.Helper()
-	var sheet strings.Builder
-	if err := run(strings.NewReader(toJSON(t, order{pallet, &fleet, lines})), &sheet); err != nil {
-		t.Fatal(err)
-	}
-	return sheet.String()
-}
-
 // expectHeadings compares the paragraph that begins each truck, and returns the whole sheet.
 func expectHeadings(t *testing.T, fleet pallets.Fleet, lines []orderLine, want ...string) string {
 	t.Helper()
-	sheet := printRoute(t, meterHigh, fleet, lines)
+	sheet := printSheet(t, meterHigh, &fleet, lines)
 	if got := regexp.MustCompile(`TRUCK \d+ OF.*(\n.+)*`).FindAllString(sheet, -1); !slices.Equal(got, want) {
 		t.Errorf("got %q, want %q", got, want)
 	}
@@ -126,7 +102,7 @@ func TestBadFleetsGetNoSheet(t *testing.T) {
 func TestNullFleetIsNoFleet(t *testing.T) {
 	var sheet strings.Builder
 	err := run(strings.NewReader(toJSON(t, order{meterHigh, nil, slabs(1, 2, 3)})), &sheet)
-	if err != nil || sheet.String() != printSheet(t, meterHigh, slabs(1, 2, 3)) {
+	if err != nil || sheet.String() != printSheet(t, meterHigh, nil, slabs(1, 2, 3)) {
 		t.Errorf("got %v, and this sheet:\n%s", err, &sheet)
 	}
 }
@@ -140,55 +116,7 @@ func TestSheetSaysWhatTheRouteDoes(t *testing.T) {
 				Payload: 20_000 + random.Int63n(200_000), PalletWeight: random.Int63n(20_000),
 			}
 			pallet, lines := madeUpOrder(seed)
-			r := newReader(t, pallet, lines, printRoute(t, pallet, fleet, lines))
-			route, err := pallets.Dispatch(pallet, fleet, r.cartons)
-			if err != nil {
-				t.Fatal(err)
-			}
-			r.expect(strings.Join(r.next()[1:], " "), "")
-			for at, truck := range route.Trucks {
-				r.readTruckHeading(fleet, route, at)
-				r.readPallets(fmt.Sprintf("TRUCK %d, ", at+1), truck.Pallets)
-			}
-			r.readEnd(route.LeftOff)
+			readBack(t, pallet, &fleet, lines)
 		})
 	}
-}
-
-func (r *reader) readTruckHeading(fleet pallets.Fleet, route pallets.Route, at int) {
-	load := route.Trucks[at].Pallets
-	grams := int64(len(load)) * fleet.PalletWeight
-	var here, elsewhere []int64
-	for other, truck := range route.Trucks {
-		for _, step := range slices.Concat(truck.Pallets...) {
-			if carton := r.cartons[step.Index]; other == at {
-				here, grams = append(here, carton.Stop), grams+carton.Weight
-			} else {
-				elsewhere = append(elsewhere, carton.Stop)
-			}
-		}
-	}
-	for _, left := range route.LeftOff {
-		if left.Reason == pallets.NoRoom {
-			elsewhere = append(elsewhere, r.cartons[left.Index].Stop)
-		}
-	}
-	slices.Sort(here)
-	here = slices.Compact(here)
-
-	stops := fmt.Sprint("stop ", here[0])
-	if len(here) > 1 {
-		stops = fmt.Sprintf("stops %d to %d", here[0], here[len(here)-1])
-	}
-	count, under := "1 pallet", ""
-	if len(load) > 1 {
-		count, under = fmt.Sprint(len(load), " pallets"), " / "+loadingOrder
-	}
-	for _, stop := range here {
-		if slices.Contains(elsewhere, stop) {
-			under += fmt.Sprintf(" / Only part of stop %d is on this truck.", stop)
-		}
-	}
-	r.expect(strings.Join(r.next(), " / "), "TRUCK %d OF %d: %s, %s, %.1f kg%s",
-		at+1, len(route.Trucks), stops, count, float64(grams)/1000, under)
 }

@@ -2,7 +2,6 @@ package main
 
 import (
 	"bytes"
-	"encoding/json"
 	"fmt"
 	"io"
 	"maps"
@@ -53,32 +52,6 @@ func TestSecondListOfLinesIsRefused(t *testing.T) {
 	if err := run(strings.NewReader(order), &sheet); err == nil || !strings.Contains(err.Error(), `"Lines" twice`) {
 		t.Errorf("got %v, and this sheet:\n%s", err, &sheet)
 	}
-}
-
-// sampleOrder returns the sample as maps that a test can change, and each object in it.
-func sampleOrder(t *testing.T) (order map[string]any, objects []map[string]any) {
-	t.Helper()
-	text, err := os.ReadFile("testdata/order.json")
-	if err != nil {
-		t.Fatal(err)
-	}
-	if err := json.Unmarshal(text, &order); err != nil {
-		t.Fatal(err)
-	}
-	objects = []map[string]any{order, order["Pallet"].(map[string]any)}
-	for _, line := range order["Lines"].([]any) {
-		objects = append(objects, line.(map[string]any))
-	}
-	return order, objects
-}
-
-func toJSON(t *testing.T, value any) string {
-	t.Helper()
-	text, err := json.Marshal(value)
-	if err != nil {
-		t.Fatal(err)
-	}
-	return string(text)
 }
 
 // An order that gives a field twice has no one meaning, wherever that is and however it's spelled.
@@ -157,7 +130,7 @@ func TestPalletWithNoWeightLimitTakesNothing(t *testing.T) {
 func TestOrderWithNoLinesGetsJustTheKey(t *testing.T) {
 	for _, fleet := range []string{"", `, "Fleet": ` + toJSON(t, vans)} {
 		for _, lines := range []string{"", `, "Lines": []`} {
-			order := `{"Pallet": ` + toJSON(t, euro) + fleet + lines + `}`
+			order := `{"Pallet": ` + toJSON(t, tonne) + fleet + lines + `}`
 			var sheet strings.Builder
 			if err := run(strings.NewReader(order), &sheet); err != nil || sheet.String() != firstLine {
 				t.Errorf("%s: got %v, and this sheet:\n%s", order, err, &sheet)
