@@ -17,7 +17,7 @@ go run ./cmd/packsheet < cmd/packsheet/testdata/order.json
 ```
 
 That prints [the packer's steps and diagrams](hosts/go/cmd/packsheet/testdata/sheet.txt) for a
-made-up order. `go test ./...` there runs the Go tests. To get the sheet truck by truck, add
+made-up order. `go test -tags packing ./...` there runs the Go tests. To get the sheet truck by truck, add
 `"Fleet": {"Trucks": 3, "Places": 8, "Payload": 3000000, "PalletWeight": 25000}` to the order.
 To let cartons reach 10 mm past each of the deck's edges, add `"Overhang": 10` to its pallet.
 

@@ -1,7 +1,8 @@
 #!/bin/sh
-# Times and audits orders of 10,000 cartons, for README.md's table. Run it in the package's folder.
+# Audits and times orders of 10,000 cartons, for README.md's table. It also times up to 20,000 small
+# cartons for several stops, and up to 10,000 on trays that stick out. Run it in the package's folder.
 set -e
+. test/common.sh
 
-stet build --lib c pallets.stet -o hosts/go/built
-cd hosts/go
-go test -count=1 -tags slow -timeout 30m -v -run TestLargeOrders .
+build_library
+run_tests_tagged slow_orders -timeout 30m -v

@@ -1,7 +1,7 @@
 #!/bin/sh
-# Times and audits routes of real size, for README.md's table. Run it in the package's folder.
+# Audits and times routes of real size, for README.md's table. Run it in the package's folder.
 set -e
+. test/common.sh
 
-stet build --lib c pallets.stet -o hosts/go/built
-cd hosts/go
-go test -count=1 -tags slow -timeout 30m -v -run TestLargeRoutes .
+build_library
+run_tests_tagged slow_routes -timeout 30m -v

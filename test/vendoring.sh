@@ -1,14 +1,11 @@
 #!/bin/sh
 # Sets up README.md's caller as a module of its own, and runs it before and after its modules are
-# vendored. It runs in the package's folder.
+# vendored.
 set -e
+. test/common.sh
 
-work=$(mktemp -d)
-trap 'rm -rf "$work"' EXIT
-
-mkdir "$work/library" "$work/service"
-cp hosts/go/go.mod hosts/go/*.go hosts/go/*.c "$work/library"
-stet build --lib c pallets.stet -o "$work/library/built"
+build_library
+mkdir "$work/service"
 awk '/^```/ && inside { exit } inside { print } /^```go/ { inside = 1 }' README.md > "$work/service/main.go"
 
 cd "$work/service"

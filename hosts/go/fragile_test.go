@@ -1,3 +1,7 @@
+//go:build packing
+
+// test/packing.sh runs the tests in this file.
+
 package pallets
 
 import (
