@@ -5,6 +5,13 @@ import random { Rng }
 import ./freight { Carton, Offset, Pallet, Shape }
 import ./rules
 
+// A recipe has only this many lots, unless it needs more to top off a pallet. Any others go on
+// after them, in loading order.
+pub const most_lots = 100
+
+// A recipe to try, and how many times the best attempt's worth it has to reach to take its place.
+pub data Proposal { lots: List<Lot>, margin: F64 = 1.0 }
+
 // Identical cartons, at first..end in the list of those that are waiting.
 pub data Lot {
   carton: Carton,
@@ -106,31 +113,8 @@ fn arrange(lots: [Lot], priority: Priority, aim: Aim) -> List<Lot> {
   lots.sorted_by(lot => (~lot.carton.stop, -priority.of(lot.carton))).map(lot => Lot { ..lot, aim })
 }
 
-// Each stop's strong cartons go first, and leave room on top for a layer of its fragile ones.
-pub fn topped(pallet: Pallet, lots: [Lot]) -> List<Lot> {
-  proved require lots.size > 0 and is_by_stop(lots)
-  proved require every lot in lots { lot.first < lot.end and rules.can_go(pallet, lot.carton) }
-  claim is_made_from(result, lots)
-
-  var headrooms = Map<Int, Offset>()
-  for lot in lots {
-    if lot.carton.is_fragile() and not headrooms.has(lot.carton.stop) {
-      headrooms[lot.carton.stop] = best_turn(pallet, lot.carton).shape.height
-    }
-  }
-
-  lowered = lots.map(lot => {
-    headroom = if lot.carton.is_fragile() { 0 } else { headrooms.get(lot.carton.stop) else 0 }
-    Lot { ..lot, headroom }
-  })
-
-  in_grids(pallet, lowered).sorted_by(lot => (~lot.carton.stop, lot.carton.is_fragile()))
-}
-
-pub fn leaves_headroom(lots: [Lot]) -> Bool { lots.any(lot => lot.headroom > 0) }
-
 // Has each lot keep to its best turn.
-fn in_grids(pallet: Pallet, lots: [Lot]) -> List<Lot> {
+pub fn in_grids(pallet: Pallet, lots: [Lot]) -> List<Lot> {
   proved require every lot in lots { rules.can_go(pallet, lot.carton) }
   claim result.size == lots.size and every at, lot in result {
     lot.carton == lots[at].carton and lot.first == lots[at].first and lot.end == lots[at].end
@@ -143,10 +127,10 @@ fn in_grids(pallet: Pallet, lots: [Lot]) -> List<Lot> {
   })
 }
 
-type Turned { turn: Size, shape: Shape }
+pub data Turned { turn: Size, shape: Shape }
 
 // The turn that would fit the most of this carton on a pallet, in a plain grid.
-fn best_turn(pallet: Pallet, carton: Carton, headroom: Offset = 0) -> Turned {
+pub fn best_turn(pallet: Pallet, carton: Carton, headroom: Offset = 0) -> Turned {
   proved require rules.can_go(pallet, carton)
 
   shapes = pallet.shapes_for(carton)

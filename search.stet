@@ -1,25 +1,19 @@
 // Chooses which cartons go on the next pallet, and where, by trying many recipes.
 
-import random
+import random { Rng }
 import ./freight { Carton, Pallet }
 import ./packing { Packing }
-import ./recipe { Lot }
+import ./recipe { Lot, Proposal }
 import ./rules
 import ./stack { Stack }
 import ./tiling
+import ./topping
+import ./worth { worth_of }
 
 // The search for each pallet stops at either of these. It counts work and not time, so that an
 // order gets the same plan on any machine.
 const most_attempts = 1000
 const most_work = 10_000_000
-
-// A recipe has only this many lots, unless it needs more to top off a pallet. Any others go on
-// after them, in loading order.
-const most_lots = 100
-
-// A recipe with more lots has to be this much better, since the rest would get those as gap
-// fillers.
-const topping_margin = 1.15
 
 // Fills one pallet from the cartons whose indexes are waiting, which are in loading order.
 pub fn fill_pallet(pallet: Pallet, cartons: [Carton], waiting: [Size]) -> Stack {
@@ -31,41 +25,36 @@ pub fn fill_pallet(pallet: Pallet, cartons: [Carton], waiting: [Size]) -> Stack 
   var best = try_recipes(pallet, cartons, waiting)
   if best.steps.size == waiting.size { return best }
 
-  has_fragile = is_any_fragile(cartons, waiting)
+  has_fragile = topping.is_any_fragile(cartons, waiting)
   for spaces in tiling.layouts(pallet, cartons, waiting) {
     if spaces.size <= best.steps.size and not has_fragile { continue }
 
-    // In plain piles, what's left needs a place for each carton and a pile for each fragile one. So
-    // a pallet that leaves more of either could cost another, whatever it's worth.
     tiled = tiling.fill(pallet, spaces, cartons, waiting)
-    is_better = if suits_plain_piles(pallet, spaces.size, cartons, waiting) {
-      tiled.steps.size > best.steps.size or count_fragile(tiled) > count_fragile(best)
-    } else {
-      tiled.steps.size > 0 and worth_of(tiled) > worth_of(best)
-    }
-
-    if is_better { best = tiled }
+    if is_better_tiled(tiled, best, spaces.size, cartons, waiting) { best = tiled }
   }
 
   best
 }
 
-// Whether the cartons must stay upright, and any that filled these places would be light enough.
-fn suits_plain_piles(pallet: Pallet, places: Size, cartons: [Carton], waiting: [Size]) -> Bool {
+// Whether a pallet that was built in a layout of so many places should replace the best so far.
+fn is_better_tiled(
+  tiled: Stack,
+  best: Stack,
+  places: Size,
+  cartons: [Carton],
+  waiting: [Size],
+) -> Bool {
   proved require every index in waiting { index < cartons.size }
+  proved require every step in tiled.steps { rules.can_go(tiled.pallet, step.carton) }
+  proved require every step in best.steps { rules.can_go(best.pallet, step.carton) }
+  claim if result { tiled.steps.size > 0 }
 
-  heaviest = waiting.map(index => cartons[index].weight).sorted().last_items(places)
-  heaviest.sum(weight => i128(weight)) <= pallet.max_weight
-    and waiting.all(index => cartons[index].must_stay_upright)
+  if topping.suits_plain_piles(tiled.pallet, places, cartons, waiting) {
+    return topping.leaves_less_to_pile(tiled, best)
+  }
+
+  tiled.steps.size > 0 and worth_of(tiled) > worth_of(best)
 }
-
-fn is_any_fragile(cartons: [Carton], waiting: [Size]) -> Bool {
-  proved require every index in waiting { index < cartons.size }
-
-  waiting.any(index => cartons[index].is_fragile())
-}
-
-fn count_fragile(stack: Stack) -> Int { stack.steps.count(step => step.carton.is_fragile()) }
 
 fn try_recipes(pallet: Pallet, cartons: [Carton], waiting: [Size]) -> Stack {
   proved require waiting.size > 0 and rules.can_all_go(pallet, cartons, waiting)
@@ -74,76 +63,78 @@ fn try_recipes(pallet: Pallet, cartons: [Carton], waiting: [Size]) -> Stack {
   claim result.steps.size > 0
 
   lots = recipe.lots_of(cartons, waiting)
-  searched = lots.first_items(most_lots)
-  others = lots[searched.size..]
-  starts = recipe.obvious(pallet, searched)
-  topped = recipe.topped(pallet, lots_for_topping(pallet, lots))
-  var is_topped_due = recipe.leaves_headroom(topped)
+  others = lots[min(lots.size, recipe.most_lots)..]
+  var proposer = Proposer(pallet, lots), work = 0
+  var best = Attempt { lots: [], packing: Packing(pallet), worth: 0.0 }
+  for number in 0..most_attempts {
+    invariant proposer.lots == lots
+    invariant number == 0
+      or (recipe.is_made_from(best.lots, lots) and best.packing.stack.steps.size > 0)
 
-  var rng = random.new(1), work = 0
-  var best = Packing(pallet), best_lots = List<Lot>(), best_worth = 0.0
-  for attempt in 0..most_attempts {
-    invariant attempt == 0 or (recipe.is_made_from(best_lots, lots) and best.stack.steps.size > 0)
-
-    stop_due = best.stop_due(cartons, waiting) else break
-    var tried = if attempt < starts.size { starts[attempt] } else { best_lots }
-
-    // The topped recipe follows the obvious ones, or cuts in if they're using up the work.
-    var to_beat = best_worth
-    if is_topped_due and (attempt == starts.size or work >= most_work / 2) {
-      (tried, is_topped_due) = (topped, false)
-      if topped.size > searched.size { to_beat *= topping_margin }
-    } else if attempt >= starts.size {
-      for _ in 0..=rng.below(3) {
-        invariant recipe.is_made_from(tried, lots)
-
-        recipe.vary(edit tried, stop_due, edit rng)
-      }
-    }
-
-    packing = follow(pallet, tried, others, cartons, waiting)
+    stop_due = best.packing.stop_due(cartons, waiting) else break
+    proposal = proposer.next(number, work, best.lots, stop_due)
+    packing = follow(pallet, proposal.lots, others, cartons, waiting)
     work = work.saturating_add(packing.work)
 
     // Taking ties lets the search drift past changes that make no difference by themselves.
     worth = worth_of(packing.stack)
-    if attempt == 0 or worth >= to_beat { (best, best_lots, best_worth) = (packing, tried, worth) }
+    if number == 0 or worth >= best.worth * proposal.margin {
+      best = Attempt { lots: proposal.lots, packing, worth }
+    }
 
     if work >= most_work { break }
   }
 
   // Whatever is left fills the best attempt's gaps.
-  best.add_lots(lots, cartons, waiting)
-  best.stack
+  best.packing.add_lots(lots, cartons, waiting)
+  best.packing.stack
 }
 
-// The first lots may all be strong, or all fragile, as when each carton was weighed. So this adds
-// strong ones until they'd fill the pallet's room and its weight, and fragile ones to top those.
-fn lots_for_topping(pallet: Pallet, lots: [Lot]) -> List<Lot> {
+// A recipe, and what came of following it.
+type Attempt { lots: List<Lot>, packing: Packing, worth: F64 }
+
+// Says which recipe to try next: the obvious ones, then the topped one, and then changes to the
+// best.
+type Proposer {
+  lots: [Lot],
+  obvious: List<List<Lot>>,
+  topped: Proposal?,  // It's none once it's been tried.
+  rng: Rng,
+}
+  claim @obvious.size > 0 and every start in @obvious { recipe.is_made_from(start, @lots) }
+  claim if @topped is some(topped) { recipe.is_made_from(topped.lots, @lots) }
+
+fn Proposer.new(pallet: Pallet, lots: [Lot]) -> Proposer {
   proved require lots.size > 0 and recipe.is_by_stop(lots)
   proved require every lot in lots { lot.first < lot.end and rules.can_go(pallet, lot.carton) }
-  claim recipe.is_made_from(result, lots)
+  claim result.lots == lots
 
-  var kept = List<Lot>(), strong_share = 0.0, fragile_lots = 0
-  for at, lot in lots {
-    invariant if at == 0 {
-      kept.is_empty() and fragile_lots == 0
-    } else {
-      recipe.is_made_from(kept, lots[..at])
-    }
+  Proposer {
+    lots,
+    obvious: recipe.obvious(pallet, lots.first_items(recipe.most_lots)),
+    topped: topping.propose(pallet, lots),
+    rng: random.new(1),
+  }
+}
 
-    has_enough = at >= most_lots and strong_share >= 2.0
-    if has_enough and kept.last()?.carton.stop != lot.carton.stop { break }
+// The recipe for the attempt with this number, once the earlier ones have done so much work.
+fn Proposer.next(edit self, number: Size, work: Int, best: [Lot], stop_due: Int) -> Proposal {
+  proved require number == 0 or recipe.is_made_from(best, @lots)
+  claim @lots == old @lots and recipe.is_made_from(result.lots, @lots)
 
-    if lot.carton.is_fragile() and fragile_lots < most_lots {
-      kept.push(lot)
-      fragile_lots += 1
-    } else if not lot.carton.is_fragile() and not has_enough {
-      kept.push(lot)
-      strong_share += share_of(pallet, lot.carton) * F64(lot.end - lot.first)
-    }
+  // If the obvious recipes are using up the work, the topped one takes the turn of one of them.
+  is_topped_due = number == @obvious.size or work >= most_work / 2
+  if is_topped_due and @topped.take() is some(topped) { return topped }
+  if number < @obvious.size { return Proposal { lots: @obvious[number] } }
+
+  var varied = copy best
+  for _ in 0..=@rng.below(3) {
+    invariant recipe.is_made_from(varied, @lots)
+
+    recipe.vary(edit varied, stop_due, edit @rng)
   }
 
-  kept
+  Proposal { lots: varied }
 }
 
 // Makes one attempt at the pallet.
@@ -165,12 +156,7 @@ fn follow(
 
   var packing = Packing(pallet)
   packing.add_lots(tried, cartons, waiting)
-
-  // Strong cartons take whatever room the fragile ones didn't.
-  if recipe.leaves_headroom(tried) {
-    packing.add_lots(tried.map(lot => Lot { ..lot, headroom: 0 }), cartons, waiting)
-  }
-
+  packing.add_lots(topping.second_pass(tried), cartons, waiting)
   carry_on(edit packing, tried, others, cartons, waiting)
   packing
 }
@@ -200,25 +186,6 @@ fn carry_on(
     packing.add_lots([lot.following(tried[tried.size - 1])], cartons, waiting)
     if packing.stack.steps.size - before < lot.end - lot.first { return }
   }
-}
-
-// How much of the remaining work this pallet gets done.
-fn worth_of(stack: Stack) -> F64 {
-  proved require every step in stack.steps { rules.can_go(stack.pallet, step.carton) }
-
-  stack.steps.sum(step => share_of(stack.pallet, step.carton))
-}
-
-// Its share of a pallet's volume and weight limits, as either may be what runs out. A fragile
-// carton also counts the air that it would leave above a pile of its own kind. Otherwise all the
-// fragile ones would be left to the end, and take a pallet for each layer.
-fn share_of(pallet: Pallet, carton: Carton) -> F64 {
-  proved require rules.can_go(pallet, carton)
-
-  tallest = pallet.shapes_for(carton).max_by(shape => shape.height) else never
-  pile_height = F64(tallest.height) * (1.0 + F64(carton.crush_limit / carton.weight))
-  room = F64(pallet.max_length() * pallet.max_width()) * min(pile_height, F64(pallet.max_height))
-  F64(carton.volume()) / room + F64(carton.weight) / F64(pallet.max_weight)
 }
 
 // The last stop comes first, and then the largest cartons. Identical cartons end up together.
