@@ -134,6 +134,6 @@ fn sort_out(pallet: Pallet, fleet: Fleet?, cartons: [Carton]) -> (List<Size>, Li
     }
   }
 
-  search.sort_for_loading(edit waiting, cartons)
+  loading.sort_for_loading(edit waiting, cartons)
   (waiting, left_off)
 }

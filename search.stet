@@ -187,23 +187,3 @@ fn carry_on(
     if packing.stack.steps.size - before < lot.end - lot.first { return }
   }
 }
-
-// The last stop comes first, and then the largest cartons. Identical cartons end up together.
-pub fn sort_for_loading(edit waiting: List<Size>, cartons: [Carton]) {
-  proved require every index in waiting {
-    index < cartons.size and rules.is_in_range(cartons[index])
-  }
-
-  claim is_permutation(waiting, old waiting)
-  claim rules.is_in_loading_order(cartons, waiting)
-
-  waiting.sort_by(index => sort_key(cartons[index]))
-}
-
-// ~ reverses the stops as - would, but can't overflow.
-fn sort_key(carton: Carton) -> (Int, Int, Int, Int, Int, Int, Bool) {
-  proved require rules.is_in_range(carton)
-
-  Carton { length, width, weight, crush_limit, stop, must_stay_upright, .. } = carton
-  (~stop, -carton.volume(), -crush_limit, -weight, -length, -width, not must_stay_upright)
-}

@@ -146,7 +146,7 @@ pub fn fill(pallet: Pallet, spaces: [Space], cartons: [Carton], waiting: [Size])
   proved require rules.is_in_loading_order(cartons, waiting)
   claim result.pallet == pallet and rules.draws_from(result.steps, cartons, waiting)
 
-  // A stop's weakest cartons are at the end of its line, and they're the ones to go on top.
+  // `loading.sort_key` puts a stop's weakest cartons last, and they're the ones to go on top.
   var line = copy waiting
   lower = spaces.count(space => space.top() + space.shape.height <= pallet.max_height)
   if waiting.get(lower) is some(next) {
