@@ -105,7 +105,7 @@ pub fn Corners.update(edit self, steps: [Step]) {
     @add(steps, corner.x, placed.end_y())
   }
 
-  // A carton that sticks out past its neighbors also makes a corner with whatever is behind them.
+  // A carton that reaches past its neighbors also makes a corner with whatever is behind them.
   @add(steps, placed.end_x(), slide_back_y(steps, placed.end_x(), placed.y, placed.z))
   @add(steps, slide_back_x(steps, placed.x, placed.end_y(), placed.z), placed.end_y())
 }

@@ -27,14 +27,14 @@ test "there's no corner at the pallet's edge" {
   expect corners_after([block(0, 0, 0, 1200, 800)]).points() == [(0, 0, 100)]
 }
 
-test "a carton that sticks out makes a corner with the edge, and takes room from another" {
+test "a carton that's longer than its neighbor makes a corner with the edge, and takes room from another" {
   corners = corners_after([block(0, 0, 0, 400, 300), block(0, 300, 0, 600, 300)])
   rooms = corners.open.map(corner => [corner.x, corner.y, corner.z, corner.room_x, corner.room_y])
   expect rooms.has([600, 0, 0, 600, 800])
   expect rooms.has([400, 0, 0, 800, 300])
 }
 
-test "a corner that's covered by an overhang moves out past it" {
+test "a corner that's under a jutting carton moves out past it" {
   corners = corners_after([block(0, 0, 0, 400, 800), block(0, 0, 100, 450, 800)])
   expect corners.points() == [(450, 0, 0), (0, 0, 200)]
 }

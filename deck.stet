@@ -5,15 +5,15 @@ import ./rules
 
 // Where the deck's corner is, under a load that's being planned. Nobody knows yet how far that load
 // will stick out, and it's quicker to move the deck than every carton.
-pub data Deck { x: Offset = 0, y: Offset = 0 }
+pub data DeckPosition { x: Offset = 0, y: Offset = 0 }
 
 // Whether this space is within the pallet's overhang and its height.
-pub fn Deck.has_room_for(self, pallet: Pallet, space: Space) -> Bool {
+pub fn DeckPosition.has_room_for(self, pallet: Pallet, space: Space) -> Bool {
   @is_within(pallet, space, margin: pallet.overhang) and space.top() <= pallet.max_height
 }
 
 // Whether this space is at most so far past each edge.
-pub fn Deck.is_within(self, pallet: Pallet, space: Space, margin: Offset) -> Bool {
+pub fn DeckPosition.is_within(self, pallet: Pallet, space: Space, margin: Offset) -> Bool {
   @x - margin <= space.x
     and space.end_x() <= @x + pallet.length + margin
     and @y - margin <= space.y
@@ -21,7 +21,13 @@ pub fn Deck.is_within(self, pallet: Pallet, space: Space, margin: Offset) -> Boo
 }
 
 // Whether the deck may be at `to`, once the next carton has joined those that it holds now.
-pub fn Deck.can_move(self, to: Deck, pallet: Pallet, steps: [Step], next: Step) -> Bool {
+pub fn DeckPosition.can_move(
+  self,
+  to: DeckPosition,
+  pallet: Pallet,
+  steps: [Step],
+  next: Step,
+) -> Bool {
   proved require rules.suits_the_deck(pallet, self, steps)
   claim result == rules.suits_the_deck(pallet, to, steps + [next])
 
@@ -32,7 +38,7 @@ pub fn Deck.can_move(self, to: Deck, pallet: Pallet, steps: [Step], next: Step) 
   to.holds(pallet, steps + [next])
 }
 
-fn Deck.holds(self, pallet: Pallet, steps: [Step]) -> Bool {
+fn DeckPosition.holds(self, pallet: Pallet, steps: [Step]) -> Bool {
   proved require steps.size > 0
   claim result == rules.suits_the_deck(pallet, self, steps)
 
@@ -41,7 +47,7 @@ fn Deck.holds(self, pallet: Pallet, steps: [Step]) -> Bool {
     and not @overhangs_sides_needlessly(pallet, steps)
 }
 
-fn Deck.overhangs_ends_needlessly(self, pallet: Pallet, steps: [Step]) -> Bool {
+fn DeckPosition.overhangs_ends_needlessly(self, pallet: Pallet, steps: [Step]) -> Bool {
   proved require steps.size > 0
   claim result != rules.is_longer_or_within(pallet, self, steps)
 
@@ -50,7 +56,7 @@ fn Deck.overhangs_ends_needlessly(self, pallet: Pallet, steps: [Step]) -> Bool {
   far - near <= pallet.length and (near < @x or far > @x + pallet.length)
 }
 
-fn Deck.overhangs_sides_needlessly(self, pallet: Pallet, steps: [Step]) -> Bool {
+fn DeckPosition.overhangs_sides_needlessly(self, pallet: Pallet, steps: [Step]) -> Bool {
   proved require steps.size > 0
   claim result != rules.is_wider_or_within(pallet, self, steps)
 
@@ -60,7 +66,7 @@ fn Deck.overhangs_sides_needlessly(self, pallet: Pallet, steps: [Step]) -> Bool 
 }
 
 // Whether a carton is within the overhang, and has enough of the deck under it.
-fn Deck.supports(self, pallet: Pallet, space: Space) -> Bool {
+fn DeckPosition.supports(self, pallet: Pallet, space: Space) -> Bool {
   claim result
     == (rules.is_within_overhang(pallet, self, space)
       and rules.is_over_the_deck(pallet, self, space))
@@ -84,14 +90,19 @@ fn Deck.supports(self, pallet: Pallet, space: Space) -> Bool {
 
 // A quick test, which keeps small cartons from being tried all along the far edges. A quarter of a
 // carton may be past one, and centering the deck would at best halve how far it sticks out.
-pub fn Deck.may_reach(self, pallet: Pallet, space: Space) -> Bool {
+pub fn DeckPosition.may_reach(self, pallet: Pallet, space: Space) -> Bool {
   (length, width) = (space.shape.length, space.shape.width)
   space.end_x() - pallet.length <= max(length / 2, @x + length / 4)
     and space.end_y() - pallet.width <= max(width / 2, @y + width / 4)
 }
 
 // Where the deck would be under the middle of the load, with one more carton in this space.
-pub fn Deck.centered_under(self, pallet: Pallet, steps: [Step], space: Space) -> Deck {
+pub fn DeckPosition.centered_under(
+  self,
+  pallet: Pallet,
+  steps: [Step],
+  space: Space,
+) -> DeckPosition {
   // So any carton that fits the overhang can go on an empty pallet.
   claim if steps.is_empty() and @x == @y == 0 and space.x == space.y == 0 {
     result.x == max(0, space.shape.length - pallet.length) / 2
@@ -106,14 +117,14 @@ pub fn Deck.centered_under(self, pallet: Pallet, steps: [Step], space: Space) ->
     (near_x, near_y) = (min(near_x, step.space.x), min(near_y, step.space.y))
   }
 
-  Deck {
+  DeckPosition {
     x: max(@x, (near_x + space.end_x() - pallet.length) / 2),
     y: max(@y, (near_y + space.end_y() - pallet.width) / 2),
   }
 }
 
 // Moves a carton in to the deck's near edges, or centers it where it's larger than the deck.
-pub fn Deck.line_up(self, pallet: Pallet, space: Space) -> Space {
+pub fn DeckPosition.line_up(self, pallet: Pallet, space: Space) -> Space {
   (extra_x, extra_y) = (space.shape.length - pallet.length, space.shape.width - pallet.width)
   Space {
     ..space,
@@ -124,7 +135,7 @@ pub fn Deck.line_up(self, pallet: Pallet, space: Space) -> Space {
 
 // With an overhang of at most a twentieth, ten elevenths of each side is over the deck, and that's
 // more than three quarters of the base.
-pub proof fn holds_a_lone_carton(pallet: Pallet, deck: Deck, step: Step) {
+pub proof fn holds_a_lone_carton(pallet: Pallet, deck: DeckPosition, step: Step) {
   spec length = step.space.shape.length
   spec width = step.space.shape.width
 

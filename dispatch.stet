@@ -34,6 +34,10 @@ pub spec fn keeps_stops_whole(
   }
 }
 
+// No list in a running program has more items, so this leaves out no order. A proof's lists have no
+// limit, and have to be within this one to be passed to real code, such as `load_stop`.
+const longest_list = 1 << 48
+
 spec fn needs_several_trucks(
   pallet: Pallet,
   fleet: Fleet,
@@ -41,8 +45,8 @@ spec fn needs_several_trucks(
   indexes: [Size],
 ) -> Bool {
   opaque
-  0 < indexes.size <= 1 << 48
-    and cartons.size <= 1 << 48
+  0 < indexes.size <= longest_list
+    and cartons.size <= longest_list
     and rules.is_a_queue(pallet, cartons, indexes)
     and rules.can_carry_each(fleet, cartons, indexes)
     and if load_stop(pallet, fleet, cartons, indexes) returns truck {
@@ -83,7 +87,7 @@ pub fn load_trucks(
     return [Truck { pallets }]
   }
 
-  shares = shares_in(pallets, cartons)
+  needs = places_needed(pallets, cartons)
   var trucks = List<Truck>()
   while not waiting.is_empty() and trucks.size < fleet.trucks {
     decreases fleet.trucks - trucks.size
@@ -104,7 +108,7 @@ pub fn load_trucks(
     invariant keeps_stops_whole(pallet, fleet, cartons, old waiting, trucks)
     invariant has_whole_stops(pallet, fleet, cartons, old waiting, waiting)
 
-    truck = load_next(pallet, fleet, cartons, waiting, shares)
+    truck = load_next(pallet, fleet, cartons, waiting, needs)
     loaded = truck.indexes()
     proof one_more_truck(pallet, fleet, cartons, old waiting, waiting, trucks, truck, loaded)
     waiting.retain(index => not loaded.has(index))
@@ -120,10 +124,10 @@ fn load_next(
   fleet: Fleet,
   cartons: [Carton],
   waiting: [Size],
-  shares: [F64],
+  needs: [F64],
 ) -> Truck {
   proved require rules.is_a_queue(pallet, cartons, waiting) and waiting.size > 0
-  proved require shares.size == cartons.size
+  proved require needs.size == cartons.size
   proved require rules.can_carry_each(fleet, cartons, waiting)
   claim rules.is_a_truckload(pallet, fleet, cartons, result.pallets)
   claim rules.is_loaded_from(result, waiting)
@@ -145,7 +149,7 @@ fn load_next(
   // Each try plans a truckload, so adding one stop at a time would be too slow. This strides away
   // from a guess, and then closes in, until one more stop is known not to fit.
   var taken = 1, too_many = stops + 1, stride = 1
-  first = guess_first(fleet, waiting, shares)
+  first = guess_first(fleet, waiting, needs)
   var guess = starts.count(start => start >= first)
   while too_many - taken > 1 {
     decreases too_many - taken
@@ -173,26 +177,27 @@ fn load_next(
   truck
 }
 
-// Roughly how much of a pallet each carton needs, going by how many are on its pallet in this plan.
-fn shares_in(pallets: [List<Step>], cartons: [Carton]) -> List<F64> {
+// Roughly how much of a truck's place each carton needs, going by how many are on its pallet in
+// this plan.
+fn places_needed(pallets: [List<Step>], cartons: [Carton]) -> List<F64> {
   proved require every steps in pallets { rules.match_the_order(steps, cartons) }
   claim result.size == cartons.size
 
-  var shares = List.filled(cartons.size, 0.0)
+  var needs = List.filled(cartons.size, 0.0)
   for steps in pallets {
-    for step in steps { shares[step.index] = 1.0 / F64(steps.size) }
+    for step in steps { needs[step.index] = 1.0 / F64(steps.size) }
   }
 
-  shares
+  needs
 }
 
 // Guesses how far back in the line a truck's places will reach.
-fn guess_first(fleet: Fleet, waiting: [Size], shares: [F64]) -> Int {
-  proved require every index in waiting { index < shares.size }
+fn guess_first(fleet: Fleet, waiting: [Size], needs: [F64]) -> Int {
+  proved require every index in waiting { index < needs.size }
 
   var places = 0.0
   for at, index in reverse waiting {
-    places += shares[index]
+    places += needs[index]
     if places > F64(fleet.places) { return at + 1 }
   }
 
@@ -227,7 +232,7 @@ fn load_stop(pallet: Pallet, fleet: Fleet, cartons: [Carton], waiting: [Size]) -
   claim rules.is_a_truckload(pallet, fleet, cartons, result.pallets)
   claim rules.is_loaded_from(result, waiting)
 
-  load_whole(pallet, fleet, cartons, waiting) else fill(pallet, fleet, cartons, waiting)
+  load_whole(pallet, fleet, cartons, waiting) else load_part(pallet, fleet, cartons, waiting)
 }
 
 // Plans these cartons as if there were no fleet. It's none if that plan is over a truck's limits.
@@ -267,7 +272,7 @@ fn most_pallets(fleet: Fleet, cartons: [Carton], waiting: [Size]) -> Int {
 }
 
 // Adds pallets until the places or the payload run out, and builds each as light as it has to be.
-fn fill(pallet: Pallet, fleet: Fleet, cartons: [Carton], waiting: [Size]) -> Truck {
+fn load_part(pallet: Pallet, fleet: Fleet, cartons: [Carton], waiting: [Size]) -> Truck {
   proved require rules.is_a_queue(pallet, cartons, waiting)
   proved require rules.can_carry_each(fleet, cartons, waiting) and waiting.size > 0
   claim rules.is_a_truckload(pallet, fleet, cartons, result.pallets)

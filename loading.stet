@@ -159,7 +159,7 @@ pub fn sort_for_loading(edit waiting: List<Size>, cartons: [Carton]) {
   waiting.sort_by(index => sort_key(cartons[index]))
 }
 
-// Among a stop's cartons of one size, the weakest have to come last. `tiling.fill` relies on that
+// Among a stop's cartons of one size, the weakest have to come last. `tiling.build` relies on that
 // to put them on top. ~ reverses the stops as - would, but can't overflow.
 fn sort_key(carton: Carton) -> (Int, Int, Int, Int, Int, Int, Bool) {
   proved require rules.is_in_range(carton)

@@ -1,7 +1,7 @@
 // Follows a recipe, to make one attempt at a pallet.
 
 import ./corners { Corner, Corners }
-import ./deck { Deck, holds_a_lone_carton }
+import ./deck { DeckPosition, holds_a_lone_carton }
 import ./freight { Carton, Pallet, Shape, Step }
 import ./recipe { Aim, Lot }
 import ./rules
@@ -27,7 +27,7 @@ pub fn Packing.new(pallet: Pallet) -> Packing {
 }
 
 pub spec fn Packing.is_new(self) -> Bool {
-  @stack.steps.is_empty() and @stack.deck == Deck {} and @corners.is_bare()
+  @stack.steps.is_empty() and @stack.deck == DeckPosition {} and @corners.is_bare()
 }
 
 // The stop that the next carton has to be for, or none if they're all on. The waiting cartons are
@@ -159,7 +159,7 @@ fn Packing.set_down(edit self, step: Step) -> Refusal? {
 }
 
 // Among equal costs, the lower corner comes first, and then the lot's own turn.
-fn list_choices(corners: Corners, deck: Deck, lot: Lot, shapes: [Shape]) -> List<Choice> {
+fn list_choices(corners: Corners, deck: DeckPosition, lot: Lot, shapes: [Shape]) -> List<Choice> {
   claim every choice in result {
     choice.corner < corners.open.size and shapes.has(choice.shape)
   }

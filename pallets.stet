@@ -106,9 +106,9 @@ export fn plan_route(pallet: Pallet, fleet: Fleet, cartons: [Carton]) -> Route u
 }
 
 // Returns the indexes of the cartons that can go, in loading order, and those that are left off.
-fn sort_out(pallet: Pallet, fleet: Fleet?, cartons: [Carton]) -> (List<Size>, List<LeftOff>) {
+fn sort_out(pallet: Pallet, any_fleet: Fleet?, cartons: [Carton]) -> (List<Size>, List<LeftOff>) {
   claim rules.can_all_go(pallet, cartons, result.0) and rules.is_in_loading_order(cartons, result.0)
-  claim if fleet is some(trucks) { rules.can_carry_each(trucks, cartons, result.0) }
+  claim if any_fleet is some(fleet) { rules.can_carry_each(fleet, cartons, result.0) }
   claim every i: Int { result.0.count(index => index == i) <= 1 }
   claim every i in 0..cartons.size {
     result.0.count(index => index == i) + result.1.count(left => left.index == i) == 1
@@ -116,7 +116,7 @@ fn sort_out(pallet: Pallet, fleet: Fleet?, cartons: [Carton]) -> (List<Size>, Li
 
   claim every left in result.1 {
     left.index < cartons.size
-      and rules.reason_not_to_ship(pallet, fleet, cartons[left.index]) == left.reason
+      and rules.reason_not_to_ship(pallet, any_fleet, cartons[left.index]) == left.reason
   }
 
   var waiting = List<Size>(), left_off = List<LeftOff>()
@@ -127,7 +127,7 @@ fn sort_out(pallet: Pallet, fleet: Fleet?, cartons: [Carton]) -> (List<Size>, Li
 
     match pallet.reason_to_leave_off(carton) {
       some(reason) => left_off.push(LeftOff { index, reason })
-      none if fleet is some(trucks) and carton.weight > trucks.payload - trucks.pallet_weight => {
+      none if any_fleet is some(fleet) and carton.weight > fleet.payload - fleet.pallet_weight => {
         left_off.push(LeftOff { index, reason: :too_heavy_for_truck })
       }
       none => waiting.push(index)

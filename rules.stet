@@ -1,7 +1,7 @@
 // The rules that a plan keeps, stated for the claims. None of this runs, and it calls none of the
 // code that it judges.
 
-import ./deck { Deck }
+import ./deck { DeckPosition }
 import ./dispatch { Truck }
 import ./freight { Carton, Fleet, Pallet, Reason, Shape, Space, Step, longest_side }
 
@@ -37,10 +37,10 @@ pub spec fn reason_to_leave_off(pallet: Pallet, carton: Carton) -> Reason? {
 }
 
 // This is none for a carton that could go on an empty pallet, in an empty truck of any fleet given.
-pub spec fn reason_not_to_ship(pallet: Pallet, fleet: Fleet?, carton: Carton) -> Reason? {
+pub spec fn reason_not_to_ship(pallet: Pallet, any_fleet: Fleet?, carton: Carton) -> Reason? {
   if reason_to_leave_off(pallet, carton) is some(reason) { return reason }
-  trucks = fleet else return none
-  if carton.weight + trucks.pallet_weight > trucks.payload { :too_heavy_for_truck } else { none }
+  fleet = any_fleet else return none
+  if carton.weight + fleet.pallet_weight > fleet.payload { :too_heavy_for_truck } else { none }
 }
 
 pub spec fn can_go(pallet: Pallet, carton: Carton) -> Bool {
@@ -105,11 +105,11 @@ pub spec fn can_be_loaded(pallet: Pallet, cartons: [Carton], pallets: [List<Step
 // Everything that has to be true of one pallet's building sequence.
 pub spec fn is_sound(pallet: Pallet, steps: [Step]) -> Bool {
   opaque
-  is_sound_on(pallet, Deck { x: 0, y: 0 }, steps)
+  is_sound_on(pallet, DeckPosition { x: 0, y: 0 }, steps)
 }
 
 // While a load is being planned, the deck's corner may be somewhere else.
-pub spec fn is_sound_on(pallet: Pallet, deck: Deck, steps: [Step]) -> Bool {
+pub spec fn is_sound_on(pallet: Pallet, deck: DeckPosition, steps: [Step]) -> Bool {
   keeps_limits(pallet, steps)
     and suits_the_deck(pallet, deck, steps)
     and has_clear_paths(steps)
@@ -150,7 +150,7 @@ pub spec fn keeps_its_shape(carton: Carton, shape: Shape) -> Bool {
 
 // The deck
 
-pub spec fn suits_the_deck(pallet: Pallet, deck: Deck, steps: [Step]) -> Bool {
+pub spec fn suits_the_deck(pallet: Pallet, deck: DeckPosition, steps: [Step]) -> Bool {
   opaque
   is_longer_or_within(pallet, deck, steps)
     and is_wider_or_within(pallet, deck, steps)
@@ -159,7 +159,7 @@ pub spec fn suits_the_deck(pallet: Pallet, deck: Deck, steps: [Step]) -> Bool {
     }
 }
 
-pub spec fn is_within_overhang(pallet: Pallet, deck: Deck, space: Space) -> Bool {
+pub spec fn is_within_overhang(pallet: Pallet, deck: DeckPosition, space: Space) -> Bool {
   is_within(space.x - deck.x, space.shape.length, pallet.length, pallet.overhang)
     and is_within(space.y - deck.y, space.shape.width, pallet.width, pallet.overhang)
 }
@@ -170,13 +170,13 @@ spec fn is_within(start: Int, size: Int, side: Int, margin: Int) -> Bool {
 }
 
 // A load that's no longer than the deck stays within its length.
-pub spec fn is_longer_or_within(pallet: Pallet, deck: Deck, steps: [Step]) -> Bool {
+pub spec fn is_longer_or_within(pallet: Pallet, deck: DeckPosition, steps: [Step]) -> Bool {
   is_longer_than(steps, pallet.length) or every step in steps {
     is_within(step.space.x - deck.x, step.space.shape.length, pallet.length, 0)
   }
 }
 
-pub spec fn is_wider_or_within(pallet: Pallet, deck: Deck, steps: [Step]) -> Bool {
+pub spec fn is_wider_or_within(pallet: Pallet, deck: DeckPosition, steps: [Step]) -> Bool {
   is_wider_than(steps, pallet.width) or every step in steps {
     is_within(step.space.y - deck.y, step.space.shape.width, pallet.width, 0)
   }
@@ -196,7 +196,7 @@ spec fn is_wider_than(steps: [Step], width: Int) -> Bool {
 
 // The room past the deck's edges holds nothing up. So the middle of each quarter of a carton's base
 // is over the deck, and a carton that stands on the deck has three quarters of its base there.
-pub spec fn is_over_the_deck(pallet: Pallet, deck: Deck, space: Space) -> Bool {
+pub spec fn is_over_the_deck(pallet: Pallet, deck: DeckPosition, space: Space) -> Bool {
   Shape { length, width, .. } = space.shape
   (x, y) = (space.x - deck.x, space.y - deck.y)
   contact = common(x, length, 0, pallet.length) * common(y, width, 0, pallet.width)
@@ -239,9 +239,9 @@ pub spec fn is_well_supported(steps: [Step]) -> Bool {
   every at, step in steps { is_supported(steps[..at], step.space) }
 }
 
-// Three quarters of its base is in contact. That alone would let a staircase of overhangs topple,
-// so it also needs solid freight down to the deck, under the middle of each quarter of its base.
-// Its weight then has a way straight down, whatever is added later.
+// Three quarters of its base is in contact. That alone would let cartons jut out like a
+// staircase and topple, so it also needs solid freight down to the deck, under the middle of each
+// quarter of its base. Its weight then has a way straight down, whatever is added later.
 pub spec fn is_supported(below: [Step], space: Space) -> Bool {
   Shape { length, width, .. } = space.shape
   near_x = space.x + length / 4

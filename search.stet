@@ -29,7 +29,7 @@ pub fn fill_pallet(pallet: Pallet, cartons: [Carton], waiting: [Size]) -> Stack 
   for spaces in tiling.layouts(pallet, cartons, waiting) {
     if spaces.size <= best.steps.size and not has_fragile { continue }
 
-    tiled = tiling.fill(pallet, spaces, cartons, waiting)
+    tiled = tiling.build(pallet, spaces, cartons, waiting)
     if is_better_tiled(tiled, best, spaces.size, cartons, waiting) { best = tiled }
   }
 

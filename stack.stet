@@ -3,7 +3,7 @@
 
 part proofs/stack
 
-import ./deck { Deck }
+import ./deck { DeckPosition }
 import ./freight { Grams, Pallet, Space, Step }
 import ./rules
 import ./support { are_footings, find_bearers, find_footing, is_supported }
@@ -20,7 +20,13 @@ pub type Refusal =
   | would_crush
 
 // Whether this really is wrong with taking a step after those before it.
-spec fn Refusal.is_true(self, pallet: Pallet, deck: Deck, before: [Step], step: Step) -> Bool {
+spec fn Refusal.is_true(
+  self,
+  pallet: Pallet,
+  deck: DeckPosition,
+  before: [Step],
+  step: Step,
+) -> Bool {
   after = before + [step]
   match self {
     :not_this_carton => {
@@ -45,7 +51,7 @@ spec fn Refusal.is_true(self, pallet: Pallet, deck: Deck, before: [Step], step: 
 
 pub type Stack {
   pub readonly pallet: Pallet,
-  pub readonly deck: Deck,
+  pub readonly deck: DeckPosition,
   pub readonly steps: List<Step>,  // These stay put when the deck moves.
   indexes: Set<Size>,
   weight: Grams,
@@ -63,11 +69,19 @@ pub type Stack {
   claim are_footings(@footings, @steps)
 
 pub fn Stack.new(pallet: Pallet) -> Stack {
-  Stack { pallet, deck: Deck {}, steps: [], indexes: Set(), weight: 0, loads: [], footings: [] }
+  Stack {
+    pallet,
+    deck: DeckPosition {},
+    steps: [],
+    indexes: Set(),
+    weight: 0,
+    loads: [],
+    footings: [],
+  }
 }
 
 // Takes the step and moves the deck to this place, or else says why that can't be done.
-pub fn Stack.add(edit self, step: Step, deck: Deck = Deck {}) -> Refusal? {
+pub fn Stack.add(edit self, step: Step, deck: DeckPosition = DeckPosition {}) -> Refusal? {
   claim @pallet == old @pallet
   claim @deck == if result is none { deck } else { old @deck }
   claim @steps == if result is none { old @steps + [step] } else { old @steps }

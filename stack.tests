@@ -2,7 +2,14 @@ import ./freight { Carton, Shape }
 import ./samples { carton, euro, roomy, upright }
 
 // Puts a carton on as it stands, with its corner at x, y and z.
-fn Stack.put(edit self, carton: Carton, x: Int, y: Int, z: Int, deck: Deck = Deck {}) -> Refusal? {
+fn Stack.put(
+  edit self,
+  carton: Carton,
+  x: Int,
+  y: Int,
+  z: Int,
+  deck: DeckPosition = DeckPosition {},
+) -> Refusal? {
   shape = Shape { length: carton.length, width: carton.width, height: carton.height }
   @add(Step(@steps.size, carton, Space { x, y, z, shape }), deck)
 }
@@ -20,7 +27,7 @@ test "cartons may touch, but not overlap" {
   expect stack.steps.size == 4
 }
 
-test "a carton isn't slid under an overhang" {
+test "a carton isn't slid under one that juts out" {
   var stack = Stack(euro)
   expect stack.put(cube, 0, 0, 0) is none
   expect stack.put(cube, 50, 0, 400) is none
@@ -85,7 +92,7 @@ test "a carton can bridge a gap, but only between cartons of one height" {
   expect (stack.put(carton(1000, 400, 100), 0, 0, 400) is none) == (far_height == 400)
 }
 
-test "overhangs can't add up to a staircase" {
+test "cartons that jut out can't add up to a staircase" {
   slab = carton(400, 400, 100)
   var stack = Stack(euro)
   expect stack.put(slab, 0, 0, 0) is none
@@ -93,7 +100,7 @@ test "overhangs can't add up to a staircase" {
   expect stack.put(slab, 160, 0, 200) == :poorly_supported
 }
 
-test "a carton can't stand on the overhang of another, which would tip" {
+test "a carton can't stand on the jutting part of another, which would tip" {
   var stack = Stack(euro)
   expect stack.put(cube, 0, 0, 0) is none
   expect stack.put(cube, 100, 0, 400) is none
@@ -177,8 +184,8 @@ test "the deck can't be moved out from under a carton" {
   long = carton(1260, 400, 100)
   var stack = Stack(roomy)
   expect stack.put(carton(100, 100, 100), 0, 0, 0) is none
-  expect stack.put(long, 0, 100, 0, Deck { x: 26 }) == :off_the_deck
-  expect stack.deck == Deck {}
-  expect stack.put(long, 0, 100, 0, Deck { x: 25 }) is none
-  expect stack.deck == Deck { x: 25 }
+  expect stack.put(long, 0, 100, 0, DeckPosition { x: 26 }) == :off_the_deck
+  expect stack.deck == DeckPosition {}
+  expect stack.put(long, 0, 100, 0, DeckPosition { x: 25 }) is none
+  expect stack.deck == DeckPosition { x: 25 }
 }

@@ -7,7 +7,7 @@ import ./stack { Stack }
 
 type Axis = along | across | up
 
-// Cartons are lined up to make rows, rows to make slices, and slices to fill the pallet. These are
+// Cartons are joined to make rows, rows to make slices, and slices to fill the pallet. These are
 // the directions in which that can be done. In the first two, the slices are layers.
 const directions: [[Axis; 3]; 6] = [
   [:across, :along, :up],
@@ -58,14 +58,14 @@ fn tile(room: Shape, shapes: [Shape], axes: [Axis], most: Size) -> List<Space> {
     side = axis.size_of(room)
     blocks = blocks
       .group_by(block => axis.resize(block.size, side))
-      .map((size, alike) => Block { size, spaces: line_up(alike, axis, side, most) })
+      .map((size, alike) => Block { size, spaces: join(alike, axis, side, most) })
   }
 
   blocks.flat_map(block => block.spaces)
 }
 
 // Fills one side with the mix of blocks that holds the most. They only differ in their thickness.
-fn line_up(blocks: [Block], axis: Axis, side: Span, most: Size) -> List<Space> {
+fn join(blocks: [Block], axis: Axis, side: Span, most: Size) -> List<Space> {
   // A layer with gaps goes above those that have fewer.
   densest = blocks.sorted_by(block => -F64(block.spaces.size) / F64(axis.size_of(block.size)))
   kinds =
@@ -142,7 +142,7 @@ fn Axis.move(self, space: Space, start: Offset) -> Space {
 }
 
 // Puts the waiting cartons in these spaces, and leaves empty any that the stack refuses.
-pub fn fill(pallet: Pallet, spaces: [Space], cartons: [Carton], waiting: [Size]) -> Stack {
+pub fn build(pallet: Pallet, spaces: [Space], cartons: [Carton], waiting: [Size]) -> Stack {
   proved require rules.is_in_loading_order(cartons, waiting)
   claim result.pallet == pallet and rules.draws_from(result.steps, cartons, waiting)
 

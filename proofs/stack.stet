@@ -3,20 +3,20 @@
 part of stack
 
 // The same steps, measured from this deck's corner.
-spec fn is_moved(deck: Deck, steps: [Step], moved: [Step]) -> Bool {
+spec fn is_moved(deck: DeckPosition, steps: [Step], moved: [Step]) -> Bool {
   moved.size == steps.size and every at in 0..steps.size {
     moved[at].carton == steps[at].carton and is_same_space(deck, steps[at].space, moved[at].space)
   }
 }
 
-spec fn is_same_space(deck: Deck, space: Space, moved: Space) -> Bool {
+spec fn is_same_space(deck: DeckPosition, space: Space, moved: Space) -> Bool {
   moved.x == space.x - deck.x
     and moved.y == space.y - deck.y
     and moved.z == space.z
     and moved.shape == space.shape
 }
 
-proof fn moving_keeps_the_rules(pallet: Pallet, deck: Deck, steps: [Step], moved: [Step]) {
+proof fn moving_keeps_the_rules(pallet: Pallet, deck: DeckPosition, steps: [Step], moved: [Step]) {
   require is_moved(deck, steps, moved), rules.is_sound_on(pallet, deck, steps)
   claim rules.is_sound(pallet, moved)
 
@@ -38,15 +38,21 @@ proof fn moving_keeps_the_rules(pallet: Pallet, deck: Deck, steps: [Step], moved
   }
 }
 
-proof fn moving_keeps_the_deck(pallet: Pallet, deck: Deck, steps: [Step], moved: [Step]) {
+proof fn moving_keeps_the_deck(pallet: Pallet, deck: DeckPosition, steps: [Step], moved: [Step]) {
   require is_moved(deck, steps, moved), rules.suits_the_deck(pallet, deck, steps)
-  claim rules.suits_the_deck(pallet, Deck {}, moved)
+  claim rules.suits_the_deck(pallet, DeckPosition {}, moved)
 
-  prove rules.is_longer_or_within(pallet, Deck {}, moved)
-  prove rules.is_wider_or_within(pallet, Deck {}, moved)
+  prove rules.is_longer_or_within(pallet, DeckPosition {}, moved)
+  prove rules.is_wider_or_within(pallet, DeckPosition {}, moved)
 }
 
-proof fn moving_keeps_support(deck: Deck, steps: [Step], moved: [Step], from: Space, to: Space) {
+proof fn moving_keeps_support(
+  deck: DeckPosition,
+  steps: [Step],
+  moved: [Step],
+  from: Space,
+  to: Space,
+) {
   require is_moved(deck, steps, moved), is_same_space(deck, from, to)
   require rules.is_supported(steps, from)
   claim rules.is_supported(moved, to)
@@ -62,7 +68,7 @@ proof fn moving_keeps_support(deck: Deck, steps: [Step], moved: [Step], from: Sp
   }
 }
 
-proof fn moving_keeps_loads(deck: Deck, steps: [Step], moved: [Step]) {
+proof fn moving_keeps_loads(deck: DeckPosition, steps: [Step], moved: [Step]) {
   require is_moved(deck, steps, moved)
   claim every at in 0..steps.size { rules.load_on(moved, at) == rules.load_on(steps, at) }
 
@@ -86,7 +92,7 @@ proof fn moving_keeps_loads(deck: Deck, steps: [Step], moved: [Step]) {
 }
 
 proof fn moving_keeps_bearers(
-  deck: Deck,
+  deck: DeckPosition,
   steps: [Step],
   moved: [Step],
   from: Space,

@@ -5,7 +5,7 @@ import ../freight { Carton, Pallet, Step }
 import ../pallets { plan }
 
 type Side = Int where 1 <= it <= 5
-type Deck = Int where 4 <= it <= 9
+type PalletSide = Int where 4 <= it <= 9
 type Small = Int where 0 <= it <= 3
 
 data Product {
@@ -112,8 +112,11 @@ fn unload_truck(order: [Carton], take pallets: List<List<Step>>) {
   expect truck.is_empty()
 }
 
-test "a plan can be built and unloaded by hand" (deck: (Deck, Deck, Deck), products: [Product; 6]) {
-  pallet = Pallet { length: deck.0, width: deck.1, max_height: deck.2, max_weight: 40 }
+test "a plan can be built and unloaded by hand" (
+  room: (PalletSide, PalletSide, PalletSide),
+  products: [Product; 6],
+) {
+  pallet = Pallet { length: room.0, width: room.1, max_height: room.2, max_weight: 40 }
   order = order_of(products)
   result = plan(pallet, order)
   unload_truck(order, result.pallets)

@@ -127,9 +127,9 @@ func Stack(pallet Pallet, cartons []Carton) (Plan, error) {
 
 	var plan Plan
 	err := call(func(heap *C.pallets_Heap) bool {
-		limits := pallet.toC()
+		cPallet := pallet.toC()
 		var result C.pallets_Plan
-		if C.pallets_try_plan(heap, &limits, cartonsToC(cartons), &result) != C.pallets_RETURNED {
+		if C.pallets_try_plan(heap, &cPallet, cartonsToC(cartons), &result) != C.pallets_RETURNED {
 			return false
 		}
 		plan = Plan{palletsFromC(result.pallets), leftOffFromC(result.left_off)}
@@ -151,9 +151,9 @@ func Dispatch(pallet Pallet, fleet Fleet, cartons []Carton) (Route, error) {
 
 	var route Route
 	err := call(func(heap *C.pallets_Heap) bool {
-		limits, trucks := pallet.toC(), fleet.toC()
+		cPallet, cFleet := pallet.toC(), fleet.toC()
 		var result C.pallets_Route
-		if C.pallets_try_plan_route(heap, &limits, &trucks, cartonsToC(cartons), &result) != C.pallets_RETURNED {
+		if C.pallets_try_plan_route(heap, &cPallet, &cFleet, cartonsToC(cartons), &result) != C.pallets_RETURNED {
 			return false
 		}
 		for _, truck := range unsafe.Slice(result.trucks.data, result.trucks.size) {

@@ -44,7 +44,7 @@ type reader struct {
 	cartons    []pallets.Carton
 	names      []string
 	paragraphs []string
-	drawn      pallets.Step // What the current pallet's diagrams take in.
+	drawn      pallets.Step // What the current pallet's diagrams take in: the deck and its load.
 }
 
 func newReader(t *testing.T, pallet pallets.Pallet, lines []orderLine, text string) reader {
@@ -213,14 +213,14 @@ func (r *reader) readDiagram(lines []string, earlier, shown []pallets.Step) {
 		r.t.Fatalf("%s, in this diagram:\n%s", fmt.Sprintf(format, args...), strings.Join(lines, "\n"))
 	}
 
-	deck := r.frameOf(r.drawn)
-	if len(lines) <= deck.bottom {
-		fail("the deck has %d rows", len(lines))
+	whole := r.frameOf(r.drawn)
+	if len(lines) <= whole.bottom {
+		fail("there are only %d rows", len(lines))
 	}
-	rows, under := lines[:deck.bottom+1], lines[deck.bottom+1:]
+	rows, under := lines[:whole.bottom+1], lines[whole.bottom+1:]
 	labels := map[string]frame{}
 	for row, line := range rows {
-		if line = strings.TrimPrefix(line, "     "); len(line) != deck.right+1 {
+		if line = strings.TrimPrefix(line, "     "); len(line) != whole.right+1 {
 			fail("row %d has %d columns", row, len(line))
 		}
 		for _, at := range digits.FindAllStringIndex(line, -1) {
@@ -267,7 +267,7 @@ func (r *reader) readDiagram(lines []string, earlier, shown []pallets.Step) {
 		list = []string{"Too small to number: " + strings.Join(unnumbered, ", ")}
 	}
 	if !slices.Equal(under, list) {
-		fail("the deck should have %q under it", list)
+		fail("the rows should have %q under them", list)
 	}
 }
 
