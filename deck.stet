@@ -85,68 +85,3 @@ fn DeckPosition.supports(self, pallet: Pallet, space: Space) -> Bool {
   prove across == rules.common(space.y - @y, width, 0, pallet.width)
   space.z > 0 or 4 * (along * across) >= 3 * length * width
 }
-
-// The rest only makes suggestions, which the stack may refuse.
-
-// A quick test, which keeps small cartons from being tried all along the far edges. A quarter of a
-// carton may be past one, and centering the deck would at best halve how far it sticks out.
-pub fn DeckPosition.may_reach(self, pallet: Pallet, space: Space) -> Bool {
-  (length, width) = (space.shape.length, space.shape.width)
-  space.end_x() - pallet.length <= max(length / 2, @x + length / 4)
-    and space.end_y() - pallet.width <= max(width / 2, @y + width / 4)
-}
-
-// Where the deck would be under the middle of the load, with one more carton in this space.
-pub fn DeckPosition.centered_under(
-  self,
-  pallet: Pallet,
-  steps: [Step],
-  space: Space,
-) -> DeckPosition {
-  // So any carton that fits the overhang can go on an empty pallet.
-  claim if steps.is_empty() and @x == @y == 0 and space.x == space.y == 0 {
-    result.x == max(0, space.shape.length - pallet.length) / 2
-      and result.y == max(0, space.shape.width - pallet.width) / 2
-  }
-
-  if @is_within(pallet, space, margin: 0) { return self }
-
-  // A load begins at 0, unless a carton has been lined up with the deck.
-  var near_x = 0, near_y = 0
-  for step in steps {
-    (near_x, near_y) = (min(near_x, step.space.x), min(near_y, step.space.y))
-  }
-
-  DeckPosition {
-    x: max(@x, (near_x + space.end_x() - pallet.length) / 2),
-    y: max(@y, (near_y + space.end_y() - pallet.width) / 2),
-  }
-}
-
-// Moves a carton in to the deck's near edges, or centers it where it's larger than the deck.
-pub fn DeckPosition.line_up(self, pallet: Pallet, space: Space) -> Space {
-  (extra_x, extra_y) = (space.shape.length - pallet.length, space.shape.width - pallet.width)
-  Space {
-    ..space,
-    x: if extra_x > 0 { @x - extra_x / 2 } else { max(@x, space.x) },
-    y: if extra_y > 0 { @y - extra_y / 2 } else { max(@y, space.y) },
-  }
-}
-
-// With an overhang of at most a twentieth, ten elevenths of each side is over the deck, and that's
-// more than three quarters of the base.
-pub proof fn holds_a_lone_carton(pallet: Pallet, deck: DeckPosition, step: Step) {
-  spec length = step.space.shape.length
-  spec width = step.space.shape.width
-
-  require rules.is_a_way_to_load(pallet, step.carton, step.space.shape)
-  require step.space.x == 0, deck.x == max(0, length - pallet.length) / 2
-  require step.space.y == 0, deck.y == max(0, width - pallet.width) / 2
-
-  claim rules.suits_the_deck(pallet, deck, [step])
-
-  spec along = rules.common(step.space.x - deck.x, length, 0, pallet.length)
-  spec across = rules.common(step.space.y - deck.y, width, 0, pallet.width)
-  prove 11 * along >= 10 * length
-  prove 11 * across >= 10 * width
-}

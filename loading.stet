@@ -1,5 +1,7 @@
 // Fills one pallet after another from the cartons that are waiting.
 
+part proofs/loading
+
 import ./freight { Carton, Pallet, Step }
 import ./rules
 import ./search
@@ -62,17 +64,7 @@ pub fn fill_pallets(
     }
 
     stack = search.fill_pallet(pallet, cartons, waiting)
-    prove stack.steps.all_distinct(step => step.index)
-    prove every at in 0..stack.steps.size {
-      every place in 0..waiting.size {
-        if cartons[waiting[place]].stop > stack.steps[at].carton.stop {
-          stack.steps.any(step => step.index == waiting[place])
-        }
-      }
-    } by {
-      later_stops_are_all_on(stack.steps, cartons, waiting, at)
-    }
-
+    proof no_later_stop_waits(stack.steps, cartons, waiting)
     spec before = waiting
     remove_placed(edit waiting, stack)
     proof no_weight_is_lost(stack.steps, cartons, before, waiting)
@@ -94,57 +86,7 @@ fn remove_placed(edit waiting: List<Size>, stack: Stack) {
 
   placed = Set.of(stack.steps.map(step => step.index))
   waiting.retain(index => not placed.has(index))
-
-  // Splitting the count this way keeps the proof's search short.
-  prove every i: Int { placed.has(i) == stack.steps.any(step => step.index == i) }
-  prove every i: Int {
-    stack.steps.count(step => step.index == i) == Int(placed.has(i))
-  }
-
-  prove every i: Int {
-    waiting.count(index => index == i)
-      == if placed.has(i) { 0 } else { (old waiting).count(index => index == i) }
-  }
-}
-
-// When a stop begins, there have been as many steps as there are cartons for later stops, and each
-// took a different one of those.
-proof fn later_stops_are_all_on(steps: [Step], cartons: [Carton], waiting: [Size], at: Int) {
-  require rules.is_in_loading_order(cartons, waiting), rules.draws_from(steps, cartons, waiting)
-  require steps.all_distinct(step => step.index), 0 <= at < steps.size
-  claim every index in waiting {
-    if cartons[index].stop > steps[at].carton.stop { steps.any(step => step.index == index) }
-  }
-
-  if at > 0 and steps[at - 1].carton.stop == steps[at].carton.stop {
-    later_stops_are_all_on(steps, cartons, waiting, at - 1)
-  } else {
-    pigeonhole(steps[..at], step => step.index, waiting[..at])
-  }
-}
-
-proof fn no_weight_is_lost(steps: [Step], cartons: [Carton], before: [Size], after: [Size]) {
-  require rules.match_the_order(steps, cartons)
-  require every i: Int {
-    after.count(index => index == i) + steps.count(step => step.index == i)
-      == before.count(index => index == i)
-  }
-
-  claim steps.sum(step => step.carton.weight) + rules.weight_waiting(cartons, after)
-    == rules.weight_waiting(cartons, before)
-
-  placed = steps.map(step => step.index)
-  prove every i: Int {
-    placed.count(index => index == i) == steps.count(step => step.index == i)
-  }
-
-  prove every i: Size { (after + placed).count_of(i) == before.count_of(i) } by {
-    prove after.count_of(i) == after.count(index => index == i)
-    prove placed.count_of(i) == placed.count(index => index == i)
-    prove before.count_of(i) == before.count(index => index == i)
-  }
-
-  prove is_permutation(after + placed, before)
+  proof each_is_placed_or_left(stack.steps, placed, old waiting, waiting)
 }
 
 // The last stop comes first, and then the largest cartons. Identical cartons end up together.

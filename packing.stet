@@ -1,7 +1,10 @@
 // Follows a recipe, to make one attempt at a pallet.
 
+part proofs/packing
+
+import ./centering
 import ./corners { Corner, Corners }
-import ./deck { DeckPosition, holds_a_lone_carton }
+import ./deck { DeckPosition }
 import ./freight { Carton, Pallet, Shape, Step }
 import ./recipe { Aim, Lot }
 import ./rules
@@ -146,7 +149,7 @@ fn Packing.set_down(edit self, step: Step) -> Refusal? {
   claim if result == :would_crush { step.carton.weight > 0 }
 
   (pallet, deck) = (@stack.pallet, @stack.deck)
-  centered = deck.centered_under(pallet, @stack.steps, step.space)
+  centered = centering.deck_under(deck, pallet, @stack.steps, step.space)
   prove if is_first { rules.is_sound_on(pallet, centered, @stack.steps + [step]) } by {
     holds_a_lone_carton(pallet, centered, step)
   }
@@ -155,7 +158,7 @@ fn Packing.set_down(edit self, step: Step) -> Refusal? {
   if refusal is not some(:over_a_limit | :off_the_deck) { return refusal }
 
   @work = @work.saturating_add(4 * @stack.steps.size)
-  @stack.add(Step { ..step, space: deck.line_up(pallet, step.space) }, deck)
+  @stack.add(Step { ..step, space: centering.line_up(deck, pallet, step.space) }, deck)
 }
 
 // Among equal costs, the lower corner comes first, and then the lot's own turn.
@@ -169,7 +172,7 @@ fn list_choices(corners: Corners, deck: DeckPosition, lot: Lot, shapes: [Shape])
     and shapes.size > 0
     and every shape in shapes {
       corners.may_take(corners.open[0], shape, lot.carton.weight)
-        and deck.may_reach(corners.pallet, corners.open[0].space_for(shape))
+        and centering.may_reach(deck, corners.pallet, corners.open[0].space_for(shape))
     }
 
   claim if takes_all { result.size > 0 }
@@ -183,7 +186,7 @@ fn list_choices(corners: Corners, deck: DeckPosition, lot: Lot, shapes: [Shape])
     for rank, shape in turned {
       if corner.z > 0 and corner.z + shape.height > ceiling { continue }
       if not corners.may_take(corner, shape, lot.carton.weight) { continue }
-      if not deck.may_reach(corners.pallet, corner.space_for(shape)) { continue }
+      if not centering.may_reach(deck, corners.pallet, corner.space_for(shape)) { continue }
       cost = (lot.keeps_turn and rank > 0, cost_of(lot.aim, corner, shape))
       choices.push(Choice { corner: at, shape, cost })
     }
