@@ -1,6 +1,7 @@
 // The places where a carton is worth trying: the corners left by those already on the pallet.
 // These are only suggestions. The stack decides whether a carton can really go there.
 
+import ./axis { FlatAxis, sideways }
 import ./freight { Grams, Offset, Pallet, Position, Shape, Space, Step, longest_side }
 import ./rules
 
@@ -106,8 +107,8 @@ pub fn Corners.update(edit self, steps: [Step]) {
   }
 
   // A carton that reaches past its neighbors also makes a corner with whatever is behind them.
-  @add(steps, placed.end_x(), slide_back_y(steps, placed.end_x(), placed.y, placed.z))
-  @add(steps, slide_back_x(steps, placed.x, placed.end_y(), placed.z), placed.end_y())
+  @add(steps, placed.end_x(), slide_back(steps, placed, :across))
+  @add(steps, slide_back(steps, placed, :along), placed.end_y())
 }
 
 // Adds a corner on top of whatever is at this point.
@@ -171,26 +172,16 @@ fn Corner.reconsider(edit self, placed: Space) {
   }
 }
 
-// How far a point can slide toward x = 0 before it meets a taller carton.
-fn slide_back_x(steps: [Step], x: Int, y: Int, z: Int) -> Int {
+// How far a point beside the placed carton can slide toward 0 on this axis, before it meets a
+// carton that rises above it.
+fn slide_back(steps: [Step], placed: Space, axis: FlatAxis) -> Int {
+  side = sideways(axis)
+  (start, track) = (axis.start_of(placed), side.end_of(placed))
   var limit = 0
   for step in steps {
     other = step.space
-    if other.top() > z and other.end_x() <= x and other.covers(other.x, y) {
-      limit = max(limit, other.end_x())
-    }
-  }
-
-  limit
-}
-
-fn slide_back_y(steps: [Step], x: Int, y: Int, z: Int) -> Int {
-  var limit = 0
-  for step in steps {
-    other = step.space
-    if other.top() > z and other.end_y() <= y and other.covers(x, other.y) {
-      limit = max(limit, other.end_y())
-    }
+    if other.top() <= placed.z or axis.end_of(other) > start { continue }
+    if side.start_of(other) <= track < side.end_of(other) { limit = max(limit, axis.end_of(other)) }
   }
 
   limit

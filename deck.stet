@@ -1,5 +1,6 @@
 // Decides whether the pallet's deck would hold a load that may stick out past its edges.
 
+import ./axis { FlatAxis }
 import ./freight { Offset, Pallet, Space, Step }
 import ./rules
 
@@ -43,26 +44,20 @@ fn DeckPosition.holds(self, pallet: Pallet, steps: [Step]) -> Bool {
   claim result == rules.suits_the_deck(pallet, self, steps)
 
   steps.all(step => @supports(pallet, step.space))
-    and not @overhangs_ends_needlessly(pallet, steps)
-    and not @overhangs_sides_needlessly(pallet, steps)
+    and not @sticks_out_needlessly(pallet, steps, :along)
+    and not @sticks_out_needlessly(pallet, steps, :across)
 }
 
-fn DeckPosition.overhangs_ends_needlessly(self, pallet: Pallet, steps: [Step]) -> Bool {
+// Whether the load is past an edge in this direction, though the deck is large enough for it.
+fn DeckPosition.sticks_out_needlessly(self, pallet: Pallet, steps: [Step], axis: FlatAxis) -> Bool {
   proved require steps.size > 0
-  claim result != rules.is_longer_or_within(pallet, self, steps)
+  claim if axis == :along { result != rules.is_longer_or_within(pallet, self, steps) }
+  claim if axis == :across { result != rules.is_wider_or_within(pallet, self, steps) }
 
-  near = (steps.min_by(step => step.space.x) else never).space.x
-  far = (steps.max_by(step => step.space.end_x()) else never).space.end_x()
-  far - near <= pallet.length and (near < @x or far > @x + pallet.length)
-}
-
-fn DeckPosition.overhangs_sides_needlessly(self, pallet: Pallet, steps: [Step]) -> Bool {
-  proved require steps.size > 0
-  claim result != rules.is_wider_or_within(pallet, self, steps)
-
-  near = (steps.min_by(step => step.space.y) else never).space.y
-  far = (steps.max_by(step => step.space.end_y()) else never).space.end_y()
-  far - near <= pallet.width and (near < @y or far > @y + pallet.width)
+  (edge, side) = if axis == :along { (@x, pallet.length) } else { (@y, pallet.width) }
+  near = axis.start_of((steps.min_by(step => axis.start_of(step.space)) else never).space)
+  far = axis.end_of((steps.max_by(step => axis.end_of(step.space)) else never).space)
+  far - near <= side and (near < edge or far > edge + side)
 }
 
 // Whether a carton is within the overhang, and has enough of the deck under it.

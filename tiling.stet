@@ -1,11 +1,10 @@
 // Lays out a pallet whose cartons are all of one size. The search seldom finds a layout that's an
 // exact fit, but here it can be worked out.
 
+import ./axis { Axis }
 import ./freight { Carton, Offset, Pallet, Shape, Space, Span, Step }
 import ./rules
 import ./stack { Stack }
-
-type Axis = along | across | up
 
 // Cartons are joined to make rows, rows to make slices, and slices to fill the pallet. These are
 // the directions in which that can be done. In the first two, the slices are layers.
@@ -115,30 +114,6 @@ fn Kind.most_in(self, room: Offset, enough: Size) -> Offset {
   claim result * @thickness <= room and result * @holds <= enough + @holds
 
   if @holds == 0 { 0 } else { min(room / @thickness, enough.ceil_div(@holds)) }
-}
-
-fn Axis.size_of(self, shape: Shape) -> Span {
-  match self {
-    :along => shape.length
-    :across => shape.width
-    :up => shape.height
-  }
-}
-
-fn Axis.resize(self, shape: Shape, size: Span) -> Shape {
-  match self {
-    :along => Shape { ..shape, length: size }
-    :across => Shape { ..shape, width: size }
-    :up => Shape { ..shape, height: size }
-  }
-}
-
-fn Axis.move(self, space: Space, start: Offset) -> Space {
-  match self {
-    :along => Space { ..space, x: start }
-    :across => Space { ..space, y: start }
-    :up => Space { ..space, z: start }
-  }
 }
 
 // Puts the waiting cartons in these spaces, and leaves empty any that the stack refuses.
