@@ -138,3 +138,12 @@ func TestOrderWithNoLinesGetsJustTheKey(t *testing.T) {
 		}
 	}
 }
+
+func TestRequiredFieldsMayBeInAnyCase(t *testing.T) {
+	text := toJSON(t, order{meterHigh, &vans, slabs(0, 1)})
+	var sheet strings.Builder
+	err := run(strings.NewReader(strings.ToLower(text)), &sheet)
+	if err != nil || sheet.String() != printSheet(t, meterHigh, &vans, slabs(0, 1)) {
+		t.Errorf("got %v, and this sheet:\n%s", err, &sheet)
+	}
+}

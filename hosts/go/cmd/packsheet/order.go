@@ -6,9 +6,7 @@ import (
 	"errors"
 	"fmt"
 	"io"
-	"slices"
 	"strconv"
-	"strings"
 
 	"pallets"
 )
@@ -48,69 +46,51 @@ func readOrder(in io.Reader) (order order, err error) {
 	if err != nil {
 		return order, err
 	}
-	decoder := json.NewDecoder(bytes.NewReader(text))
-	decoder.DisallowUnknownFields() // A misspelled MustStayUpright mustn't be read as false.
-	if err := decoder.Decode(&order); err != nil {
+	if err := decode(text, &order); err != nil {
 		return order, err
 	}
-	if _, err := decoder.Token(); err != io.EOF {
-		return order, errors.New("there's more after its end")
-	}
-	if err := refuseRepeats(json.NewDecoder(bytes.NewReader(text))); err != nil {
+	given, err := readFields(json.NewDecoder(bytes.NewReader(text)))
+	if err != nil {
 		return order, err
 	}
-
-	// A missing number is read as 0, which is a valid stop, payload or pallet weight.
-	var given struct {
-		Fleet *struct{ Trucks, Places, Payload, PalletWeight *int64 }
-		Lines []struct{ Stop *int64 }
-	}
-	if err := json.Unmarshal(text, &given); err != nil {
+	if err := checkFleet(given.field("Fleet")); err != nil {
 		return order, err
 	}
-	if f := given.Fleet; f != nil && (f.Trucks == nil || f.Places == nil || f.Payload == nil || f.PalletWeight == nil) {
-		return order, errors.New("a fleet needs Trucks, Places, Payload and PalletWeight")
-	}
-	var total quantity
-	for i, line := range order.Lines {
-		if line.Quantity < 1 {
-			return order, fmt.Errorf("%q needs a quantity of at least 1", line.Name)
-		}
-		if total += line.Quantity; total > mostCartons {
-			return order, fmt.Errorf("line %d takes it past the limit of %d cartons", i+1, mostCartons)
-		}
-		if given.Lines[i].Stop == nil {
-			return order, fmt.Errorf("%q needs a stop", line.Name)
-		}
-	}
-	return order, nil
+	return order, checkLines(order.Lines, given.field("Lines").parts)
 }
 
-// refuseRepeats reads one value, and fails if an object in it gives a field twice. Decode would read
-// the second on top of the first, and it ignores case when it matches a field.
-func refuseRepeats(decoder *json.Decoder) error {
-	decoder.UseNumber() // A quantity may be too large for a float.
-	opening, err := decoder.Token()
-	if _, hasParts := opening.(json.Delim); !hasParts {
+func decode(text []byte, into *order) error {
+	decoder := json.NewDecoder(bytes.NewReader(text))
+	decoder.DisallowUnknownFields() // A misspelled MustStayUpright mustn't be read as false.
+	if err := decoder.Decode(into); err != nil {
 		return err
 	}
-	var fields []string
-	for decoder.More() {
-		if opening == json.Delim('{') {
-			token, err := decoder.Token()
-			if err != nil {
-				return err
-			}
-			field := token.(string)
-			if slices.ContainsFunc(fields, func(other string) bool { return strings.EqualFold(other, field) }) {
-				return fmt.Errorf("it gives %q twice", field)
-			}
-			fields = append(fields, field)
-		}
-		if err := refuseRepeats(decoder); err != nil {
-			return err
+	if _, err := decoder.Token(); err != io.EOF {
+		return errors.New("there's more after its end")
+	}
+	return nil
+}
+
+func checkFleet(fleet value) error {
+	if fleet.isGiven && !fleet.has("Trucks", "Places", "Payload", "PalletWeight") {
+		return errors.New("a fleet needs Trucks, Places, Payload and PalletWeight")
+	}
+	return nil
+}
+
+// checkLines reports the first line that's at fault.
+func checkLines(lines []orderLine, given []value) error {
+	var total quantity
+	for i, line := range lines {
+		total += line.Quantity
+		switch {
+		case line.Quantity < 1:
+			return fmt.Errorf("%q needs a quantity of at least 1", line.Name)
+		case total > mostCartons:
+			return fmt.Errorf("line %d takes it past the limit of %d cartons", i+1, mostCartons)
+		case !given[i].has("Stop"):
+			return fmt.Errorf("%q needs a stop", line.Name)
 		}
 	}
-	_, err = decoder.Token() // The closing bracket.
-	return err
+	return nil
 }
