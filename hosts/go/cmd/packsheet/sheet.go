@@ -3,7 +3,6 @@ package main
 import (
 	"bytes"
 	"fmt"
-	"slices"
 	"strconv"
 	"strings"
 
@@ -30,37 +29,16 @@ func (s *sheet) writePlan(plan pallets.Plan) {
 }
 
 func (s *sheet) writeRoute(route pallets.Route, palletWeight int64) {
-	// A stop that only lacks cartons which no truck could take isn't split.
-	stopSizes := map[int64]int{}
-	for _, carton := range s.cartons {
-		stopSizes[carton.Stop]++
-	}
-	for _, left := range route.LeftOff {
-		if left.Reason != pallets.NoRoom {
-			stopSizes[s.cartons[left.Index].Stop]--
-		}
-	}
-
 	s.printf(key)
-	for number, truck := range route.Trucks {
-		var stops []int64
-		weight, onBoard := palletWeight*int64(len(truck.Pallets)), map[int64]int{}
-		for _, step := range slices.Concat(truck.Pallets...) {
-			carton := s.cartons[step.Index]
-			stops = append(stops, carton.Stop)
-			weight += carton.Weight
-			onBoard[carton.Stop]++
-		}
-		lowest := slices.Min(stops)
+	for number, summary := range summarize(route, s.cartons, palletWeight) {
+		load := route.Trucks[number].Pallets
 		s.printf("\nTRUCK %d OF %d: %s, %s, %.1f kg\n", number+1, len(route.Trucks),
-			stopRange(lowest, slices.Max(stops)), palletCount(len(truck.Pallets)), float64(weight)/1000)
-		s.writeLoadingOrder(truck.Pallets)
-
-		// A split stop starts on an empty truck, so only the lowest can be one.
-		if onBoard[lowest] < stopSizes[lowest] {
-			s.printf("Only part of stop %d is on this truck.\n", lowest)
+			stopRange(summary.lowestStop, summary.highestStop), palletCount(len(load)), float64(summary.weight)/1000)
+		s.writeLoadingOrder(load)
+		if summary.splitsLowestStop {
+			s.printf("Only part of stop %d is on this truck.\n", summary.lowestStop)
 		}
-		s.writePallets(fmt.Sprintf("TRUCK %d, ", number+1), truck.Pallets)
+		s.writePallets(fmt.Sprintf("TRUCK %d, ", number+1), load)
 	}
 	s.writeLeftOff(route.LeftOff)
 }
@@ -163,51 +141,23 @@ func endOfView(steps []pallets.Step, first int) int {
 // writeView outlines and numbers the steps from first to end, and lists any that have no room for a
 // number. Earlier cartons are shaded.
 func (s *sheet) writeView(area area, steps []pallets.Step, first, end int) {
-	// A character is about twice as tall as it's wide.
-	longest := max(area.right-area.left, area.bottom-area.top)
-	column := func(x int64) int { return int(((x-area.left)*60 + longest/2) / longest) }
-	row := func(y int64) int { return int(((y-area.top)*30 + longest/2) / longest) }
-
-	grid := make([][]byte, row(area.bottom)+1)
-	for r := range grid {
-		grid[r] = bytes.Repeat([]byte{'.'}, column(area.right)+1)
+	d := newDiagram(area)
+	for _, step := range steps[:first] {
+		d.shade(d.boxOf(step))
 	}
 	var unnumbered []string
-	for at, step := range steps[:end] {
-		left, right := column(step.X), column(step.X+step.Length)
-		top, bottom := row(step.Y), row(step.Y+step.Width)
-		for r := top; r <= bottom; r++ {
-			for c := left; c <= right; c++ {
-				if at < first {
-					grid[r][c] = ':'
-				} else if grid[r][c] != '+' {
-					grid[r][c] = outline(c == left || c == right, r == top || r == bottom)
-				}
-			}
-		}
-		if at < first {
-			continue
-		}
-		if label := strconv.Itoa(at + 1); len(label) < right-left && bottom-top > 1 {
-			copy(grid[(top+bottom)/2][(left+right+1-len(label))/2:], label)
+	for at := first; at < end; at++ {
+		box, number := d.boxOf(steps[at]), strconv.Itoa(at+1)
+		d.outline(box)
+		if box.hasRoomFor(number) {
+			d.label(box, number)
 		} else {
-			unnumbered = append(unnumbered, label)
+			unnumbered = append(unnumbered, number)
 		}
 	}
-	s.printf("\n     %s\n", bytes.Join(grid, []byte("\n     ")))
+
+	s.printf("\n     %s\n", bytes.Join(d.rows, []byte("\n     ")))
 	if len(unnumbered) > 0 {
 		s.printf("Too small to number: %s\n", strings.Join(unnumbered, ", "))
 	}
-}
-
-func outline(isSide, isEnd bool) byte {
-	switch {
-	case isSide && isEnd:
-		return '+'
-	case isSide:
-		return '|'
-	case isEnd:
-		return '-'
-	}
-	return ' '
 }
