@@ -1,27 +1,95 @@
 # Pallet stacking planner
 
-A library that tells a warehouse packer where each carton goes, so the stack stays supported,
-nothing gets crushed and deliveries come off in order. Give it a pallet's size and limits and a list
-of cartons. It returns a building sequence for each pallet, and a reason for any carton left off.
-Give it a fleet too, and it divides the route among the trucks.
-It's written in Stet, and called from Go. Lengths are in millimeters, and weights are in grams.
+This library tells a warehouse packer where each carton goes, so that the stack stays supported,
+nothing gets crushed and deliveries come off in order. You give it a pallet's size and limits, and a
+list of cartons. It returns the steps for building each pallet, and a reason for any carton that it
+leaves off. If you give it a fleet too, it divides the route among the trucks.
 
-## Try it
+The library is written in Stet, and you call it from Go. It comes with packsheet, a small command
+that prints the packer's sheet for an order. Lengths are in millimeters, and weights are in grams.
 
-You need Stet, Go 1.22 or later, and a C compiler.
+## Print a packer's sheet
+
+You need Stet, Go 1.22 or later, and a C compiler. First build the library, in this folder.
 
 ```sh
 stet release --lib c pallets.stet -o hosts/go/built
 cd hosts/go
-go run ./cmd/packsheet < cmd/packsheet/testdata/order.json
 ```
 
-That prints [the packer's steps and diagrams](hosts/go/cmd/packsheet/testdata/sheet.txt) for a
-made-up order. `go test -tags packing ./...` there runs the Go tests. To get the sheet truck by truck, add
+Then give packsheet an order. Lower stops are delivered first, and a carton's crush limit is the
+most weight that it can bear, so nothing goes on top of these eggs.
+
+```sh
+go run ./cmd/packsheet <<'END'
+{"Pallet": {"Length": 1200, "Width": 600, "MaxHeight": 1500, "MaxWeight": 500000},
+ "Lines": [
+  {"Name": "beans", "Quantity": 2, "Stop": 2, "Length": 600, "Width": 600, "Height": 250,
+   "Weight": 18000, "CrushLimit": 90000},
+  {"Name": "eggs", "Quantity": 1, "Stop": 1, "Length": 600, "Width": 400, "Height": 300,
+   "Weight": 8000, "CrushLimit": 0, "MustStayUpright": true},
+  {"Name": "awning", "Quantity": 1, "Stop": 1, "Length": 2400, "Width": 200, "Height": 200,
+   "Weight": 15000}]}
+END
+```
+
+It prints the steps a few at a time, with a diagram in which the earlier cartons are shaded.
+
+```text
+Lengths are in mm. Diagrams are from above: x runs right and y down, from the top left.
+
+PALLET 1 OF 1: 44.0 kg, 550 high
+
+  1. beans (line 1)         stop 2  at x    0, y    0, z    0  600 x 600, 250 high, upright
+  2. beans (line 1)         stop 2  at x  600, y    0, z    0  600 x 600, 250 high, upright
+
+     +-----------------------------+-----------------------------+
+     |                             |                             |
+     |                             |                             |
+     |                             |                             |
+     |                             |                             |
+     |                             |                             |
+     |                             |                             |
+     |              1              |              2              |
+     |                             |                             |
+     |                             |                             |
+     |                             |                             |
+     |                             |                             |
+     |                             |                             |
+     |                             |                             |
+     |                             |                             |
+     +-----------------------------+-----------------------------+
+
+  3. eggs (line 2)          stop 1  at x    0, y    0, z  250  600 x 400, 300 high, upright
+
+     +-----------------------------+::::::::::::::::::::::::::::::
+     |                             |::::::::::::::::::::::::::::::
+     |                             |::::::::::::::::::::::::::::::
+     |                             |::::::::::::::::::::::::::::::
+     |                             |::::::::::::::::::::::::::::::
+     |              3              |::::::::::::::::::::::::::::::
+     |                             |::::::::::::::::::::::::::::::
+     |                             |::::::::::::::::::::::::::::::
+     |                             |::::::::::::::::::::::::::::::
+     |                             |::::::::::::::::::::::::::::::
+     +-----------------------------+::::::::::::::::::::::::::::::
+     :::::::::::::::::::::::::::::::::::::::::::::::::::::::::::::
+     :::::::::::::::::::::::::::::::::::::::::::::::::::::::::::::
+     :::::::::::::::::::::::::::::::::::::::::::::::::::::::::::::
+     :::::::::::::::::::::::::::::::::::::::::::::::::::::::::::::
+     :::::::::::::::::::::::::::::::::::::::::::::::::::::::::::::
+
+LEFT OFF
+     awning (line 3): too large for the pallet, however it's turned
+```
+
+To get the sheet truck by truck, add
 `"Fleet": {"Trucks": 3, "Places": 8, "Payload": 3000000, "PalletWeight": 25000}` to the order.
 To let cartons reach 10 mm past each of the deck's edges, add `"Overhang": 10` to its pallet.
+packsheet refuses an order that repeats a field, leaves out a stop or a part of its fleet, or has
+more than 20,000 cartons.
 
-## Call it
+## Call it from Go
 
 Build the library as above. Then add `require pallets v0.0.0` and
 `replace pallets => PATH/hosts/go` to your go.mod, where PATH is this folder. If you vendor your
@@ -58,9 +126,16 @@ func main() {
 }
 ```
 
-Lower stops are delivered first, and a crush limit of 0 means that nothing goes on top. A pallet's
-limits leave out its own height and weight. The pallets are listed in loading order, for a truck
-that unloads from the back. [pallets.go](hosts/go/pallets.go) describes each field.
+That program prints these lines.
+
+```text
+pallet 1: carton 1 at 0, 0, 0
+pallet 1: carton 0 at 0, 400, 0
+carton 2 is left off: too large for the pallet, however it's turned
+```
+
+A pallet's limits leave out its own height and weight. The pallets are listed in loading order, for
+a truck that unloads from the back. [pallets.go](hosts/go/pallets.go) describes each field.
 
 A pallet's `Overhang` is how far a carton may reach past each edge, up to a twentieth of the deck's
 shorter side. Positions are measured from the deck's corner, so X and Y may then be negative.
@@ -75,8 +150,33 @@ route, err := pallets.Dispatch(euro, fleet, cartons)
 Each of `route.Trucks` has its own `Pallets`, and the first has the lowest stops. If the trucks run
 out, the highest stops are in `route.LeftOff`.
 
-A stop that's too large for one truck always starts on an empty one. So the truck before it may leave
-almost empty, even if it's your last, and the whole of that stop then stays behind.
+## Warnings
+
+- **A truck may leave almost empty.** A stop that's too large for one truck always starts on an
+  empty one. So the truck before it may carry very little, even if it's your last, and the whole of
+  that stop then stays behind.
+- **Some orders take minutes, and a call can't be canceled.** The planner is slowest when thousands
+  of small, different cartons share a pallet: 20,000 of 1 to 5 cm take six minutes or more.
+- **A tall pile may topple.** The planner judges only each carton's own steadiness. It allows tall,
+  narrow piles of steady cartons, even at an edge.
+- **A crush limit is taken at its word.** A carton is taken to bear all of it, even when it's tipped
+  or hangs over an edge.
+
+## How many pallets an order takes
+
+The planner doesn't promise the fewest pallets or trucks. It does make two promises, which are tested
+and not proved.
+
+**Cartons that tile a pallet get just one.** This holds for up to 343 strong cartons of one size,
+unless they have to be tipped to stand steady. They may be turned both ways, be tipped, all weigh
+differently, and have their sides given in any order. The tiling has to come apart into flat layers
+or upright walls, as that of a single layer always can.
+
+**Fragile cartons cost no more pallets than plain piles would,** with each on top of its own pile.
+This holds only for an order with one stop, of upright cartons of one size that cover the deck
+exactly in a plain grid. Each has to bear either a full pile or nothing, and a full pallet of the
+heaviest has to be within the weight limit. In any other order, such as one with fragile cartons of
+another size, the search tries leaving room on top for a layer of them, but no count is promised.
 
 ## What's proved
 
@@ -122,59 +222,46 @@ turns a place down only if it would break one of them.
 
 ## Where the proofs stop
 
-- **At the edge of Stet.** They cover `plan` and `plan_route`, and not the C interface, the Go
-  wrapper or packsheet. The limits are checked on each call. An invalid pallet gets `ErrBadPallet`,
-  and an invalid fleet `ErrBadFleet`.
-- **At memory and time.** They assume that neither runs out, and don't say how long a call takes.
-- **At the standard library,** some of whose claims are assumed, such as that a sort only
-  compares the list's own items.
-- **At each carton's own steadiness.** Tall piles of steady cartons are allowed, and nothing says
-  that they won't topple, even at an edge.
-- **At the crush limit that you give.** A carton is taken to bear all of it, even when it's tipped or
-  hangs over an edge.
-- **At which steps get proposed.** The search only tries corners, and skips those that look
+- The proofs cover `plan` and `plan_route`, and not the C interface, the Go wrapper or packsheet. The
+  limits are checked on each call. An invalid pallet gets `ErrBadPallet`, and an invalid fleet gets
+  `ErrBadFleet`.
+- They assume that memory and time don't run out, and they don't say how long a call takes.
+- They assume some of the standard library's claims, such as that a sort only compares the list's own
+  items.
+- They don't say that a plan is a good one. The search only tries corners, and skips those that look
   unpromising, so it can miss a place where a carton would fit. A plan with one carton on each
   pallet would keep every rule above, and so would a route with one stop on each truck. With an
   overhang, a load may stick out even though its cartons would fit the deck in another layout.
 
 ## What's only tested
 
-- What Go receives. [An audit](hosts/go/audit_test.go) that shares no code with the library checks
-  each rule in the list above, on about 150 made-up orders of real size and 500 odd ones, which have
-  all sizes of pallet, bad measurements and extreme numbers. Another 500 have an overhang, and
-  cartons that are tiny or just miss the deck. It only runs in the tests.
-- How stops are shared among trucks. [A second audit](hosts/go/route_audit_test.go) checks the
-  proved rules and these, on 400 odd routes, 100 with an overhang and 2 of 120 cartons, and in
-  slow/routes.sh on 18 of 1,000.
+- The two promises above, about tilings and fragile cartons, are tested on made-up orders.
+- The plans that Go receives keep the proved rules. [An audit](hosts/go/audit_test.go) that shares no
+  code with the library checks that, on orders of real size and on odd ones, which have all sizes of
+  pallet, overhangs, bad measurements and extreme numbers. It only runs in the tests.
+- Routes keep the proved rules too, and [a second audit](hosts/go/route_audit_test.go) also checks
+  how they share stops among trucks.
   - A stop is only split if it needs several trucks as an order of its own. It starts on an empty
     truck, and none of its trucks could take another pallet of it.
   - A truck takes the next stop whenever `Stack`'s plan for them both is within its limits.
   - An order whose plan fits one truck gets just those pallets.
-- That hiring more trucks never changes a load, on those 400 routes.
-- The packer's sheet. For 300 made-up orders and 100 routes, each heading, step and diagram is
-  [read back](hosts/go/cmd/packsheet/sheet_test.go) and compared with the plan. A carton that's
-  too small to hold its number is listed under the diagram. Of those orders, 100 have an overhang.
-- That leaving the overhang out is the same as giving 0, on the sheets of 60 orders and 60 routes.
-- That a load which sticks out is centered on the deck, on a few examples.
-- Reading the order. packsheet refuses one that repeats a field, leaves out a stop or a part of its
-  fleet, or has more than 20,000 cartons.
-- That an order gets the same plan or route each time, even when several goroutines call at once.
-  The compiler does check that planning reads no clock, file or outside source of random numbers.
-- That stops share a pallet where they fit.
-- That up to 343 strong cartons of one size that tile a pallet get just one, unless they have to be
-  tipped to stand steady. They may be turned both ways, be tipped, all weigh differently, and have
-  their sides given in any order. The tiling has to come apart into flat layers or upright walls, as
-  that of a single layer always can.
-- That fragile cartons cost no more pallets than plain piles would, with each on top of its own
-  pile. This rule is only for an order with one stop, of upright cartons of one size that cover the
-  deck exactly in a plain grid. Each has to bear either a full pile or nothing, and a full pallet of
-  the heaviest has to be within the weight limit. In any other order, the search tries leaving room
-  on top for a layer of fragile cartons, whatever their size, but no count is promised.
-- That thousands of cartons of a few small products take at most five times as long for a few stops
-  as for one, or on a load that sticks out as on one that doesn't.
-- How tightly it packs. The table has made-up orders, with one product in ten fragile, on pallets of
-  1200 × 800 × 1500. Each call uses one core. The orders of 10,000 cartons are only run by
-  slow/orders.sh. All of this is with no overhang.
+- Hiring more trucks never changes a load.
+- Stops share a pallet where they fit, once all of the later stop's cartons are on.
+- A load that sticks out is centered on the deck, and leaving the overhang out is the same as giving 0.
+- The packer's sheet says what the plan does. Each heading, step and diagram is
+  [read back](hosts/go/cmd/packsheet/reader_test.go) and compared with the plan. A carton that's too
+  small to hold its number is listed under the diagram.
+- packsheet refuses the bad orders that are described above.
+- An order gets the same plan or route each time, even when several goroutines call at once. The
+  compiler does check that planning reads no clock, file or outside source of random numbers.
+- Thousands of cartons of a few small products take at most five times as long for a few stops as for
+  one, or on a load that sticks out as on one that doesn't.
+
+## How tight and how fast it is
+
+These figures are measured, and aren't promises. The orders are made up, with one product in ten
+fragile, and the pallet is 1200 × 800 × 1500 with a limit of 750 kg and no overhang. Each call uses
+one core.
 
 | Order | Volume filled | Time |
 |-|-|-|
@@ -191,12 +278,11 @@ stops. It costs more where a stop has under a pallet's worth: 5% for 200 cartons
 thin. For 200 cartons, 12 products and 5 stops, an overhang of 10 saves about 3%, and one of 40
 about 14%.
 
-A few small products take seconds: about 8 s for 18,000 cartons on one pallet, for one stop or three.
-It does worst when thousands of small, different cartons share a pallet: 20,000 of 1 to 5 cm take
-six minutes or more. A call can't be canceled.
+A few small products take seconds. For example, 18,000 cartons on one pallet take about 8 s, for one
+stop or three.
 
 A route that needs several trucks takes about two to five times as long as the same order without a
-fleet. These have 1,000 cartons each, and `sh slow/routes.sh` times them.
+fleet. These have 1,000 cartons each.
 
 | Route | 2 places, 1,000 kg | 8 places, 3,000 kg | 33 places, 24,000 kg |
 |-|-|-|-|
@@ -209,17 +295,31 @@ fleet. These have 1,000 cartons each, and `sh slow/routes.sh` times them.
 Through packsheet, 20,000 different cartons for 200 stops took five minutes on trucks of 8 places.
 With an overhang of 40, such an order took a little over four.
 
-## How it works
+## Working on it
+
+[NOTES.md](NOTES.md) has the rules that must always hold. A change has to pass
+`stet prove --thorough`, and then `stet test --thorough --scripts`, which also runs the Go tests and
+the examples on this page.
+
+A Go test's build tag says which script runs it. Those with no tag are run by test/hosts.sh and
+test/packsheet.sh, and those tagged `packing` by test/packing.sh. To run them all by hand, use
+`go test -tags packing ./...` in hosts/go. The largest orders and routes take several minutes, so
+they only run with `sh slow/orders.sh` and `sh slow/routes.sh`.
 
 [stack.stet](stack.stet) refuses just the steps that break a pallet's rules, so the rest can guess.
 [corners.stet](corners.stet) tracks where a carton might go, and [packing.stet](packing.stet) tries
 cartons there, following a [recipe](recipe.stet). [search.stet](search.stet) tries up to 1,000
-recipes for each pallet, and keeps the best. An attempt ends at the first stop that it can't finish,
-which keeps the pallets in delivery order. If cartons are left over and they're all of one size,
-[tiling.stet](tiling.stet) works out a layout for them too, with the weakest on top.
-[dispatch.stet](dispatch.stet) guesses how many stops a truck will take, and plans a few loads near
-that guess until it has one that fits, where one more stop doesn't.
+recipes for each pallet, and keeps the one that's [worth](worth.stet) most. One of them comes from
+[topping.stet](topping.stet), and leaves room on top for fragile cartons. An attempt ends at the
+first stop that it can't finish, which keeps the pallets in delivery order. If cartons are left over
+and they're all of one size, [tiling.stet](tiling.stet) works out a layout for them too, with the
+weakest on top. [dispatch.stet](dispatch.stet) guesses how many stops a truck will take, and plans a
+few loads near that guess until it has one that fits, where one more stop doesn't.
 
-A load is built from its own corner. Once it outgrows the deck, [deck.stet](deck.stet) moves the deck
-under its middle, or else lines the next carton up with the deck. The finished steps are then
-measured from the deck's corner. NOTES.md has the rules.
+A load is built from its own corner. Once it outgrows the deck, [centering.stet](centering.stet)
+suggests moving the deck under its middle, or else lining the next carton up with the deck, and
+[deck.stet](deck.stet) checks that the deck would hold it. The finished steps are then measured from
+the deck's corner.
+
+rules.stet, the Go audits, the sheet's reader, `canTile` and tests/by_hand.tests repeat what they
+check on purpose. Keep them apart from it, so that one slip can't change both.

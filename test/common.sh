@@ -11,6 +11,15 @@ build_library() {
   stet build --lib c pallets.stet -o "$work/library/built"
 }
 
+# Prints one of README.md's blocks of code, given the heading that it's under and its number there.
+readme_block() {
+  awk -v heading="## $1" -v wanted="$2" '
+    /^## / { is_under = $0 == heading }
+    is_under && /^```/ { fences++; next }
+    fences == 2 * wanted - 1 { print }
+    END { exit fences < 2 * wanted }' README.md
+}
+
 # Runs just the Go tests whose files have this build tag. Further arguments go to `go test`.
 run_tests_tagged() (
   tag=$1

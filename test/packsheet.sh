@@ -3,9 +3,15 @@
 set -e
 . test/common.sh
 
+example=$(readme_block "Print a packer's sheet" 2)
+want=$(readme_block "Print a packer's sheet" 3)
+
 build_library
 cd "$work/library"
 go test -count=1 ./cmd/...
+
+# README.md's example prints what it says.
+[ "$(sh -c "$example")" = "$want" ]
 
 # The built command plans the largest order that it takes, and refuses one more carton.
 go build -o built/packsheet ./cmd/packsheet

@@ -6,7 +6,8 @@ set -e
 
 build_library
 mkdir "$work/service"
-awk '/^```/ && inside { exit } inside { print } /^```go/ { inside = 1 }' README.md > "$work/service/main.go"
+readme_block 'Call it from Go' 1 > "$work/service/main.go"
+want=$(readme_block 'Call it from Go' 2)
 
 cd "$work/service"
 cat > go.mod <<END
@@ -15,10 +16,6 @@ go 1.22
 require pallets v0.0.0
 replace pallets => ../library
 END
-
-want="pallet 1: carton 1 at 0, 0, 0
-pallet 1: carton 0 at 0, 400, 0
-carton 2 is left off: too large for the pallet, however it's turned"
 
 [ "$(go run .)" = "$want" ]
 
