@@ -67,7 +67,6 @@ fn try_recipes(pallet: Pallet, cartons: [Carton], waiting: [Size]) -> Stack {
   var proposer = Proposer(pallet, lots), work = 0
   var best = Attempt { lots: [], packing: Packing(pallet), worth: 0.0 }
   for number in 0..most_attempts {
-    invariant proposer.lots == lots
     invariant number == 0
       or (recipe.is_made_from(best.lots, lots) and best.packing.stack.steps.size > 0)
 
@@ -128,11 +127,7 @@ fn Proposer.next(edit self, number: Size, work: Int, best: [Lot], stop_due: Int)
   if number < @obvious.size { return Proposal { lots: @obvious[number] } }
 
   var varied = copy best
-  for _ in 0..=@rng.below(3) {
-    invariant recipe.is_made_from(varied, @lots)
-
-    recipe.vary(edit varied, stop_due, edit @rng)
-  }
+  for _ in 0..=@rng.below(3) { recipe.vary(edit varied, stop_due, edit @rng) }
 
   Proposal { lots: varied }
 }

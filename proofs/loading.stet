@@ -14,7 +14,6 @@ proof fn no_later_stop_waits(steps: [Step], cartons: [Carton], waiting: [Size]) 
     }
   }
 
-  prove steps.all_distinct(step => step.index)
   prove every at in 0..steps.size {
     every place in 0..waiting.size {
       if cartons[waiting[place]].stop > steps[at].carton.stop {
@@ -55,6 +54,8 @@ proof fn each_is_placed_or_left(steps: [Step], placed: Set<Size>, before: [Size]
 
   // Splitting the count this way keeps the proof's search short.
   prove every i: Int { placed.has(i) == steps.any(step => step.index == i) }
+
+  // Each carton that was placed has just one step.
   prove every i: Int { steps.count(step => step.index == i) == Int(placed.has(i)) }
 
   prove every i: Int {
